@@ -1,0 +1,64 @@
+// Decides which minutes each save is evidence for. Work leads up to a save, so a save earns the
+// minutes before it, and none after it.
+
+// A count of minutes since 1970 in UTC, so a change of the clocks neither adds nor removes any.
+pub type Minute = Int where -(1 << 40) <= it <= 1 << 40
+
+pub type Minutes = Int where 0 <= it <= 1440, "must be from 0 to 1440 minutes"
+
+pub data Pace {
+  gap: Minutes,   // the longest pause between two saves of one sitting
+  lead: Minutes,  // the work that's assumed before a sitting's first save
+}
+
+// A save by hand. `project` and `file` are positions in the survey's lists.
+pub data Save { at: Moment, project: Size, file: Size }
+
+// The minutes from `start` up to, but not including, `end`. It's empty if an earlier save in the
+// same minute has earned them.
+pub data Stretch { start: Minute, end: Minute, project: Size, file: Size } where start <= end
+
+pub fn minute_of(moment: Moment) -> Minute {
+  claim result * 60_000_000 <= moment.micros() < (result + 1) * 60_000_000
+
+  moment.micros().floor_div(60_000_000)
+}
+
+pub fn moment_of(minute: Minute) -> Moment { Moment.epoch() + 1m * minute }
+
+// Each stretch ends before any later one starts.
+pub spec fn are_apart(stretches: [Stretch]) -> Bool {
+  every j in 0..stretches.size {
+    every i in 0..j { stretches[i].end <= stretches[j].start }
+  }
+}
+
+// Returns where the work for a save at `minute` began, given the minute of the save before it.
+fn start_of_work(minute: Minute, previous: Minute?, pace: Pace) -> Minute {
+  before = previous else return minute - pace.lead
+  if minute - before <= pace.gap { before } else { max(before, minute - pace.lead) }
+}
+
+// Returns a stretch for each save. All projects share one timeline, since she's one person.
+pub fn stretches(saves: [Save], pace: Pace) -> List<Stretch> {
+  proved require saves.sorted((a, b) => a.at < b.at)
+  claim are_apart(result)
+  claim result.size == saves.size
+  claim every i, stretch in result {
+    stretch.end == minute_of(saves[i].at)
+      and stretch.project == saves[i].project
+      and stretch.file == saves[i].file
+  }
+
+  // However long she was away, a save never earns more than she allowed.
+  claim every stretch in result { stretch.end - stretch.start <= max(pace.gap, pace.lead) }
+
+  var earned = List<Stretch>()
+  for save in saves {
+    end = minute_of(save.at)
+    start = start_of_work(end, earned.last()?.end, pace)
+    earned.push(Stretch { start, end, project: save.project, file: save.file })
+  }
+
+  earned
+}
