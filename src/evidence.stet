@@ -1,0 +1,37 @@
+// The files that were found, with each kept once however many names it has.
+
+// Two names are hard links to one file if they have the same FileId.
+pub data FileId { device: Int, inode: Int }
+
+// A path below a project's folder.
+pub data Name { project: Size, path: Text }
+
+pub data Facts {
+  id: FileId,
+  size: Int,
+  modified: Moment,  // when its contents were written. A program can set this to any time
+  changed: Moment,   // when it was last written, put here, renamed or given a mode. None can set it
+}
+
+// `name` decides which project the file counts for.
+pub data File { facts: Facts, name: Name, other_names: List<Name> = [] }
+
+pub type Evidence { pub readonly files: List<File> = [], positions: Map<FileId, Size> = Map() }
+  // A file with several names is one piece of evidence.
+  claim every j in 0..@files.size { every i in 0..j { @files[i].facts.id != @files[j].facts.id } }
+  claim every i, file in @files { @positions.get(file.facts.id) == i }
+  claim every id, position in @positions { position < @files.size and @files[position].facts.id == id }
+
+pub fn Evidence.new() -> Evidence { Evidence {} }
+
+pub fn Evidence.add(edit self, take name: Name, facts: Facts) {
+  claim @files.size == old @files.size + Int(not (old @files).any(file => file.facts.id == facts.id))
+  claim @files.any(file => file.facts.id == facts.id)
+
+  if @positions.get(facts.id) is some(position) {
+    @files[position].other_names.push(name)
+  } else {
+    @positions[facts.id] = @files.size
+    @files.push(File { facts, name })
+  }
+}

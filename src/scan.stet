@@ -1,0 +1,118 @@
+// Reads the times of the files in the project folders. It lists folders, and opens no file.
+import file_details
+import file_trees
+import io
+import system
+import unix
+import ./evidence { Evidence, Facts, FileId, Name }
+
+// A folder from the command line, and the text that named it.
+pub data Operand { path: Path, text: Text }
+
+pub data Findings {
+  projects: List<Text>,  // each project's name
+  evidence: Evidence,
+  unreadable: List<io.Error>,  // what's missing from the evidence
+}
+
+data Root { operand: Operand, name: Text, id: FileId }
+
+fn id_of(metadata: unix.Metadata) -> FileId {
+  FileId { device: metadata.device, inode: metadata.inode }
+}
+
+fn facts_of(metadata: unix.Metadata) -> Facts {
+  Facts {
+    id: id_of(metadata),
+    size: metadata.size,
+    modified: metadata.modified.moment(),
+    changed: metadata.changed.moment(),
+  }
+}
+
+// Returns the last name in the operand, or the folder's real name for one such as "." or "..".
+fn folder_name(operand: Operand) -> Text {
+  typed = last_name(operand.text)
+  if typed == "." or typed == ".." { last_name(io.real_path(operand.path)) } else { typed }
+}
+
+fn last_name(path: Str) -> Text {
+  path.split('/').filter(name => not name.is_empty()).last() else "/"
+}
+
+// Fails if an operand isn't a folder that can be read. One that's named twice is kept once.
+fn find_roots(operands: [Operand]) -> List<Root> {
+  var roots = List<Root>(), seen = Set<FileId>()
+  for operand in operands {
+    id = id_of(file_details.metadata_of(io.Folder.open_to_read(operand.path)))
+    if seen.add(id) { roots.push(Root { operand, name: folder_name(operand), id }) }
+  }
+
+  roots
+}
+
+// Folders that share a name, such as acme/bid and birch/bid, are shown as they were typed.
+fn project_names(roots: [Root]) -> List<Text> {
+  var uses_of = Map<Text, Int>()
+  for root in roots { uses_of.increment(root.name) }
+  roots.map(root => if uses_of.get(root.name) == 1 { root.name } else { root.operand.text })
+}
+
+// Records the entry if it's a regular file, and says whether to enter it if it's a folder.
+// `claimed` has every project's folder, so that one inside another keeps its own files, and those
+// entered so far, so that a folder that's mounted twice is read once.
+fn Findings.visit(
+  edit self,
+  project: Size,
+  entry: file_trees.WalkEntry,
+  edit claimed: Set<FileId>,
+) -> file_trees.WalkAction {
+  metadata = file_trees.metadata_of(entry) else return :skip  // It was removed just now.
+  if metadata.kind is :folder {
+    return if claimed.add(id_of(metadata)) { :enter } else { :skip }
+  }
+
+  if metadata.kind is :file {
+    path = system.decode_file_name(entry.relative_path)
+    @evidence.add(Name { project, path }, facts_of(metadata))
+  }
+
+  :skip
+}
+
+fn Findings.add_unreadable(
+  edit self,
+  project: Size,
+  entry: file_trees.WalkEntry,
+  reason: system.FsError,
+) {
+  path = system.decode_file_name(entry.relative_path)
+  @unreadable.push(io.Error { path: "{@projects[project]}/{path}", reason })
+}
+
+// Symbolic links below a folder aren't followed, and aren't evidence.
+pub fn read_folders(operands: [Operand]) -> Findings {
+  roots = find_roots(operands)
+  var findings = Findings {
+    projects: project_names(roots),
+    evidence: Evidence.new(),
+    unreadable: [],
+  }
+
+  var claimed = Set.of(roots.map(root => root.id))
+  for project, root in roots {
+    file_trees.walk_in(io.Folder.open_to_read(root.operand.path), entry => match entry.event {
+      :found(_) => findings.visit(project, entry, edit claimed) catch e {
+        findings.add_unreadable(project, entry, e.reason)
+        :skip
+      }
+      :failed(reason) => {
+        findings.add_unreadable(project, entry, reason)
+        :skip
+      }
+      :leaving(..) => :skip
+    })
+  }
+
+  findings
+}
