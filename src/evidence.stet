@@ -18,14 +18,19 @@ pub data File { facts: Facts, name: Name, other_names: List<Name> = [] }
 
 pub type Evidence { pub readonly files: List<File> = [], positions: Map<FileId, Size> = Map() }
   // A file with several names is one piece of evidence.
-  claim every j in 0..@files.size { every i in 0..j { @files[i].facts.id != @files[j].facts.id } }
+  claim every j in 0..@files.size {
+    every i in 0..j { @files[i].facts.id != @files[j].facts.id }
+  }
   claim every i, file in @files { @positions.get(file.facts.id) == i }
-  claim every id, position in @positions { position < @files.size and @files[position].facts.id == id }
+  claim every id, position in @positions {
+    position < @files.size and @files[position].facts.id == id
+  }
 
 pub fn Evidence.new() -> Evidence { Evidence {} }
 
 pub fn Evidence.add(edit self, take name: Name, facts: Facts) {
-  claim @files.size == old @files.size + Int(not (old @files).any(file => file.facts.id == facts.id))
+  claim @files.size
+    == old @files.size + Int(not (old @files).any(file => file.facts.id == facts.id))
   claim @files.any(file => file.facts.id == facts.id)
 
   if @positions.get(facts.id) is some(position) {

@@ -6,4 +6,6 @@ pub fn at(text: Str) -> Moment { time.parse("{text}Z") else panic("a test's time
 
 pub fn date(text: Str) -> time.Date { time.Date.parse(text) else panic("a test's date is valid") }
 
-pub fn zone_of(rule: Str) -> zone.Zone { zone.parse_posix(rule) else panic("a test's zone is valid") }
+pub fn zone_of(rule: Str) -> zone.Zone {
+  zone.parse_posix(rule) else panic("a test's zone is valid")
+}

@@ -1,0 +1,67 @@
+// Turns the evidence into a diary for a period.
+import time
+import zone
+import ./credit { Pace, Save }
+import ./diary { Day }
+import ./evidence { File }
+import ./sift { Reason, Rules }
+
+// Local dates, including both ends.
+pub data Period { first: time.Date, last: time.Date }
+
+pub fn Period.of_month(month: time.YearMonth) -> Period {
+  Period { first: month.first_day(), last: month.last_day() }
+}
+
+pub data Settings { period: Period, local: zone.Zone, pace: Pace, rules: Rules }
+
+pub fn Settings.date_of(self, moment: Moment) -> time.Date { @local.to_local(moment).date }
+
+pub data SetAside { file: Size, reason: Reason }
+
+// `set_aside` is in order of time.
+pub data Survey { days: List<Day>, set_aside: List<SetAside> }
+
+// This keeps saves from outside the period, since a sitting can cross either end of it.
+fn saves_by_hand(files: [File], verdicts: [Reason?]) -> List<Save> {
+  var saves = List<Save>()
+  for index, file in files {
+    if verdicts[index] is none {
+      saves.push(Save { at: file.facts.modified, project: file.name.project, file: index })
+    }
+  }
+
+  saves.sort_by(save => save.at)
+  saves
+}
+
+// A future date is listed whatever the period, since it hides when the file was really saved.
+fn set_aside_in_period(files: [File], verdicts: [Reason?], settings: Settings) -> List<SetAside> {
+  var listed = List<SetAside>()
+  for index, file in files {
+    reason = verdicts[index] else continue
+    date = settings.date_of(file.facts.modified)
+    if file.facts.modified > settings.rules.now
+        or settings.period.first <= date <= settings.period.last {
+      listed.push(SetAside { file: index, reason })
+    }
+  }
+
+  listed.sort_by(each => files[each.file].facts.modified)
+  listed
+}
+
+pub fn conduct(files: [File], settings: Settings) -> Survey {
+  claim diary.are_apart(result.days)
+
+  verdicts = sift.verdicts(files, settings.rules)
+  stretches = credit.stretches(saves_by_hand(files, verdicts), settings.pace)
+
+  // Days that haven't begun have no work.
+  last = min(settings.period.last, settings.date_of(settings.rules.now))
+  until = last.plus_days(1) else panic("today isn't the last day of the year 9999")
+  Survey {
+    days: diary.days(stretches, settings.period.first, until, settings.local),
+    set_aside: set_aside_in_period(files, verdicts, settings),
+  }
+}
