@@ -6,6 +6,7 @@ import io
 import system
 import time
 import zone
+import ./bursts
 import ./credit { Minutes, Pace }
 import ./report
 import ./scan
@@ -16,12 +17,14 @@ type Folders = List<cli.File> where it.size > 0
 
 // Rebuilds a timesheet from the file times in project folders, without opening any file.
 data Options {
-  folders: Folders,        // one for each client or project
+  folders: Folders,  // one for each client or project
   month: time.YearMonth?,  // the month to survey, if not last month
-  from: time.Date?,        // the first day to survey, in place of a month
-  to: time.Date?,          // the last day to survey, if not today
-  gap: Minutes = 30,       // the longest pause between two saves of one sitting
-  lead: Minutes = 10,      // the work to assume before a sitting's first save
+  from: time.Date?,  // the first day to survey, in place of a month
+  to: time.Date?,  // the last day to survey, if not today
+  gap: Minutes = 30,  // the longest pause between two saves of one sitting
+  lead: Minutes = 10,  // the work to assume before a sitting's first save
+  burst: bursts.FileCount = 10,  // how many files within ten seconds make a machine burst
+  all: Bool,  // list every file that's set aside, and not just a few of each kind
 }
   where month is none or from is none, "give --month or --from, but not both",
     to is none or from is not none, "--to needs --from"
@@ -32,8 +35,11 @@ Options is cli.Cli {
   from as "--from YYYY-MM-DD",
   to as "--to YYYY-MM-DD",
   gap as "--gap MINUTES",
-  lead as "--lead MINUTES"
+  lead as "--lead MINUTES",
+  burst as "--burst FILES"
 }
+
+const burst_window = 10s
 
 const exit_incomplete: u8 = 1
 const exit_refused: u8 = 2
@@ -61,9 +67,14 @@ fn main() -> u8 {
   findings = scan.read_folders(operands) catch e { return io.report(exit_refused, "sittings: {e}") }
 
   // The clock is read after the scan, so that a file that's saved during it isn't in the future.
-  rules = sift.Rules { now: Clock.now() }
+  rules = sift.Rules {
+    now: Clock.now(),
+    burst: bursts.Threshold { files: options.burst, window: burst_window },
+  }
+
   settings = Settings { period, local, pace: Pace { gap: options.gap, lead: options.lead }, rules }
-  text = report.render(findings, settings, survey.conduct(findings.evidence.files, settings))
+  outcome = survey.conduct(findings.evidence.files, settings)
+  text = report.render(findings, settings, outcome, lists_all: options.all)
   io.with_stdout(add => add(text)) catch e {
     return io.report(exit_output_lost, "sittings: the output is incomplete: {e}")
   }

@@ -74,6 +74,36 @@ test "the options choose the period, the pace and the zone" with scenarios {
   })
 }
 
+test "a burst is set aside, and doesn't join the sittings around it" with scenarios {
+  with_tool(() => {
+    save("acme/before", "2027-02-01 09:00:00")
+    for n in 0..10 { save("acme/rfp/{n}", "2027-02-01 09:25:0{n / 4}") }
+    save("acme/after", "2027-02-01 09:50:00")
+    expect diary("acme").contains("2027-02-01  total 0h20")
+    expect diary("acme").ends_with("""
+      Set aside, and not counted
+        10 files written in a machine burst within 3 s, at 2027-02-01 09:25
+          2027-02-01 09:25  acme/rfp/0
+          2027-02-01 09:25  acme/rfp/1
+          2027-02-01 09:25  acme/rfp/2
+          and 7 more, which --all lists
+      """)
+    expect diary("acme --all").ends_with("acme/rfp/9")
+    expect diary("acme --burst 11").contains("2027-02-01  total 1h00")
+  })
+}
+
+test "many names for one file aren't a burst" with scenarios {
+  with_tool(() => {
+    save("acme/a", "2027-02-01 09:00:00")
+    for n in 0..20 {
+      main_host().run_function(() => file_details.make_hard_link("acme/a", "acme/b{n}"))
+    }
+
+    expect diary("acme").contains("2027-02-01  total 0h10")
+  })
+}
+
 test "a name can't forge a line or control the terminal" with scenarios {
   with_tool(() => {
     save("acme/a\nb\u{1b}", "2027-02-01 09:00:00")

@@ -1,5 +1,6 @@
 // Words the survey for the person who has to fill in the timesheet.
 import printf
+import ./bursts { Burst }
 import ./credit
 import ./diary { Day, Sitting }
 import ./evidence { File, Name }
@@ -13,6 +14,8 @@ const warning = """
   reading, calls and meetings. File times don't say who saved, either. Check this against your
   calendar before you bill it.
   """
+
+const examples_per_group = 3
 
 type Page { findings: read Findings, settings: read Settings, text: Text = "" }
 
@@ -74,20 +77,30 @@ fn Page.heading(edit self, line: Str) {
   @line(line)
 }
 
-fn explanation(reason: Reason) -> Text {
+fn Page.burst_time(self, burst: Burst) -> Text {
+  "within {(burst.last - burst.first).seconds() + 1} s, at {@date_and_time(burst.first)}"
+}
+
+fn Page.explanation(self, reason: Reason) -> Text {
   match reason {
     :future => "dated in the future"
+    :written_in(burst) => "written in a machine burst {@burst_time(burst)}"
   }
 }
 
-fn Page.add_set_aside(edit self, set_aside: [survey.SetAside]) {
+fn Page.add_set_aside(edit self, set_aside: [survey.SetAside], lists_all: Bool) {
   if set_aside.is_empty() { return }
   @heading("Set aside, and not counted")
   for reason, group in set_aside.group_by(each => each.reason) {
-    @line("  {group.size.with_noun("file", "files")} {explanation(reason)}")
-    for each in group {
+    @line("  {group.size.with_noun("file", "files")} {@explanation(reason)}")
+    shown = if lists_all { group.size } else { min(group.size, examples_per_group) }
+    for each in group[..shown] {
       file = @file(each.file)
       @line("    {@date_and_time(file.facts.modified)}  {@full_name(file.name)}")
+    }
+
+    if shown < group.size {
+      @line("    and {group.size - shown} more, which --all lists")
     }
   }
 }
@@ -98,7 +111,7 @@ fn Page.add_unreadable(edit self) {
   for failure in @findings.unreadable { @line("  {failure.unquoted()}") }
 }
 
-pub fn render(findings: Findings, settings: Settings, outcome: Survey) -> Text {
+pub fn render(findings: Findings, settings: Settings, outcome: Survey, lists_all: Bool) -> Text {
   claim result.ends_with("\n{warning}\n")
 
   var page = Page { findings, settings }
@@ -106,7 +119,7 @@ pub fn render(findings: Findings, settings: Settings, outcome: Survey) -> Text {
   if outcome.days.is_empty() { page.heading("No saves by hand were found in this period.") }
   for day in outcome.days { page.add_day(day) }
   page.add_totals(outcome.days)
-  page.add_set_aside(outcome.set_aside)
+  page.add_set_aside(outcome.set_aside, lists_all)
   page.add_unreadable()
   page.text + "\n{warning}\n"
 }

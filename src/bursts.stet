@@ -1,0 +1,157 @@
+// Finds the moments at which more files were touched than a person could have saved by hand.
+
+pub type FileCount = Int where 2 <= it <= 1 << 48, "must be at least 2"
+
+// A burst is at least `files` files within `window`.
+pub data Threshold { files: FileCount, window: Duration }
+
+// The first and last times of a burst. Bursts that overlap are one.
+pub data Burst { first: Moment, last: Moment }
+
+spec fn is_in_window(time: Moment, start: Moment, threshold: Threshold) -> Bool {
+  start <= time and time - start <= threshold.window
+}
+
+// Whether some window holds both `time` and enough of `times` to be a burst.
+pub spec fn is_crowded(times: [Moment], time: Moment, threshold: Threshold) -> Bool {
+  any start in times {
+    is_in_window(time, start, threshold)
+      and times.count(each => is_in_window(each, start, threshold)) >= threshold.files
+  }
+}
+
+spec fn are_apart(bursts: [Burst]) -> Bool {
+  (every burst in bursts { burst.first <= burst.last }) and every j in 0..bursts.size {
+    every i in 0..j { bursts[i].last < bursts[j].first }
+  }
+}
+
+// Whether the times from position `from` on come fast enough to be a burst.
+spec fn starts_run(sorted: [Moment], from: Int, threshold: Threshold) -> Bool {
+  0 <= from
+    and from + threshold.files <= sorted.size
+    and sorted[from + threshold.files - 1] - sorted[from] <= threshold.window
+}
+
+spec fn covers(bursts: [Burst], first: Moment, last: Moment) -> Bool {
+  any burst in bursts { burst.first <= first and last <= burst.last }
+}
+
+// Every run that starts before position `until` is inside a burst.
+spec fn covers_runs(bursts: [Burst], sorted: [Moment], until: Int, threshold: Threshold) -> Bool {
+  every from in 0..until {
+    if starts_run(sorted, from, threshold) {
+      covers(bursts, sorted[from], sorted[from + threshold.files - 1])
+    }
+  }
+}
+
+fn find(sorted: [Moment], threshold: Threshold) -> List<Burst> {
+  proved require sorted.sorted((a, b) => a < b)
+  claim are_apart(result)
+  claim covers_runs(result, sorted, sorted.size, threshold)
+
+  var found = List<Burst>()
+  for from in 0..sorted.size - threshold.files + 1 {
+    invariant are_apart(found)
+    invariant every burst in found {
+      from > 0 and burst.last <= sorted[from + threshold.files - 2]
+    }
+
+    invariant covers_runs(found, sorted, from, threshold)
+
+    first = sorted[from]
+    last = sorted[from + threshold.files - 1]
+    if last - first > threshold.window { continue }
+    spec before = found
+    if edit found.last() is some(previous) and first <= previous.last {
+      previous.last = last
+    } else {
+      found.push(Burst { first, last })
+    }
+
+    prove every i, burst in before {
+      found[i].first == burst.first and found[i].last >= burst.last
+    }
+
+    prove found[found.size - 1].first <= first and found[found.size - 1].last == last
+  }
+
+  found
+}
+
+fn containing(bursts: [Burst], time: Moment) -> Burst? {
+  proved require are_apart(bursts)
+  claim (result is not none) == covers(bursts, time, time)
+
+  burst = try bursts.get(bursts.partition_point(each => each.last < time))
+  if burst.first <= time { burst } else { none }
+}
+
+// The times in a window are neighbors once they're sorted, so each of them is in a run.
+proof fn window_is_covered(
+  bursts: [Burst],
+  sorted: [Moment],
+  start: Moment,
+  time: Moment,
+  threshold: Threshold,
+) {
+  require sorted.sorted((a, b) => a < b), covers_runs(bursts, sorted, sorted.size, threshold)
+  require sorted.has(time), is_in_window(time, start, threshold)
+  require sorted.count(each => is_in_window(each, start, threshold)) >= threshold.files
+  claim covers(bursts, time, time)
+
+  low = sorted.find_where(each => each >= start) else sorted.size
+  high = sorted.find_where(each => each - start > threshold.window) else sorted.size
+  position = sorted.find(time) else 0
+  prove low <= position < high
+  prove sorted[..low].count(each => is_in_window(each, start, threshold)) == 0
+  prove sorted[high..].count(each => is_in_window(each, start, threshold)) == 0
+  prove sorted == sorted[..low] + sorted[low..high] + sorted[high..]
+  prove high - low >= threshold.files
+  from = min(position, high - threshold.files)
+  prove starts_run(sorted, from, threshold)
+  prove covers(bursts, sorted[from], sorted[from + threshold.files - 1])
+}
+
+proof fn crowd_is_covered(
+  bursts: [Burst],
+  times: [Moment],
+  sorted: [Moment],
+  time: Moment,
+  threshold: Threshold,
+) {
+  require is_permutation(sorted, times), times.has(time)
+  require sorted.sorted((a, b) => a < b), covers_runs(bursts, sorted, sorted.size, threshold)
+  claim if is_crowded(times, time, threshold) { covers(bursts, time, time) }
+
+  prove every start in times {
+    if is_in_window(time, start, threshold)
+        and times.count(each => is_in_window(each, start, threshold)) >= threshold.files {
+      covers(bursts, time, time)
+    }
+  } by {
+    if is_in_window(time, start, threshold)
+        and times.count(each => is_in_window(each, start, threshold)) >= threshold.files {
+      window_is_covered(bursts, sorted, start, time, threshold)
+    }
+  }
+}
+
+// Returns the burst that each time is part of, if any.
+pub fn of_each(times: [Moment], threshold: Threshold) -> List<Burst?> {
+  claim result.size == times.size
+  claim every index, time in times {
+    if is_crowded(times, time, threshold) { result[index] is not none }
+  }
+
+  sorted = times.sorted()
+  found = find(sorted, threshold)
+  prove every time in times {
+    if is_crowded(times, time, threshold) { covers(found, time, time) }
+  } by {
+    crowd_is_covered(found, times, sorted, time, threshold)
+  }
+
+  times.map(time => containing(found, time))
+}
