@@ -24,6 +24,7 @@ data Options {
   gap: Minutes = 30,  // the longest pause between two saves of one sitting
   lead: Minutes = 10,  // the work to assume before a sitting's first save
   burst: bursts.FileCount = 10,  // how many files within ten seconds make a machine burst
+  trust_dates: Bool,  // count old dates on files that arrived together, as after a restore
   all: Bool,  // list every file that's set aside, and not just a few of each kind
 }
   where month is none or from is none, "give --month or --from, but not both",
@@ -70,6 +71,7 @@ fn main() -> u8 {
   rules = sift.Rules {
     now: Clock.now(),
     burst: bursts.Threshold { files: options.burst, window: burst_window },
+    trusts_dates: options.trust_dates,
   }
 
   settings = Settings { period, local, pace: Pace { gap: options.gap, lead: options.lead }, rules }

@@ -5,8 +5,16 @@ import ./helpers { at }
 
 fn with_tool(scene: fn()) { scenarios.run(main, autostart: false, scene) }
 
-// Writes a file, and dates it.
+// Writes a file at that time, as an editor would, and then puts the clock back.
 fn save(path: Path, when: Str) {
+  shift = at(when) - Clock.now()
+  scenarios.move_clock(shift)
+  unpack(path, when)
+  scenarios.move_clock(-shift)
+}
+
+// Writes a file now, with the date that an archive gives it.
+fn unpack(path: Path, when: Str) {
   write_file("{path}", "{path}")
   saved = system.FileTime.of(at(when))
   main_host().run_function(() => file_details.set_times(path, saved, saved))
@@ -37,7 +45,7 @@ test "last month's diary, by day and client" with scenarios {
       Mon 2027-02-01  total 0h56
         acme  0h41
           09:00-09:35  0h35
-            09:10  outline.odt (also named birch/shared.odt)
+            09:10  outline.odt (also named birch/shared.odt) (perhaps moved or copied on 2027-03-01)
             09:35  costs/budget.ods
           23:54-24:00  0h06
             00:04  summary.odt (saved on 2027-02-02)
@@ -90,6 +98,17 @@ test "a burst is set aside, and doesn't join the sittings around it" with scenar
       """)
     expect diary("acme --all").ends_with("acme/rfp/9")
     expect diary("acme --burst 11").contains("2027-02-01  total 1h00")
+  })
+}
+
+test "an archive's dates count only if she says that they're hers" with scenarios {
+  with_tool(() => {
+    for n in 0..10 { unpack("acme/rfp/{n}", "2027-02-01 1{n}:00:00") }
+    expect diary("acme").contains("No saves by hand")
+    expect diary("acme")
+      .contains("10 files unpacked, copied or moved in a machine burst within 1 s, at 2027-03-01")
+    expect diary("acme").ends_with("run this again with --trust-dates.")
+    expect diary("acme --trust-dates").contains("2027-02-01  total 1h40")
   })
 }
 

@@ -15,6 +15,11 @@ const warning = """
   calendar before you bill it.
   """
 
+const arrival_advice = """
+  Files that arrive together with old dates usually hold someone else's work. If these are your
+  own, as after a restore or a move to a new disk, run this again with --trust-dates.
+  """
+
 const examples_per_group = 3
 
 type Page { findings: read Findings, settings: read Settings, text: Text = "" }
@@ -38,6 +43,10 @@ fn Page.add_save(edit self, day: Day, index: Size) {
   saved_on = @settings.date_of(file.facts.modified)
   if saved_on != day.date { line.add(" (saved on {saved_on})") }
   for name in file.other_names { line.add(" (also named {@full_name(name)})") }
+  if sift.is_touched_since_save(file.facts, @settings.rules) {
+    line.add(" (perhaps moved or copied on {@settings.date_of(file.facts.changed)})")
+  }
+
   @line(line)
 }
 
@@ -85,6 +94,9 @@ fn Page.explanation(self, reason: Reason) -> Text {
   match reason {
     :future => "dated in the future"
     :written_in(burst) => "written in a machine burst {@burst_time(burst)}"
+    :arrived_in(burst) => "unpacked, copied or moved in a machine burst {@burst_time(burst)}"
+    :dated_ahead => "given a date that was then in the future"
+    :duplicate => "copied from another, with the same date and size"
   }
 }
 
@@ -103,6 +115,8 @@ fn Page.add_set_aside(edit self, set_aside: [survey.SetAside], lists_all: Bool) 
       @line("    and {group.size - shown} more, which --all lists")
     }
   }
+
+  if set_aside.any(each => each.reason is :arrived_in(_)) { @text.add("\n{arrival_advice}\n") }
 }
 
 fn Page.add_unreadable(edit self) {

@@ -1,27 +1,71 @@
 // Tells saves by hand from the times that a machine left.
 import ./bursts { Burst, Threshold }
-import ./evidence { File }
+import ./evidence { Facts, File }
 
-pub data Rules { now: Moment, burst: Threshold }
+// How far a save's two times may differ, as they do on a FAT disk or a network share.
+const clock_slack = 1m
+
+pub data Rules {
+  now: Moment,
+  burst: Threshold,
+  // Don't hold a file's time of change against it. A restore or a move to a new disk resets those.
+  trusts_dates: Bool = false,
+}
 
 // Why a file isn't evidence of work.
-pub type Reason = future | written_in(Burst)
+pub type Reason =
+  | future
+  | dated_ahead  // its date was in the future when it was set, and has passed since
+  | written_in(Burst)
+  | arrived_in(Burst)  // it was unpacked or copied with many others, and kept its old date
+  | duplicate
 
 // The harm that `verdicts` rules out: counting a future date or a burst as work.
 pub spec fn may_count(files: [File], index: Int, rules: Rules) -> Bool {
-  0 <= index < files.size
-    and files[index].facts.modified <= rules.now
-    and not bursts.is_crowded(
-      files.map(file => file.facts.modified),
-      files[index].facts.modified,
-      rules.burst,
-    )
+  if index < 0 or index >= files.size { return false }
+  facts = files[index].facts
+  facts.modified <= rules.now
+    and not bursts.is_crowded(files.map(file => file.facts.modified), facts.modified, rules.burst)
+    and (rules.trusts_dates
+      or not bursts.is_crowded(files.map(file => file.facts.changed), facts.changed, rules.burst))
 }
 
-fn verdict(file: File, written_in: Burst?, rules: Rules) -> Reason? {
+// Whether something happened to the file after its last save. A rename looks just like a copy that
+// kept its date, so alone this is only worth a remark.
+pub fn is_touched_since_save(facts: Facts, rules: Rules) -> Bool {
+  not rules.trusts_dates and facts.changed - facts.modified > clock_slack
+}
+
+// Files with the same size and the very same date are copies of the one that was there first. An
+// empty file's size says nothing.
+fn find_duplicates(files: [File]) -> List<Bool> {
+  var originals = Map<(Moment, Int), Size>(), is_duplicate = List.filled(files.size, false)
+  for index, file in files {
+    if file.facts.size == 0 { continue }
+    edit original = originals.get_or_insert((file.facts.modified, file.facts.size), index)
+    if file.facts.changed < files[original].facts.changed {
+      is_duplicate[original] = true
+      original = index
+    }
+
+    is_duplicate[index] = original != index
+  }
+
+  is_duplicate
+}
+
+// What a file's neighbors say about it.
+data Signs { written_in: Burst?, arrived_in: Burst?, is_duplicate: Bool }
+
+fn verdict(file: File, signs: Signs, rules: Rules) -> Reason? {
   if file.facts.modified > rules.now { return :future }
-  if written_in is some(burst) { return :written_in(burst) }
-  none
+  if signs.written_in is some(burst) { return :written_in(burst) }
+  if not rules.trusts_dates {
+    if signs.arrived_in is some(burst) { return :arrived_in(burst) }
+    if file.facts.modified - file.facts.changed > clock_slack { return :dated_ahead }
+  }
+
+  if signs.is_duplicate { :duplicate } else { none }
 }
 
 // Returns the reason to set each file aside, or none if it was saved by hand. Every file of every
@@ -33,5 +77,15 @@ pub fn verdicts(files: [File], rules: Rules) -> List<Reason?> {
   }
 
   written_in = bursts.of_each(files.map(file => file.facts.modified), rules.burst)
-  List.filled_by(files.size, index => verdict(files[index], written_in[index], rules))
+  arrived_in = bursts.of_each(files.map(file => file.facts.changed), rules.burst)
+  is_duplicate = find_duplicates(files)
+  List.filled_by(files.size, index => {
+    signs = Signs {
+      written_in: written_in[index],
+      arrived_in: arrived_in[index],
+      is_duplicate: is_duplicate[index],
+    }
+
+    verdict(files[index], signs, rules)
+  })
 }

@@ -33,6 +33,15 @@ expect_text out '09:10  outline.odt (also named birch/shared.odt)'
 expect_text out '1 file dated in the future'
 expect_text out 'later saves erase earlier evidence'
 
+# tar keeps the dates that someone else's saves gave these.
+mkdir rfp
+for hour in $(seq 10 21); do touch -d "2020-03-03 $hour:00" "rfp/$hour.pdf"; done
+mkdir cedar
+tar -cf - rfp | tar -xf - -C cedar
+expect_exit 0 "$PROGRAM" --month 2020-03 cedar
+expect_text out 'Whole period  total 0h00'
+expect_text out '12 files unpacked, copied or moved in a machine burst'
+
 expect_exit 2 "$PROGRAM" missing
 expect_text err 'no such file or folder'
 

@@ -1,0 +1,62 @@
+const rules = Rules {
+  now: Moment.from_seconds(100_000),
+  burst: Threshold { files: 3, window: 10s },
+}
+
+// A file with these times in seconds, which by default is as a save leaves it.
+fn file(modified: Int, changed: Int? = none, size: Int = 0, path: Str = "draft.odt") -> File {
+  facts = Facts {
+    id: evidence.FileId { device: 0, inode: 0 },
+    size,
+    modified: Moment.from_seconds(modified),
+    changed: Moment.from_seconds(changed else modified),
+  }
+
+  File { facts, name: evidence.Name { project: 0, path } }
+}
+
+fn judged(files: [File], trusts_dates: Bool = false) -> Text {
+  verdicts(files, Rules { ..rules, trusts_dates })
+    .map(found => match found {
+      none => "work"
+      some(:written_in(_)) => "written"
+      some(:arrived_in(_)) => "arrived"
+      some(other) => "{other}"
+    })
+    .join(" ")
+}
+
+test "a future date isn't work, even when dates are trusted" {
+  expect judged([file(100_000), file(100_001)], each(false, true)) == "work future"
+}
+
+test "a date that was set ahead isn't work once it has passed" {
+  files = [file(1060, changed: 1000), file(2061, changed: 2000)]
+  expect judged(files) == "work dated_ahead"
+  expect judged(files, trusts_dates: true) == "work work"
+}
+
+test "an archive's old dates aren't work, but a later save of one of its files is" {
+  files = [file(100, 9000), file(700, 9000), file(1500, 9001), file(9500)]
+  expect judged(files) == "arrived arrived arrived work"
+  expect judged(files, trusts_dates: true) == "work work work work"
+}
+
+test "files that were written at once aren't work, even when dates are trusted" {
+  files = [file(100, 5000, 7), file(100, 6000, 7), file(100, 7000, 7)]
+  expect judged(files, each(false, true)) == "written written written"
+}
+
+test "a renamed file is still work" { expect judged([file(100, changed: 9000)]) == "work" }
+
+test "a copy that kept its date isn't more work" {
+  expect judged([file(100, 9000, size: 7), file(100, size: 7)]) == "duplicate work"
+  expect judged([file(100, size: 7), file(100, 9000, size: 7)]) == "work duplicate"
+  expect judged([file(100, size: 7), file(100, 9000, size: 8)]) == "work work"
+  expect judged([file(100, size: 0), file(100, 9000, size: 0)]) == "work work"
+}
+
+test "a file that's copied out of an archive isn't work either" {
+  files = [file(100, 9000, 7), file(700, 9000), file(1500, 9000), file(100, 9500, 7)]
+  expect judged(files) == "arrived arrived arrived duplicate"
+}
