@@ -1,4 +1,5 @@
 // The files that were found, with each kept once however many names it has.
+import ./automatic { is_automatic_name }
 
 // Two names are hard links to one file if they have the same FileId.
 pub data FileId { device: Int, inode: Int }
@@ -13,7 +14,8 @@ pub data Facts {
   changed: Moment,   // when it was last written, put here, renamed or given a mode. None can set it
 }
 
-// `name` decides which project the file counts for.
+// `name` decides which project the file counts for. It's the first that was found, unless that one
+// is a program's, such as a backup's, and a later one is hers.
 pub data File { facts: Facts, name: Name, other_names: List<Name> = [] }
 
 pub type Evidence { pub readonly files: List<File> = [], positions: Map<FileId, Size> = Map() }
@@ -34,7 +36,12 @@ pub fn Evidence.add(edit self, take name: Name, facts: Facts) {
   claim @files.any(file => file.facts.id == facts.id)
 
   if @positions.get(facts.id) is some(position) {
-    @files[position].other_names.push(name)
+    edit file = @files[position]
+    if is_automatic_name(file.name.path) and not is_automatic_name(name.path) {
+      swap(edit file.name, edit name)
+    }
+
+    file.other_names.push(name)
   } else {
     @positions[facts.id] = @files.size
     @files.push(File { facts, name })

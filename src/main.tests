@@ -103,12 +103,23 @@ test "a burst is set aside, and doesn't join the sittings around it" with scenar
 
 test "an archive's dates count only if she says that they're hers" with scenarios {
   with_tool(() => {
-    for n in 0..10 { unpack("acme/rfp/{n}", "2027-02-01 1{n}:00:00") }
+    for n in 0..10 { unpack("acme/rfp/{n}", "2027-02-01 1{n}:0{n * n % 7}:00") }
     expect diary("acme").contains("No saves by hand")
     expect diary("acme")
       .contains("10 files unpacked, copied or moved in a machine burst within 1 s, at 2027-03-01")
     expect diary("acme").ends_with("run this again with --trust-dates.")
     expect diary("acme --trust-dates").contains("2027-02-01  total 1h40")
+  })
+}
+
+test "automatic saves don't keep a sitting going" with scenarios {
+  with_tool(() => {
+    save("acme/bid.odt", "2027-02-01 09:00:00")
+    for n in 1..=5 { save("acme/history/bid-{n}.odt", "2027-02-01 09:{n}0:00") }
+    save("acme/.~lock.bid.odt#", "2027-02-01 09:55:00")
+    expect diary("acme").contains("2027-02-01  total 0h10")
+    expect diary("acme").contains("5 files in a numbered series that was saved on a timer")
+    expect diary("acme").contains("1 file with the name of an autosave")
   })
 }
 

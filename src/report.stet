@@ -96,6 +96,8 @@ fn Page.explanation(self, reason: Reason) -> Text {
     :written_in(burst) => "written in a machine burst {@burst_time(burst)}"
     :arrived_in(burst) => "unpacked, copied or moved in a machine burst {@burst_time(burst)}"
     :dated_ahead => "given a date that was then in the future"
+    :automatic_name => "with the name of an autosave, a backup, a lock or a hidden file"
+    :timed => "in a numbered series that was saved on a timer"
     :duplicate => "copied from another, with the same date and size"
   }
 }

@@ -30,6 +30,12 @@ test "hard links are one file, which goes to the folder that's named first" {
   expect findings.evidence.files[1].other_names == [Name { project: 1, path: "a" }]
 }
 
+test "a backup's name for a file doesn't hide her own" {
+  create(["acme/.snapshot/a"])
+  file_details.make_hard_link("acme/.snapshot/a", "acme/a")
+  expect names(read_folders([operand("acme")])) == ["acme: a"]
+}
+
 test "symbolic links and pipes aren't evidence, but a link may name a project" {
   create(["acme/a", "other/b"])
   file_details.make_symlink("../other", "acme/folder")

@@ -1,4 +1,5 @@
 // Tells saves by hand from the times that a machine left.
+import ./automatic
 import ./bursts { Burst, Threshold }
 import ./evidence { Facts, File }
 
@@ -18,6 +19,8 @@ pub type Reason =
   | dated_ahead  // its date was in the future when it was set, and has passed since
   | written_in(Burst)
   | arrived_in(Burst)  // it was unpacked or copied with many others, and kept its old date
+  | automatic_name
+  | timed
   | duplicate
 
 // The harm that `verdicts` rules out: counting a future date or a burst as work.
@@ -37,11 +40,11 @@ pub fn is_touched_since_save(facts: Facts, rules: Rules) -> Bool {
 }
 
 // Files with the same size and the very same date are copies of the one that was there first. An
-// empty file's size says nothing.
+// empty file's size says nothing, and an automatic backup is never the original.
 fn find_duplicates(files: [File]) -> List<Bool> {
   var originals = Map<(Moment, Int), Size>(), is_duplicate = List.filled(files.size, false)
   for index, file in files {
-    if file.facts.size == 0 { continue }
+    if file.facts.size == 0 or automatic.is_automatic_name(file.name.path) { continue }
     edit original = originals.get_or_insert((file.facts.modified, file.facts.size), index)
     if file.facts.changed < files[original].facts.changed {
       is_duplicate[original] = true
@@ -55,7 +58,7 @@ fn find_duplicates(files: [File]) -> List<Bool> {
 }
 
 // What a file's neighbors say about it.
-data Signs { written_in: Burst?, arrived_in: Burst?, is_duplicate: Bool }
+data Signs { written_in: Burst?, arrived_in: Burst?, is_timed: Bool, is_duplicate: Bool }
 
 fn verdict(file: File, signs: Signs, rules: Rules) -> Reason? {
   if file.facts.modified > rules.now { return :future }
@@ -65,6 +68,8 @@ fn verdict(file: File, signs: Signs, rules: Rules) -> Reason? {
     if file.facts.modified - file.facts.changed > clock_slack { return :dated_ahead }
   }
 
+  if automatic.is_automatic_name(file.name.path) { return :automatic_name }
+  if signs.is_timed { return :timed }
   if signs.is_duplicate { :duplicate } else { none }
 }
 
@@ -78,11 +83,13 @@ pub fn verdicts(files: [File], rules: Rules) -> List<Reason?> {
 
   written_in = bursts.of_each(files.map(file => file.facts.modified), rules.burst)
   arrived_in = bursts.of_each(files.map(file => file.facts.changed), rules.burst)
+  is_timed = automatic.find_timed(files)
   is_duplicate = find_duplicates(files)
   List.filled_by(files.size, index => {
     signs = Signs {
       written_in: written_in[index],
       arrived_in: arrived_in[index],
+      is_timed: is_timed[index],
       is_duplicate: is_duplicate[index],
     }
 

@@ -60,3 +60,27 @@ test "a file that's copied out of an archive isn't work either" {
   files = [file(100, 9000, 7), file(700, 9000), file(1500, 9000), file(100, 9500, 7)]
   expect judged(files) == "arrived arrived arrived duplicate"
 }
+
+test "a backup isn't work, and doesn't make a copy of the file that it's from" {
+  expect judged([file(100, 200, 7, "a.odt.bak"), file(100, 9000, 7, "a.odt")])
+    == "automatic_name work"
+}
+
+fn series(seconds: [Int]) -> List<File> {
+  seconds.map(second => file(second, path: "bid-{second}.odt"))
+}
+
+test "five numbered files at a steady pace were saved by a timer" {
+  expect judged(series([2400, 0, 601, 1200, 1800, 2750])) == "timed timed timed timed timed work"
+  expect judged(series([0, 600, 1200, 1800])) == "work work work work"
+  expect judged(series([0, 600, 1200, 1800, 2403])) == "work work work work work"
+}
+
+test "a steady pace alone isn't a timer" {
+  files = List.filled_by(5, n => file(n * 600, path: "{"a".repeat(n + 1)}1.odt"))
+  expect judged(files) == "work work work work work"
+}
+
+test "files that come all at once are left to the rule for bursts" {
+  expect not automatic.find_timed(series([0, 0, 1, 1, 2])).has(true)
+}
