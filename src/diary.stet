@@ -32,12 +32,30 @@ spec fn minutes_on(sittings: [Sitting], project: Int) -> Int {
   sittings.sum(sitting => if sitting.project == project { sitting.end - sitting.start } else { 0 })
 }
 
+// Every sitting has files behind it, and each of them earned a stretch for that project.
+pub spec fn are_backed(sittings: [Sitting], stretches: [Stretch]) -> Bool {
+  every sitting in sittings {
+    sitting.files.size > 0
+      and every file in sitting.files { has_earned(stretches, file, sitting.project) }
+  }
+}
+
+pub spec fn has_earned(stretches: [Stretch], file: Int, project: Int) -> Bool {
+  any stretch in stretches { stretch.file == file and stretch.project == project }
+}
+
 // Adds the part of the stretch that's in this day.
 fn Day.add(edit self, stretch: Stretch) {
   proved require @start <= @end, @start <= stretch.end, stretch.start <= @end
   proved require every sitting in @sittings { sitting.end <= max(stretch.start, @start) }
   claim @start == old @start and @end == old @end
   claim every sitting in @sittings { sitting.end <= stretch.end }
+  claim every stretches: [Stretch] {
+    if are_backed(old @sittings, stretches)
+        and has_earned(stretches, stretch.file, stretch.project) {
+      are_backed(@sittings, stretches)
+    }
+  }
 
   start = max(stretch.start, @start)
   end = min(stretch.end, @end)
@@ -56,6 +74,7 @@ fn Day.add(edit self, stretch: Stretch) {
 fn day_of(date: time.Date, start: Minute, end: Minute, stretches: [Stretch]) -> Day {
   proved require start <= end, credit.are_apart(stretches)
   claim result.start == start and result.end == end
+  claim are_backed(result.sittings, stretches)
 
   var day = Day { date, start, end }
   for stretch in stretches[stretches.partition_point(each => each.end <= start)..] {
@@ -85,6 +104,7 @@ pub fn days(
 ) -> List<Day> {
   proved require credit.are_apart(stretches)
   claim are_apart(result)
+  claim every day in result { are_backed(day.sittings, stretches) }
 
   var worked = List<Day>(), start = midnight(first, local)
   for number in first.day_number()..until.day_number() {

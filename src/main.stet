@@ -2,6 +2,8 @@
 //
 // Reads the file times in each project folder, and prints a diary of the work that they show.
 import cli
+import file_details
+import file_trees
 import io
 import system
 import time
@@ -12,6 +14,17 @@ import ./report
 import ./scan
 import ./sift
 import ./survey { Period, Settings }
+
+// None of her files is opened or changed. These calls only open folders and read metadata, apart
+// from the one that reads the machine's time zone.
+claim never uses files except [
+  io.Folder.open_to_read,
+  io.real_path,
+  file_details.metadata_of,
+  file_trees.walk_in,
+  file_trees.metadata_of,
+  system.time_zone,
+]
 
 type Folders = List<cli.File> where it.size > 0
 

@@ -24,6 +24,13 @@ pub data Survey { days: List<Day>, set_aside: List<SetAside> }
 
 // This keeps saves from outside the period, since a sitting can cross either end of it.
 fn saves_by_hand(files: [File], verdicts: [Reason?]) -> List<Save> {
+  claim result.sorted((a, b) => a.at < b.at)
+  claim every save in result {
+    save.file < files.size
+      and verdicts.get(save.file) is some(none)
+      and save.project == files[save.file].name.project
+  }
+
   var saves = List<Save>()
   for index, file in files {
     if verdicts[index] is none {
@@ -53,6 +60,15 @@ fn set_aside_in_period(files: [File], verdicts: [Reason?], settings: Settings) -
 
 pub fn conduct(files: [File], settings: Settings) -> Survey {
   claim diary.are_apart(result.days)
+
+  // Every sitting rests on its own project's files, and none is in a burst or in the future.
+  claim every day in result.days {
+    every sitting in day.sittings {
+      sitting.files.size > 0 and every file in sitting.files {
+        sift.may_count(files, file, settings.rules) and files[file].name.project == sitting.project
+      }
+    }
+  }
 
   verdicts = sift.verdicts(files, settings.rules)
   stretches = credit.stretches(saves_by_hand(files, verdicts), settings.pace)
