@@ -18,3 +18,29 @@
 5. A file with several hard-linked names is one piece of evidence.
 6. None of my files is opened or changed.
 7. Every entry shows the files behind it, and every diary warns that later saves erase evidence.
+
+## Other rules
+- A burst is judged across all the folders and all their files, hidden ones too. So a real save
+  within seconds of one is lost with it.
+- A file that arrived with an old date outside any burst counts, since a rename looks the same. The
+  diary marks it "perhaps moved or copied", as it does one that got a new hard link or mode.
+- A date is "set ahead" if it's over a minute later than the file's time of change. `--trust-dates`
+  turns that rule off too, but never counts a date that's still in the future.
+- Of files with the same size and date, the one that was there first is the original. Empty files
+  are never taken for copies, and a backup is never the original.
+- A timer is five or more files in one project whose paths differ only in digits, with pauses of at
+  least ten seconds that are within two seconds of each other.
+- A file is automatic if its name or a folder's below the project begins with a dot, or is among the
+  patterns in src/automatic.stet, in upper or lower case. With hard links, one ordinary name is
+  enough to make it hers, and the first such name decides its project.
+- A save earns the whole minutes before the one that it's in. If two projects are saved in one
+  minute, the earlier save gets the time, and the other is listed with none.
+- A sitting ends at a change of project and at local midnight. A save outside the period can earn
+  minutes inside it.
+- Set-aside files are listed if their date is in the period, or in the future.
+- Only regular files are evidence. A symbolic link is followed only if the command line names it.
+  Disks that are mounted inside a folder are read.
+- A named folder inside another keeps its own files, and one that's named twice counts once. Folders
+  with the same name are separate projects, shown as they were typed.
+- Listing a folder may update that folder's access time, as `ls` does. No file's times change.
+- `--gap` and `--lead` are from 0 to 1,440 minutes, and `--burst` is at least 2.
