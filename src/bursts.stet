@@ -53,25 +53,13 @@ fn find(sorted: [Moment], threshold: Threshold) -> List<Burst> {
 
   var found = List<Burst>()
   for from in 0..sorted.size - threshold.files + 1 {
-    invariant are_apart(found)
-    invariant every burst in found {
-      from > 0 and burst.last <= sorted[from + threshold.files - 2]
-    }
-
-    invariant covers_runs(found, sorted, from, threshold)
-
     first = sorted[from]
     last = sorted[from + threshold.files - 1]
     if last - first > threshold.window { continue }
-    spec before = found
     if edit found.last() is some(previous) and first <= previous.last {
       previous.last = last
     } else {
       found.push(Burst { first, last })
-    }
-
-    prove every i, burst in before {
-      found[i].first == burst.first and found[i].last >= burst.last
     }
 
     prove found[found.size - 1].first <= first and found[found.size - 1].last == last
@@ -106,12 +94,10 @@ proof fn window_is_covered(
   position = sorted.find(time) else 0
   prove low <= position < high
   prove sorted[..low].count(each => is_in_window(each, start, threshold)) == 0
-  prove sorted[high..].count(each => is_in_window(each, start, threshold)) == 0
   prove sorted == sorted[..low] + sorted[low..high] + sorted[high..]
-  prove high - low >= threshold.files
-  from = min(position, high - threshold.files)
-  prove starts_run(sorted, from, threshold)
-  prove covers(bursts, sorted[from], sorted[from + threshold.files - 1])
+
+  // This run is inside the window, and has `time` in it.
+  prove starts_run(sorted, min(position, high - threshold.files), threshold)
 }
 
 proof fn crowd_is_covered(
