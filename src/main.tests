@@ -112,6 +112,26 @@ test "an archive's dates count only if she says that they're hers" with scenario
   })
 }
 
+test "a date that was set ahead doesn't count once it has passed" with scenarios {
+  with_tool(() => {
+    scenarios.move_clock(-24h * 60)
+    unpack("acme/deadline.odt", "2027-02-01 09:00:00")
+    unpack("acme/renewal.odt", "2027-03-01 12:00:00")
+    scenarios.move_clock(24h * 60)
+    expect diary("acme --from 2027-02-01").ends_with("""
+      Whole period  total 0h00
+        acme  0h00
+
+      Set aside, and not counted
+        1 file given a date that was then in the future
+          2027-02-01 09:00  acme/deadline.odt
+        1 file dated in the future
+          2027-03-01 12:00  acme/renewal.odt
+      """)
+    expect diary("acme --from 2027-02-01 --trust-dates").contains("Whole period  total 0h10")
+  })
+}
+
 test "automatic saves don't keep a sitting going" with scenarios {
   with_tool(() => {
     save("acme/bid.odt", "2027-02-01 09:00:00")

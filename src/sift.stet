@@ -23,11 +23,16 @@ pub type Reason =
   | timed
   | duplicate
 
+// Whether the file's date was in the future when it was set. The minute is the one in NOTES.md, and
+// isn't `clock_slack`, so that a change to that can't loosen the claims.
+spec fn was_set_ahead(facts: Facts) -> Bool { facts.modified - facts.changed > 1m }
+
 // The harm that `verdicts` rules out: counting a future date or a burst as work.
 pub spec fn may_count(files: [File], index: Int, rules: Rules) -> Bool {
   if index < 0 or index >= files.size { return false }
   facts = files[index].facts
   facts.modified <= rules.now
+    and (rules.trusts_dates or not was_set_ahead(facts))
     and not bursts.is_crowded(files.map(file => file.facts.modified), facts.modified, rules.burst)
     and (rules.trusts_dates
       or not bursts.is_crowded(files.map(file => file.facts.changed), facts.changed, rules.burst))
