@@ -35,11 +35,38 @@ pub fn is_automatic_name(path: Str) -> Bool {
     or (name.starts_with("#") and name.ends_with("#"))
 }
 
+spec fn stem_of(file: File) -> [u8] { file.name.path.bytes.filter(byte => not byte.is_digit()) }
+
+spec fn is_in_series(file: File, project: Int, stem: [u8]) -> Bool {
+  file.name.project == project and stem_of(file) == stem and stem.size < file.name.path.size
+}
+
+// Whether the file is one of five or more in its project whose paths differ only in their digits.
+pub spec fn is_in_long_series(files: [File], index: Int) -> Bool {
+  file = files.get(index) else return false
+  is_in_series(file, file.name.project, stem_of(file))
+    and files.count(other => is_in_series(other, file.name.project, stem_of(file))) >= 5
+}
+
 // Returns the files of each series, such as bid-01.odt and bid-02.odt: those in one project whose
 // paths differ only in their digits.
 fn numbered_series(files: [File]) -> List<List<Size>> {
+  claim every members in result {
+    if members.size >= 5 {
+      every index in members { is_in_long_series(files, index) }
+    }
+  }
+
   var series = Map<(Size, List<u8>), List<Size>>()
   for index, file in files {
+    invariant every key, members in series {
+      members.size <= files[..index].count(other => is_in_series(other, key.0, key.1))
+    }
+
+    invariant every key, members in series {
+      every member in members { member < index and is_in_series(files[member], key.0, key.1) }
+    }
+
     stem = file.name.path.bytes.filter(byte => not byte.is_digit())
     if stem.size < file.name.path.size {
       series.get_or_insert((file.name.project, stem), []).push(index)
@@ -56,6 +83,10 @@ fn is_steady(times: [Moment]) -> Bool {
 
 // Returns whether each file is part of a series that was saved too steadily for a person.
 pub fn find_timed(files: [File]) -> List<Bool> {
+  claim every index, is_timed in result {
+    if is_timed { is_in_long_series(files, index) }
+  }
+
   var is_timed = List.filled(files.size, false)
   for series in numbered_series(files) {
     in_order = series.sorted_by(index => files[index].facts.modified)

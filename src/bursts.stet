@@ -46,10 +46,27 @@ spec fn covers_runs(bursts: [Burst], sorted: [Moment], until: Int, threshold: Th
   }
 }
 
+spec fn is_in_run(sorted: [Moment], time: Moment, threshold: Threshold) -> Bool {
+  any from in 0..sorted.size {
+    starts_run(sorted, from, threshold)
+      and sorted[from] <= time <= sorted[from + threshold.files - 1]
+  }
+}
+
+// The bursts hold no moment that's outside every run.
+spec fn covers_only_runs(bursts: [Burst], sorted: [Moment], threshold: Threshold) -> Bool {
+  every burst in bursts {
+    every time: Moment {
+      if burst.first <= time <= burst.last { is_in_run(sorted, time, threshold) }
+    }
+  }
+}
+
 fn find(sorted: [Moment], threshold: Threshold) -> List<Burst> {
   proved require sorted.sorted((a, b) => a < b)
   claim are_apart(result)
   claim covers_runs(result, sorted, sorted.size, threshold)
+  claim covers_only_runs(result, sorted, threshold)
 
   var found = List<Burst>()
   for from in 0..sorted.size - threshold.files + 1 {
@@ -124,19 +141,49 @@ proof fn crowd_is_covered(
   }
 }
 
+// The window that starts with a run holds all of it.
+proof fn run_fills_window(sorted: [Moment], from: Int, threshold: Threshold) {
+  require sorted.sorted((a, b) => a < b), starts_run(sorted, from, threshold)
+  claim sorted.count(each => is_in_window(each, sorted[from], threshold)) >= threshold.files
+
+  until = from + threshold.files
+  prove every each in sorted[from..until] { is_in_window(each, sorted[from], threshold) }
+  prove sorted[from..until].count(each => is_in_window(each, sorted[from], threshold))
+    == threshold.files
+  prove sorted == sorted[..from] + sorted[from..until] + sorted[until..]
+}
+
+proof fn run_is_crowded(times: [Moment], sorted: [Moment], time: Moment, threshold: Threshold) {
+  require is_permutation(sorted, times), sorted.sorted((a, b) => a < b)
+  claim if is_in_run(sorted, time, threshold) { is_crowded(times, time, threshold) }
+
+  prove every from in 0..sorted.size {
+    if starts_run(sorted, from, threshold)
+        and sorted[from] <= time <= sorted[from + threshold.files - 1] {
+      is_crowded(times, time, threshold)
+    }
+  } by {
+    run_fills_window(sorted, from, threshold)
+    prove times.has(sorted[from])
+    prove is_in_window(time, sorted[from], threshold)
+    prove times.count(each => is_in_window(each, sorted[from], threshold)) >= threshold.files
+  }
+}
+
 // Returns the burst that each time is part of, if any.
 pub fn of_each(times: [Moment], threshold: Threshold) -> List<Burst?> {
   claim result.size == times.size
   claim every index, time in times {
-    if is_crowded(times, time, threshold) { result[index] is not none }
+    (result[index] is not none) == is_crowded(times, time, threshold)
   }
 
   sorted = times.sorted()
   found = find(sorted, threshold)
   prove every time in times {
-    if is_crowded(times, time, threshold) { covers(found, time, time) }
+    is_crowded(times, time, threshold) == covers(found, time, time)
   } by {
     crowd_is_covered(found, times, sorted, time, threshold)
+    run_is_crowded(times, sorted, time, threshold)
   }
 
   times.map(time => containing(found, time))

@@ -38,6 +38,33 @@ pub spec fn may_count(files: [File], index: Int, rules: Rules) -> Bool {
       or not bursts.is_crowded(files.map(file => file.facts.changed), facts.changed, rules.burst))
 }
 
+spec fn is_comparable(file: File) -> Bool {
+  file.facts.size != 0 and not automatic.is_automatic_name(file.name.path)
+}
+
+// Whether the file at `other` has the same size and date as the one at `index`, and was there
+// first.
+spec fn is_copy_of(files: [File], index: Int, other: Int) -> Bool {
+  if not (0 <= index < files.size and 0 <= other < files.size) { return false }
+  is_comparable(files[index])
+    and is_comparable(files[other])
+    and files[other].facts.size == files[index].facts.size
+    and files[other].facts.modified == files[index].facts.modified
+    and (files[other].facts.changed < files[index].facts.changed
+      or (files[other].facts.changed == files[index].facts.changed and other < index))
+}
+
+spec fn is_copy(files: [File], index: Int) -> Bool {
+  any other in 0..files.size { is_copy_of(files, index, other) }
+}
+
+// Whether nothing but a timer could speak against the file.
+spec fn looks_like_hers(files: [File], index: Int, rules: Rules) -> Bool {
+  may_count(files, index, rules)
+    and not automatic.is_automatic_name(files[index].name.path)
+    and not is_copy(files, index)
+}
+
 // Whether something happened to the file after its last save. A rename looks just like a copy that
 // kept its date, so alone this is only worth a remark.
 pub fn is_touched_since_save(facts: Facts, rules: Rules) -> Bool {
@@ -47,8 +74,31 @@ pub fn is_touched_since_save(facts: Facts, rules: Rules) -> Bool {
 // Files with the same size and the very same date are copies of the one that was there first. An
 // empty file's size says nothing, and an automatic backup is never the original.
 fn find_duplicates(files: [File]) -> List<Bool> {
+  claim result.size == files.size
+  claim every index in 0..files.size { result[index] == is_copy(files, index) }
+
   var originals = Map<(Moment, Int), Size>(), is_duplicate = List.filled(files.size, false)
   for index, file in files {
+    invariant is_duplicate.size == files.size
+    invariant every i in index..files.size { not is_duplicate[i] }
+    invariant every i in 0..index {
+      if is_duplicate[i] { is_copy(files, i) }
+    }
+
+    invariant every key, first in originals {
+      first < index
+        and is_comparable(files[first])
+        and key == (files[first].facts.modified, files[first].facts.size)
+        and every other in 0..index { not is_copy_of(files, first, other) }
+    }
+
+    invariant every i in 0..index {
+      if is_comparable(files[i]) {
+        originals.get((files[i].facts.modified, files[i].facts.size)) is some(first)
+          and (is_duplicate[i] or first == i)
+      }
+    }
+
     if file.facts.size == 0 or automatic.is_automatic_name(file.name.path) { continue }
     edit original = originals.get_or_insert((file.facts.modified, file.facts.size), index)
     if file.facts.changed < files[original].facts.changed {
@@ -84,6 +134,15 @@ pub fn verdicts(files: [File], rules: Rules) -> List<Reason?> {
   claim result.size == files.size
   claim every index, reason in result {
     if reason is none { may_count(files, index, rules) }
+  }
+
+  // Nor does a copy or an automatic name count. Every other file does, unless it's in a series.
+  claim every index, reason in result {
+    if reason is none {
+      looks_like_hers(files, index, rules)
+    } else {
+      not looks_like_hers(files, index, rules) or automatic.is_in_long_series(files, index)
+    }
   }
 
   written_in = bursts.of_each(files.map(file => file.facts.modified), rules.burst)
