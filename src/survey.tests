@@ -1,67 +1,57 @@
 // Compares the survey with a slow model, which asks of each minute in turn whose it is.
 import ./bursts
 import ./helpers { at, date, zone_of }
+import ./model { Event, Verdict }
 
-// Times are in seconds from 23:00 on the period's first day. They're few, so that they often meet.
-type Step = Int where 0 <= it <= 17
-type Nudge = Int where 0 <= it <= 3
-type Project = Int where 0 <= it <= 2
 type Pause = Int where 0 <= it <= 40
-
-data Time { step: Step, nudge: Nudge }
-
-fn Time.seconds(self) -> Int { @step * 450 + @nudge * 5 }
-
-// `arrived` is none for a file that hasn't been touched since it was saved.
-data Sample { project: Project, saved: Time, arrived: Time?, is_backup: Bool }
-
-fn Sample.changed(self) -> Int { (@arrived else @saved).seconds() }
 
 const now = 7200
 
-fn is_in_burst(time: Int, times: [Int]) -> Bool {
-  times.any(
-    start => start <= time <= start + 10 and times.count(each => start <= each <= start + 10) >= 3
-  )
-}
-
-fn is_work(sample: Sample, samples: [Sample], trusts_dates: Bool) -> Bool {
-  saved = sample.saved.seconds()
-  if sample.is_backup or saved > now { return false }
-  if is_in_burst(saved, samples.map(each => each.saved.seconds())) { return false }
-  if trusts_dates { return true }
-  saved <= sample.changed() + 60
-    and not is_in_burst(sample.changed(), samples.map(each => each.changed()))
-}
-
-// A minute goes to the next save, if that's near enough or follows another closely enough.
-fn owner(minute: Int, work: [Sample], gap: Int, lead: Int) -> Int? {
-  next =
-    try work.filter(each => each.saved.seconds() / 60 > minute).min_by(each => each.saved.seconds())
-  end = next.saved.seconds() / 60
-  is_bridged = work.any(each => end - gap <= each.saved.seconds() / 60 <= minute)
-  if is_bridged or end - minute <= lead { next.project } else { none }
-}
-
 fn moment(seconds: Int) -> Moment { at("2026-12-01 23:00:00") + 1s * seconds }
 
-fn file_of(sample: Sample, inode: Int) -> File {
-  File {
-    facts: evidence.Facts {
-      id: evidence.FileId { device: 0, inode },
-      size: 0,
-      modified: moment(sample.saved.seconds()),
-      changed: moment(sample.changed()),
-    },
-    name: evidence.Name {
-      project: sample.project,
-      path: if sample.is_backup { "a.bak" } else { "a" },
-    },
+fn name_of(name: model.Name, number: Int) -> evidence.Name {
+  path = match name.kind {
+    :plain => "a"
+    :backup => "a.bak"
+    :bid => "bid-{number}"
+    :scan => "{number}/scan"
   }
+
+  evidence.Name { project: name.project, path }
+}
+
+// Finds every file's first name before any second one. Files on two disks share inode numbers.
+fn evidence_of(files: [model.File]) -> evidence.Evidence {
+  var found = evidence.Evidence.new()
+  for round in 0..(files.map(file => file.names.size).max() else 0) {
+    for index, file in files {
+      name = file.names.get(round) else continue
+      facts = evidence.Facts {
+        id: evidence.FileId { device: index % 2, inode: index / 2 },
+        size: file.size,
+        modified: moment(file.saved),
+        changed: moment(file.changed),
+      }
+
+      found.add(name_of(name, index), facts)
+    }
+  }
+
+  found
+}
+
+table verdict_of(reason: Reason) -> Verdict {
+  :future         => :future
+  :dated_ahead    => :ahead
+  :written_in(_)  => :written
+  :arrived_in(_)  => :arrived
+  :automatic_name => :backup
+  :timed          => :timed
+  :duplicate      => :duplicate
 }
 
 test "every minute goes where the model says" (
-  samples: List<Sample>,
+  events: List<Event>,
   gap: Pause,
   lead: Pause,
   trusts_dates: Bool,
@@ -77,12 +67,18 @@ test "every minute goes where the model says" (
     },
   }
 
-  outcome = conduct(List.filled_by(samples.size, index => file_of(samples[index], index)), settings)
-  work = samples.filter(sample => is_work(sample, samples, trusts_dates))
+  files = model.files_after(events)
+  verdicts = List.filled_by(files.size, index => model.verdict(index, files, now, trusts_dates))
+  var work = List<model.File>()
+  for index, file in files {
+    if verdicts[index] is :work { work.push(file) }
+  }
+
+  outcome = conduct(evidence_of(files).files, settings)
   sittings = outcome.days.flat_map(day => day.sittings)
   var totals = [0, 0]
   for minute in -60..180 {
-    expected = owner(minute, work, gap, lead)
+    expected = model.owner(minute, work, gap, lead)
     absolute = moment(minute * 60).seconds() / 60
     holders = sittings.filter(sitting => sitting.start <= absolute < sitting.end)
     expect holders.size <= 1
@@ -94,10 +90,11 @@ test "every minute goes where the model says" (
     expect outcome.days.filter(each => each.date == day).sum(each => each.total) == totals[index]
   }
 
-  // No file goes unmentioned.
-  for index, sample in samples {
-    is_shown = sittings.any(sitting => sitting.files.has(index))
-    expect is_shown == is_work(sample, samples, trusts_dates)
-    expect is_shown != outcome.set_aside.any(each => each.file == index)
+  // No file goes unmentioned, and each that's set aside has the model's reason.
+  for index, verdict in verdicts {
+    expect sittings.any(sitting => sitting.files.has(index)) == (verdict is :work)
+    reasons =
+      outcome.set_aside.filter(each => each.file == index).map(each => verdict_of(each.reason))
+    expect reasons == [verdict].filter(each => each != :work)
   }
 }
