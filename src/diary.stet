@@ -108,8 +108,9 @@ pub fn days(
 
   var worked = List<Day>(), start = midnight(first, local)
   for number in first.day_number()..until.day_number() {
-    // A day that the zone's clocks skip is empty.
-    end = max(start, midnight(time.Date.from_day_number(number + 1), local))
+    if stretches.is_empty() or stretches[stretches.size - 1].end <= start { break }
+    end = midnight(time.Date.from_day_number(number + 1), local)
+    if end <= start { continue }  // The zone's clocks skipped this day.
     day = day_of(time.Date.from_day_number(number), start, end, stretches)
     if not day.sittings.is_empty() { worked.push(day) }
     start = end

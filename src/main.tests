@@ -78,7 +78,18 @@ test "the options choose the period, the pace and the zone" with scenarios {
     expect diary("acme --from 2027-01-15 --gap 45 --lead 0").contains("2027-01-15  total 0h45")
     expect diary("acme --from 2027-01-01 --to 2027-01-14").contains("No saves by hand")
     expect diary("acme --month 9999-12").contains("No saves by hand")
+    expect diary("acme --from 2027-01-01 --to 9999-12-31").contains("Whole period  total 0h20")
     expect diary("TZ=JST-9 acme --month 2027-01").contains("Sat 2027-01-16  total 0h20")
+  })
+}
+
+test "a day that the clocks skip isn't in the diary" with scenarios {
+  with_tool(() => {
+    save("acme/a", "2027-02-10 10:04:00")
+    text = diary("TZ=AAA10BBB-14,J41/0,J300 acme")
+    expect text.contains("Tue 2027-02-09  total 0h06")
+      and text.contains("Thu 2027-02-11  total 0h04")
+    expect not text.contains("2027-02-10")
   })
 }
 

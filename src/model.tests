@@ -45,7 +45,7 @@ fn Sample.file(self, delay: Int) -> File {
   File { names: [@name], saved, changed: @arrived?.seconds() else saved, size: @size }
 }
 
-pub fn files_after(events: [Event]) -> List<File> {
+fn files_after(events: [Event]) -> List<File> {
   var files = List<File>()
   for event in events {
     match event {
@@ -101,7 +101,7 @@ fn is_duplicate(index: Int, files: [File]) -> Bool {
   false
 }
 
-pub fn verdict(index: Int, files: [File], now: Int, trusts_dates: Bool) -> Verdict {
+fn verdict(index: Int, files: [File], now: Int, trusts_dates: Bool) -> Verdict {
   file = files[index]
   if file.saved > now { return :future }
   if is_in_burst(file.saved, files.map(each => each.saved)) { return :written }
@@ -115,9 +115,78 @@ pub fn verdict(index: Int, files: [File], now: Int, trusts_dates: Bool) -> Verdi
   if is_duplicate(index, files) { :duplicate } else { :work }
 }
 
+type QuarterHours = Int where -48 <= it <= 56
+type TenMinutes = Int where 0 <= it <= 12
+
+pub table Jump   | minutes: Int {
+  no_change      | 0
+  hour_forward   | 60
+  hour_back      | -60
+  half_hour_back | -30
+  day_skipped    | 1440
+}
+
+// A zone whose clocks show 23:00 on day 0 as the scene starts, and may change around midnight.
+pub data Clocks { offset: QuarterHours, jump: Jump, jumps_after: TenMinutes }
+
+// Returns what the clocks show, in minutes from the start of day 0.
+pub fn Clocks.shown(self, minute: Int) -> Int {
+  23 * 60 + minute + (if minute >= @jumps_after * 10 { @jump.minutes } else { 0 })
+}
+
+// Once a day has begun it goes on, even if the clocks are put back past midnight.
+pub fn Clocks.day_of(self, minute: Int) -> Int {
+  max(@shown(minute), @shown(min(minute, @jumps_after * 10 - 1))) / 1440
+}
+
+pub table Period | first: Int | last: Int {
+  all_days       | 0          | 2
+  first_day      | 0          | 0
+  later_days     | 1          | 2
+}
+
+type Pause = Int where 0 <= it <= 40
+
+// The survey runs at `stopped`, or else two hours into the scene.
+pub data Scene {
+  events: List<Event>,
+  clocks: Clocks,
+  period: Period,
+  stopped: Time?,
+  gap: Pause,
+  lead: Pause,
+  trusts_dates: Bool,
+}
+
+pub fn Scene.now(self) -> Int { @stopped?.seconds() else 7200 }
+
+pub fn Scene.files(self) -> List<File> { files_after(@events) }
+
+pub fn Scene.verdicts(self) -> List<Verdict> {
+  files = @files()
+  List.filled_by(files.size, index => verdict(index, files, @now(), @trusts_dates))
+}
+
+pub fn Scene.has_day(self, day: Int) -> Bool { @period.first <= day <= @period.last }
+
+pub data Credit { minute: Int, day: Int, file: Size, project: Int }
+
 // A minute goes to the next save, if that's near enough or follows another closely enough.
-pub fn owner(minute: Int, work: [File], gap: Int, lead: Int) -> Int? {
-  next = try work.filter(each => each.minute() > minute).min_by(each => each.saved)
-  is_bridged = work.any(each => next.minute() - gap <= each.minute() <= minute)
-  if is_bridged or next.minute() - minute <= lead { next.name().project } else { none }
+pub fn Scene.credits(self) -> List<Credit> {
+  files = @files()
+  verdicts = @verdicts()
+  work = List.filled_by(files.size, index => index).filter(index => verdicts[index] is :work)
+  var credits = List<Credit>()
+  for minute in -60..180 {
+    file = work.filter(each => files[each].minute() > minute).min_by(each => files[each].saved)
+      else continue
+    end = files[file].minute()
+    is_bridged = work.any(each => end - @gap <= files[each].minute() <= minute)
+    day = @clocks.day_of(minute)
+    if @has_day(day) and (is_bridged or end - minute <= @lead) {
+      credits.push(Credit { minute, day, file, project: files[file].name().project })
+    }
+  }
+
+  credits
 }

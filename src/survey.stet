@@ -13,6 +13,9 @@ pub fn Period.of_month(month: time.YearMonth) -> Period {
   Period { first: month.first_day(), last: month.last_day() }
 }
 
+// The day after the period. The calendar's last day, in the year 9999, has no end and is left out.
+fn Period.until(self) -> time.Date { @last.plus_days(1) else @last }
+
 pub data Settings { period: Period, local: zone.Zone, pace: Pace, rules: Rules }
 
 pub fn Settings.date_of(self, moment: Moment) -> time.Date { @local.to_local(moment).date }
@@ -72,12 +75,8 @@ pub fn conduct(files: [File], settings: Settings) -> Survey {
 
   verdicts = sift.verdicts(files, settings.rules)
   stretches = credit.stretches(saves_by_hand(files, verdicts), settings.pace)
-
-  // Days that haven't begun have no work.
-  last = min(settings.period.last, settings.date_of(settings.rules.now))
-  until = last.plus_days(1) else panic("today isn't the last day of the year 9999")
   Survey {
-    days: diary.days(stretches, settings.period.first, until, settings.local),
+    days: diary.days(stretches, settings.period.first, settings.period.until(), settings.local),
     set_aside: set_aside_in_period(files, verdicts, settings),
   }
 }
