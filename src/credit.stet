@@ -33,6 +33,10 @@ pub spec fn are_apart(stretches: [Stretch]) -> Bool {
   }
 }
 
+pub spec fn have_own_files(stretches: [Stretch]) -> Bool {
+  stretches.all_distinct(stretch => stretch.file)
+}
+
 // Returns where the work for a save at `minute` began, given the minute of the save before it.
 fn start_of_work(minute: Minute, previous: Minute?, pace: Pace) -> Minute {
   before = previous else return minute - pace.lead

@@ -27,6 +27,13 @@ pub type Day {
     (@entries.get(project) else 0) == minutes_on(@sittings, project)
   }
   claim every sitting in @sittings { @entries.has(sitting.project) }
+  // No file is behind a sitting twice, or behind two of them.
+  claim every sitting in @sittings { sitting.files.all_distinct(file => file) }
+  claim every j in 0..@sittings.size {
+    every i in 0..j {
+      every file in @sittings[i].files { not @sittings[j].files.has(file) }
+    }
+  }
 
 spec fn minutes_on(sittings: [Sitting], project: Int) -> Int {
   sittings.sum(sitting => if sitting.project == project { sitting.end - sitting.start } else { 0 })
@@ -48,6 +55,7 @@ pub spec fn has_earned(stretches: [Stretch], file: Int, project: Int) -> Bool {
 fn Day.add(edit self, stretch: Stretch) {
   proved require @start <= @end, @start <= stretch.end, stretch.start <= @end
   proved require every sitting in @sittings { sitting.end <= max(stretch.start, @start) }
+  proved require every sitting in @sittings { not sitting.files.has(stretch.file) }
   claim @start == old @start and @end == old @end
   claim every sitting in @sittings { sitting.end <= stretch.end }
   claim every stretches: [Stretch] {
@@ -72,7 +80,7 @@ fn Day.add(edit self, stretch: Stretch) {
 
 // A stretch that crosses midnight is in both days. An empty one goes with the minute before it.
 fn day_of(date: time.Date, start: Minute, end: Minute, stretches: [Stretch]) -> Day {
-  proved require start <= end, credit.are_apart(stretches)
+  proved require start <= end, credit.are_apart(stretches), credit.have_own_files(stretches)
   claim result.start == start and result.end == end
   claim are_backed(result.sittings, stretches)
 
@@ -102,7 +110,7 @@ pub fn days(
   until: time.Date,
   local: zone.Zone,
 ) -> List<Day> {
-  proved require credit.are_apart(stretches)
+  proved require credit.are_apart(stretches), credit.have_own_files(stretches)
   claim are_apart(result)
   claim every day in result { are_backed(day.sittings, stretches) }
 

@@ -35,6 +35,10 @@ pub fn Evidence.add(edit self, take name: Name, facts: Facts) {
     == old @files.size + Int(not (old @files).any(file => file.facts.id == facts.id))
   claim @files.any(file => file.facts.id == facts.id)
 
+  // A new name never changes a file's times, and a new file has the times that were read.
+  claim every i, file in old @files { @files[i].facts == file.facts }
+  claim every file in @files[old @files.size..] { file.facts == facts and file.name == name }
+
   if @positions.get(facts.id) is some(position) {
     edit file = @files[position]
     if is_automatic_name(file.name.path) and not is_automatic_name(name.path) {

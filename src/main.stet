@@ -88,7 +88,7 @@ fn main() -> u8 {
   }
 
   settings = Settings { period, local, pace: Pace { gap: options.gap, lead: options.lead }, rules }
-  outcome = survey.conduct(findings.evidence.files, settings)
+  outcome = survey.conduct(findings.evidence, settings)
   text = report.render(findings, settings, outcome, lists_all: options.all)
   io.with_stdout(add => add(text)) catch e {
     return io.report(exit_output_lost, "sittings: the output is incomplete: {e}")

@@ -3,7 +3,7 @@ import time
 import zone
 import ./credit { Pace, Save }
 import ./diary { Day }
-import ./evidence { File }
+import ./evidence { Evidence, File }
 import ./sift { Reason, Rules }
 
 // Local dates, including both ends.
@@ -28,6 +28,7 @@ pub data Survey { days: List<Day>, set_aside: List<SetAside> }
 // This keeps saves from outside the period, since a sitting can cross either end of it.
 fn saves_by_hand(files: [File], verdicts: [Reason?]) -> List<Save> {
   claim result.sorted((a, b) => a.at < b.at)
+  claim result.all_distinct(save => save.file)
   claim every save in result {
     save.file < files.size
       and verdicts.get(save.file) is some(none)
@@ -61,18 +62,34 @@ fn set_aside_in_period(files: [File], verdicts: [Reason?], settings: Settings) -
   listed
 }
 
-pub fn conduct(files: [File], settings: Settings) -> Survey {
+// Of all the files that a day's sittings list, no two are the same file on the disk.
+spec fn lists_each_file_once(day: Day, files: [File]) -> Bool {
+  every i, one in day.sittings {
+    every j, other in day.sittings {
+      every a, first in one.files {
+        every b, second in other.files {
+          (i == j and a == b) or files.get(first)?.facts.id != files.get(second)?.facts.id
+        }
+      }
+    }
+  }
+}
+
+pub fn conduct(found: Evidence, settings: Settings) -> Survey {
   claim diary.are_apart(result.days)
+  claim every day in result.days { lists_each_file_once(day, found.files) }
 
   // Every sitting rests on its own project's files, and none is in a burst or in the future.
   claim every day in result.days {
     every sitting in day.sittings {
       sitting.files.size > 0 and every file in sitting.files {
-        sift.may_count(files, file, settings.rules) and files[file].name.project == sitting.project
+        sift.may_count(found.files, file, settings.rules)
+          and found.files[file].name.project == sitting.project
       }
     }
   }
 
+  files = found.files
   verdicts = sift.verdicts(files, settings.rules)
   stretches = credit.stretches(saves_by_hand(files, verdicts), settings.pace)
   Survey {

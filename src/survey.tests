@@ -66,7 +66,7 @@ table verdict_of(reason: Reason) -> Verdict {
   :duplicate      => :duplicate
 }
 
-fn survey_of(scene: Scene) -> Survey { conduct(evidence_of(scene).files, settings_of(scene)) }
+fn survey_of(scene: Scene) -> Survey { conduct(evidence_of(scene), settings_of(scene)) }
 
 fn check_minutes(scene: Scene) {
   expected = scene.credits()
