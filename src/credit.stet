@@ -37,6 +37,26 @@ pub spec fn have_own_files(stretches: [Stretch]) -> Bool {
   stretches.all_distinct(stretch => stretch.file)
 }
 
+// Of two saves at the very same time, the first is the one whose file was found first.
+spec fn Save.is_before(self, other: Save) -> Bool {
+  @at < other.at or (@at == other.at and @file < other.file)
+}
+
+pub spec fn are_in_order(saves: [Save]) -> Bool {
+  every j in 0..saves.size {
+    every i in 0..j { saves[i].is_before(saves[j]) }
+  }
+}
+
+// A minute goes to the next save, if that's within the lead or follows another within the gap.
+pub spec fn earns(saves: [Save], save: Save, minute: Int, pace: Pace) -> Bool {
+  end = minute_of(save.at)
+  minute < end
+    and (every other in saves { minute_of(other.at) <= minute or not other.is_before(save) })
+    and (end - minute <= pace.lead
+      or any other in saves { end - pace.gap <= minute_of(other.at) <= minute })
+}
+
 // Returns where the work for a save at `minute` began, given the minute of the save before it.
 fn start_of_work(minute: Minute, previous: Minute?, pace: Pace) -> Minute {
   before = previous else return minute - pace.lead
@@ -45,7 +65,7 @@ fn start_of_work(minute: Minute, previous: Minute?, pace: Pace) -> Minute {
 
 // Returns a stretch for each save. All projects share one timeline, since she's one person.
 pub fn stretches(saves: [Save], pace: Pace) -> List<Stretch> {
-  proved require saves.sorted((a, b) => a.at < b.at)
+  proved require are_in_order(saves)
   claim are_apart(result)
   claim result.size == saves.size
   claim every i, stretch in result {
@@ -54,11 +74,22 @@ pub fn stretches(saves: [Save], pace: Pace) -> List<Stretch> {
       and stretch.file == saves[i].file
   }
 
+  claim every i, stretch in result {
+    every minute: Minute {
+      (stretch.start <= minute < stretch.end) == earns(saves, saves[i], minute, pace)
+    }
+  }
+
   // However long she was away, a save never earns more than she allowed.
   claim every stretch in result { stretch.end - stretch.start <= max(pace.gap, pace.lead) }
 
   var earned = List<Stretch>()
   for save in saves {
+    invariant every i, stretch in earned {
+      stretch.start
+        == start_of_work(stretch.end, if i == 0 { none } else { minute_of(saves[i - 1].at) }, pace)
+    }
+
     end = minute_of(save.at)
     start = start_of_work(end, earned.last()?.end, pace)
     earned.push(Stretch { start, end, project: save.project, file: save.file })

@@ -1,6 +1,11 @@
 // Returns the start and end of what saves at these minutes earn.
 fn spans(minutes: [Int], pace: Pace = Pace { gap: 30, lead: 10 }) -> List<(Int, Int)> {
-  var saves = minutes.map(minute => Save { at: moment_of(minute) + 59s, project: 0, file: 0 })
+  var saves = List.filled_by(minutes.size, file => Save {
+    at: moment_of(minutes[file]) + 59s,
+    project: 0,
+    file,
+  })
+
   saves.sort_by(save => save.at)
   stretches(saves, pace).map(stretch => (Int(stretch.start), Int(stretch.end)))
 }

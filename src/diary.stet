@@ -39,30 +39,48 @@ spec fn minutes_on(sittings: [Sitting], project: Int) -> Int {
   sittings.sum(sitting => if sitting.project == project { sitting.end - sitting.start } else { 0 })
 }
 
-// Every sitting has files behind it, and each of them earned a stretch for that project.
-pub spec fn are_backed(sittings: [Sitting], stretches: [Stretch]) -> Bool {
-  every sitting in sittings {
-    sitting.files.size > 0
-      and every file in sitting.files { has_earned(stretches, file, sitting.project) }
-  }
+// A stretch that crosses midnight is in both days. An empty one goes with the minute before it.
+spec fn reaches(stretch: Stretch, start: Int, end: Int) -> Bool {
+  start < stretch.end and (stretch.start < end or stretch.end <= end)
 }
 
-pub spec fn has_earned(stretches: [Stretch], file: Int, project: Int) -> Bool {
-  any stretch in stretches { stretch.file == file and stretch.project == project }
+// Whether the sitting has the stretch's file, and all of its minutes from `start` to `end`.
+spec fn holds(sitting: Sitting, stretch: Stretch, start: Int, end: Int) -> Bool {
+  reaches(stretch, start, end)
+    and sitting.project == stretch.project
+    and sitting.files.has(stretch.file)
+    and sitting.start <= max(stretch.start, start)
+    and min(stretch.end, end) <= sitting.end
+}
+
+// The sitting's end, and each of its files and minutes, comes from a stretch that it holds.
+spec fn is_backed(sitting: Sitting, stretches: [Stretch], start: Int, end: Int) -> Bool {
+  (any stretch in stretches {
+    sitting.end <= stretch.end and holds(sitting, stretch, start, end)
+  })
+    and (every file in sitting.files {
+      any stretch in stretches { stretch.file == file and holds(sitting, stretch, start, end) }
+    })
+    and every minute in sitting.start..sitting.end {
+      any stretch in stretches {
+        stretch.start <= minute < stretch.end and holds(sitting, stretch, start, end)
+      }
+    }
+}
+
+pub spec fn Day.is_backed_by(self, stretches: [Stretch]) -> Bool {
+  every sitting in @sittings { is_backed(sitting, stretches, @start, @end) }
 }
 
 // Adds the part of the stretch that's in this day.
 fn Day.add(edit self, stretch: Stretch) {
-  proved require @start <= @end, @start <= stretch.end, stretch.start <= @end
+  proved require @start <= @end, reaches(stretch, @start, @end)
   proved require every sitting in @sittings { sitting.end <= max(stretch.start, @start) }
   proved require every sitting in @sittings { not sitting.files.has(stretch.file) }
-  claim @start == old @start and @end == old @end
+  claim @date == old @date and @start == old @start and @end == old @end
   claim every sitting in @sittings { sitting.end <= stretch.end }
   claim every stretches: [Stretch] {
-    if are_backed(old @sittings, stretches)
-        and has_earned(stretches, stretch.file, stretch.project) {
-      are_backed(@sittings, stretches)
-    }
+    if (old self).is_backed_by(stretches) and stretches.has(stretch) { @is_backed_by(stretches) }
   }
 
   start = max(stretch.start, @start)
@@ -78,11 +96,10 @@ fn Day.add(edit self, stretch: Stretch) {
   @total += end - start
 }
 
-// A stretch that crosses midnight is in both days. An empty one goes with the minute before it.
 fn day_of(date: time.Date, start: Minute, end: Minute, stretches: [Stretch]) -> Day {
   proved require start <= end, credit.are_apart(stretches), credit.have_own_files(stretches)
-  claim result.start == start and result.end == end
-  claim are_backed(result.sittings, stretches)
+  claim result.date == date and result.start == start and result.end == end
+  claim result.is_backed_by(stretches)
 
   var day = Day { date, start, end }
   for stretch in stretches[stretches.partition_point(each => each.end <= start)..] {
@@ -97,9 +114,19 @@ fn midnight(date: time.Date, local: zone.Zone) -> Minute {
   credit.minute_of(local.start_of_day(date))
 }
 
+// Whether the day's date is from `first` up to `until`, and its minutes are between its midnights.
+pub spec fn Day.is_local_day(self, first: time.Date, until: time.Date, local: zone.Zone) -> Bool {
+  next = @date.plus_days(1) else return false
+  first.day_number() <= @date.day_number() < until.day_number()
+    and credit.minute_of(local.start_of_day(@date)) <= @start < @end
+    and @end == credit.minute_of(local.start_of_day(next))
+}
+
 pub spec fn are_apart(days: [Day]) -> Bool {
   every j in 0..days.size {
-    every i in 0..j { days[i].end <= days[j].start }
+    every i in 0..j {
+      days[i].end <= days[j].start and days[i].date.day_number() < days[j].date.day_number()
+    }
   }
 }
 
@@ -112,10 +139,18 @@ pub fn days(
 ) -> List<Day> {
   proved require credit.are_apart(stretches), credit.have_own_files(stretches)
   claim are_apart(result)
-  claim every day in result { are_backed(day.sittings, stretches) }
+  claim every day in result { day.is_backed_by(stretches) }
+  claim every day in result {
+    day.is_local_day(first, until, local) and day.sittings.size > 0
+  }
 
+  proof time.epoch_day_round_trip(first)
   var worked = List<Day>(), start = midnight(first, local)
   for number in first.day_number()..until.day_number() {
+    invariant midnight(time.Date.from_day_number(number), local) <= start
+    invariant every day in worked { day.date.day_number() < number and day.end <= start }
+
+    proof time.date_round_trip_from_day(number)
     if stretches.is_empty() or stretches[stretches.size - 1].end <= start { break }
     end = midnight(time.Date.from_day_number(number + 1), local)
     if end <= start { continue }  // The zone's clocks skipped this day.

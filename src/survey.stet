@@ -14,7 +14,13 @@ pub fn Period.of_month(month: time.YearMonth) -> Period {
 }
 
 // The day after the period. The calendar's last day, in the year 9999, has no end and is left out.
-fn Period.until(self) -> time.Date { @last.plus_days(1) else @last }
+fn Period.until(self) -> time.Date {
+  claim if @last.year < 9999 { result.day_number() == @last.day_number() + 1 }
+  claim result.day_number() <= @last.day_number() + 1
+
+  proof time.date_round_trip_from_day(@last.day_number() + 1)
+  @last.plus_days(1) else @last
+}
 
 pub data Settings { period: Period, local: zone.Zone, pace: Pace, rules: Rules }
 
@@ -27,16 +33,22 @@ pub data Survey { days: List<Day>, set_aside: List<SetAside> }
 
 // This keeps saves from outside the period, since a sitting can cross either end of it.
 fn saves_by_hand(files: [File], verdicts: [Reason?]) -> List<Save> {
-  claim result.sorted((a, b) => a.at < b.at)
+  claim credit.are_in_order(result)
   claim result.all_distinct(save => save.file)
   claim every save in result {
     save.file < files.size
       and verdicts.get(save.file) is some(none)
+      and save.at == files[save.file].facts.modified
       and save.project == files[save.file].name.project
   }
 
   var saves = List<Save>()
   for index, file in files {
+    invariant every save in saves { save.file < index }
+    invariant every j in 0..saves.size {
+      every i in 0..j { saves[i].file < saves[j].file }
+    }
+
     if verdicts[index] is none {
       saves.push(Save { at: file.facts.modified, project: file.name.project, file: index })
     }
@@ -75,8 +87,35 @@ spec fn lists_each_file_once(day: Day, files: [File]) -> Bool {
   }
 }
 
+// Each of the sitting's minutes was earned by one of its files. Each of those was saved during it,
+// or else earned its last minute before midnight.
+spec fn is_earned(sitting: diary.Sitting, day: Day, saves: [Save], pace: Pace) -> Bool {
+  (every minute in sitting.start..sitting.end {
+    any save in saves {
+      sitting.files.has(save.file) and credit.earns(saves, save, minute, pace)
+    }
+  })
+    and every file in sitting.files {
+      any save in saves {
+        save.file == file
+          and (sitting.start <= credit.minute_of(save.at) <= sitting.end
+            or (sitting.end == day.end and credit.earns(saves, save, day.end - 1, pace)))
+      }
+    }
+}
+
+// Whether the file was saved after this minute, and no longer after it than she allowed.
+spec fn is_saved_soon_after(file: File, minute: Int, pace: Pace) -> Bool {
+  0 < credit.minute_of(file.facts.modified) - minute <= max(pace.gap, pace.lead)
+}
+
 pub fn conduct(found: Evidence, settings: Settings) -> Survey {
   claim diary.are_apart(result.days)
+  claim every day in result.days {
+    day.is_local_day(settings.period.first, settings.period.until(), settings.local)
+      and day.sittings.size > 0
+  }
+
   claim every day in result.days { lists_each_file_once(day, found.files) }
 
   // Every sitting rests on its own project's files, and none is in a burst or in the future.
@@ -87,6 +126,24 @@ pub fn conduct(found: Evidence, settings: Settings) -> Survey {
           and found.files[file].name.project == sitting.project
       }
     }
+  }
+
+  // She never bills a minute that's still to come, or one that none of the files shown bears out.
+  claim every day in result.days {
+    every sitting in day.sittings {
+      sitting.end <= credit.minute_of(settings.rules.now)
+        and every minute in sitting.start..sitting.end {
+          any file in sitting.files {
+            file < found.files.size
+              and is_saved_soon_after(found.files[file], minute, settings.pace)
+          }
+        }
+    }
+  }
+
+  spec saves = saves_by_hand(found.files, sift.verdicts(found.files, settings.rules))
+  claim every day in result.days {
+    every sitting in day.sittings { is_earned(sitting, day, saves, settings.pace) }
   }
 
   files = found.files
