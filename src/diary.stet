@@ -21,6 +21,10 @@ pub type Day {
     every i in 0..j { @sittings[i].end <= @sittings[j].start }
   }
   claim every sitting in @sittings { @start <= sitting.start and sitting.end <= @end }
+  // Unbroken work on one project is one sitting.
+  claim every i in 1..@sittings.size {
+    @sittings[i - 1].end < @sittings[i].start or @sittings[i - 1].project != @sittings[i].project
+  }
   // The entries add up to the total, and each entry's sittings add up to the entry.
   claim @total == @entries.values().sum()
   claim every project: Size {
@@ -72,6 +76,10 @@ pub spec fn Day.is_backed_by(self, stretches: [Stretch]) -> Bool {
   every sitting in @sittings { is_backed(sitting, stretches, @start, @end) }
 }
 
+spec fn Day.has(self, stretch: Stretch) -> Bool {
+  any sitting in @sittings { holds(sitting, stretch, @start, @end) }
+}
+
 // Adds the part of the stretch that's in this day.
 fn Day.add(edit self, stretch: Stretch) {
   proved require @start <= @end, reaches(stretch, @start, @end)
@@ -79,6 +87,11 @@ fn Day.add(edit self, stretch: Stretch) {
   proved require every sitting in @sittings { not sitting.files.has(stretch.file) }
   claim @date == old @date and @start == old @start and @end == old @end
   claim every sitting in @sittings { sitting.end <= stretch.end }
+  claim @has(stretch)
+  claim every other: Stretch {
+    if (old self).has(other) { @has(other) }
+  }
+
   claim every stretches: [Stretch] {
     if (old self).is_backed_by(stretches) and stretches.has(stretch) { @is_backed_by(stretches) }
   }
@@ -100,6 +113,9 @@ fn day_of(date: time.Date, start: Minute, end: Minute, stretches: [Stretch]) -> 
   proved require start <= end, credit.are_apart(stretches), credit.have_own_files(stretches)
   claim result.date == date and result.start == start and result.end == end
   claim result.is_backed_by(stretches)
+  claim every stretch in stretches {
+    if reaches(stretch, start, end) { result.has(stretch) }
+  }
 
   var day = Day { date, start, end }
   for stretch in stretches[stretches.partition_point(each => each.end <= start)..] {
@@ -130,6 +146,31 @@ pub spec fn are_apart(days: [Day]) -> Bool {
   }
 }
 
+// Whether this is one of the stretch's minutes, or the one before a stretch that's empty.
+spec fn is_due(stretch: Stretch, minute: Int) -> Bool {
+  min(stretch.start, stretch.end - 1) <= minute < stretch.end
+}
+
+spec fn is_shown(days: [Day], stretch: Stretch, minute: Int) -> Bool {
+  any day in days { day.start <= minute < day.end and day.has(stretch) }
+}
+
+pub spec fn is_listed(days: [Day], file: Size) -> Bool {
+  any day in days {
+    any sitting in day.sittings { sitting.files.has(file) }
+  }
+}
+
+// Whether no part of any stretch is missing from `start` to `end`.
+pub spec fn show_all(days: [Day], stretches: [Stretch], start: Int, end: Int) -> Bool {
+  every stretch in stretches {
+    (if start < stretch.end <= end { is_listed(days, stretch.file) })
+      and every minute in start..end {
+        if is_due(stretch, minute) { is_shown(days, stretch, minute) }
+      }
+  }
+}
+
 // Returns the days that have work, from `first` up to, but not including, `until`.
 pub fn days(
   stretches: [Stretch],
@@ -139,14 +180,20 @@ pub fn days(
 ) -> List<Day> {
   proved require credit.are_apart(stretches), credit.have_own_files(stretches)
   claim are_apart(result)
+  claim if first.day_number() <= until.day_number() {
+    show_all(result, stretches, midnight(first, local), midnight(until, local))
+  }
+
   claim every day in result { day.is_backed_by(stretches) }
   claim every day in result {
     day.is_local_day(first, until, local) and day.sittings.size > 0
   }
 
   proof time.epoch_day_round_trip(first)
+  proof time.epoch_day_round_trip(until)
   var worked = List<Day>(), start = midnight(first, local)
   for number in first.day_number()..until.day_number() {
+    invariant show_all(worked, stretches, midnight(first, local), start)
     invariant midnight(time.Date.from_day_number(number), local) <= start
     invariant every day in worked { day.date.day_number() < number and day.end <= start }
 

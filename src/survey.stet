@@ -34,6 +34,12 @@ pub data Survey { days: List<Day>, set_aside: List<SetAside> }
 // This keeps saves from outside the period, since a sitting can cross either end of it.
 fn saves_by_hand(files: [File], verdicts: [Reason?]) -> List<Save> {
   claim credit.are_in_order(result)
+  claim every index in 0..files.size {
+    if verdicts.get(index) is some(none) {
+      any save in result { save.file == index }
+    }
+  }
+
   claim result.all_distinct(save => save.file)
   claim every save in result {
     save.file < files.size
@@ -58,8 +64,31 @@ fn saves_by_hand(files: [File], verdicts: [Reason?]) -> List<Save> {
   saves
 }
 
+// The list has only files that don't count, and all of those that are dated in the period or ahead.
+spec fn lists_set_aside(
+  listed: [SetAside],
+  files: [File],
+  verdicts: [Reason?],
+  settings: Settings,
+) -> Bool {
+  (every each in listed {
+    verdicts.get(each.file) is some(some(reason)) and reason == each.reason
+  })
+    and every index, file in files {
+      if verdicts.get(index) is some(some(_))
+          and (file.facts.modified > settings.rules.now
+            or settings.period.first
+              <= settings.date_of(file.facts.modified)
+              <= settings.period.last) {
+        any each in listed { each.file == index }
+      }
+    }
+}
+
 // A future date is listed whatever the period, since it hides when the file was really saved.
 fn set_aside_in_period(files: [File], verdicts: [Reason?], settings: Settings) -> List<SetAside> {
+  claim lists_set_aside(result, files, verdicts, settings)
+
   var listed = List<SetAside>()
   for index, file in files {
     reason = verdicts[index] else continue
@@ -109,6 +138,21 @@ spec fn is_saved_soon_after(file: File, minute: Int, pace: Pace) -> Bool {
   0 < credit.minute_of(file.facts.modified) - minute <= max(pace.gap, pace.lead)
 }
 
+spec fn Settings.has_minute(self, minute: Int) -> Bool {
+  @period.first.day_number() <= @period.last.day_number()
+    and credit.minute_of(@local.start_of_day(@period.first)) <= minute
+    and minute < credit.minute_of(@local.start_of_day(@period.until()))
+}
+
+// Whether the minute is in a sitting that lists the file.
+spec fn is_credited(days: [Day], minute: Int, file: Size) -> Bool {
+  any day in days {
+    any sitting in day.sittings {
+      sitting.start <= minute < sitting.end and sitting.files.has(file)
+    }
+  }
+}
+
 pub fn conduct(found: Evidence, settings: Settings) -> Survey {
   claim diary.are_apart(result.days)
   claim every day in result.days {
@@ -141,10 +185,28 @@ pub fn conduct(found: Evidence, settings: Settings) -> Survey {
     }
   }
 
-  spec saves = saves_by_hand(found.files, sift.verdicts(found.files, settings.rules))
+  spec reasons = sift.verdicts(found.files, settings.rules)
+  spec saves = saves_by_hand(found.files, reasons)
   claim every day in result.days {
     every sitting in day.sittings { is_earned(sitting, day, saves, settings.pace) }
   }
+
+  // No work in the period is left out, and a save is listed even if it earns nothing.
+  claim every save in saves {
+    every minute: credit.Minute {
+      if settings.has_minute(minute) and credit.earns(saves, save, minute, settings.pace) {
+        is_credited(result.days, minute, save.file)
+      }
+    }
+  }
+
+  claim every save in saves {
+    if settings.has_minute(credit.minute_of(save.at) - 1) {
+      diary.is_listed(result.days, save.file)
+    }
+  }
+
+  claim lists_set_aside(result.set_aside, found.files, reasons, settings)
 
   files = found.files
   verdicts = sift.verdicts(files, settings.rules)
