@@ -1,4 +1,6 @@
 // Words the survey for the person who has to fill in the timesheet.
+part report_terms
+
 import printf
 import ./bursts { Burst }
 import ./credit
@@ -20,26 +22,54 @@ const arrival_advice = """
   own, as after a restore or a move to a new disk, run this again with --trust-dates.
   """
 
+const no_work = "\nNo saves by hand were found in this period.\n"
 const examples_per_group = 3
 
-type Page { findings: read Findings, settings: read Settings, text: Text = "" }
-
 // Names come from the disk, so one mustn't be able to forge a line or control the terminal.
-fn Page.line(edit self, line: Str) { @text.add("{printf.replace_control_chars(line)}\n") }
+fn safe(line: Str) -> Text {
+  claim not result.bytes.has('\n')
 
-fn Page.file(self, index: Size) -> read File { @findings.evidence.files[index] }
+  printf.replace_control_chars(line)
+}
 
-fn Page.full_name(self, name: Name) -> Text { "{@findings.projects[name.project]}/{name.path}" }
+fn hours(minutes: Int) -> Text {
+  claim result.bytes == figure(minutes)
 
-fn Page.date_and_time(self, moment: Moment) -> Text { @settings.local.format("%F %R", moment) }
+  "{minutes / 60}h{(minutes % 60).zero_pad(2)}"
+}
 
-fn Page.clock(self, moment: Moment) -> Text { @settings.local.format("%R", moment) }
+// The names and clock times that stand beside the figures.
+type Labels { findings: read Findings, settings: read Settings }
 
-fn hours(minutes: Int) -> Text { "{minutes / 60}h{(minutes % 60).zero_pad(2)}" }
+fn Labels.file(self, index: Size) -> read File { @findings.evidence.files[index] }
 
-fn Page.add_save(edit self, day: Day, index: Size) {
+fn Labels.full_name(self, name: Name) -> Text { "{@findings.projects[name.project]}/{name.path}" }
+
+fn Labels.date_and_time(self, moment: Moment) -> Text { @settings.local.format("%F %R", moment) }
+
+fn Labels.clock(self, moment: Moment) -> Text { @settings.local.format("%R", moment) }
+
+fn Labels.time_in(self, day: Day, minute: credit.Minute) -> Text {
+  if minute == day.end { "24:00" } else { @clock(credit.moment_of(minute)) }
+}
+
+fn Labels.title(self) -> Text {
+  "Work diary, {@settings.period.first} to {@settings.period.last}"
+}
+
+fn Labels.day(self, day: Day) -> Text {
+  "{@settings.local.format("%a", credit.moment_of(day.start))} {day.date}"
+}
+
+fn Labels.project(self, project: Int) -> Text { safe(@findings.projects[project]) }
+
+fn Labels.sitting(self, day: Day, sitting: Sitting) -> Text {
+  "{@time_in(day, sitting.start)}-{@time_in(day, sitting.end)}"
+}
+
+fn Labels.save(self, day: Day, index: Size) -> Text {
   file = @file(index)
-  var line = "      {@clock(file.facts.modified)}  {file.name.path}"
+  var line = "{@clock(file.facts.modified)}  {file.name.path}"
   saved_on = @settings.date_of(file.facts.modified)
   if saved_on != day.date { line.add(" (saved on {saved_on})") }
   for name in file.other_names { line.add(" (also named {@full_name(name)})") }
@@ -47,50 +77,14 @@ fn Page.add_save(edit self, day: Day, index: Size) {
     line.add(" (perhaps moved or copied on {@settings.date_of(file.facts.changed)})")
   }
 
-  @line(line)
+  safe(line)
 }
 
-fn Page.add_sitting(edit self, day: Day, sitting: Sitting) {
-  start = @time_in(day, sitting.start)
-  @line("    {start}-{@time_in(day, sitting.end)}  {hours(sitting.minutes())}")
-  for index in sitting.files { @add_save(day, index) }
-}
-
-fn Page.time_in(self, day: Day, minute: credit.Minute) -> Text {
-  if minute == day.end { "24:00" } else { @clock(credit.moment_of(minute)) }
-}
-
-fn Page.add_day(edit self, day: Day) {
-  weekday = @settings.local.format("%a", credit.moment_of(day.start))
-  @heading("{weekday} {day.date}  total {hours(day.total)}")
-  for project, minutes in day.entries {
-    @line("  {@findings.projects[project]}  {hours(minutes)}")
-    for sitting in day.sittings {
-      if sitting.project == project { @add_sitting(day, sitting) }
-    }
-  }
-}
-
-fn Page.add_totals(edit self, days: [Day]) {
-  var totals = List.filled(@findings.projects.size, 0)
-  for day in days {
-    for project, minutes in day.entries { totals[project] += minutes }
-  }
-
-  @heading("Whole period  total {hours(days.sum(day => day.total))}")
-  for project, minutes in totals { @line("  {@findings.projects[project]}  {hours(minutes)}") }
-}
-
-fn Page.heading(edit self, line: Str) {
-  @text.add("\n")
-  @line(line)
-}
-
-fn Page.burst_time(self, burst: Burst) -> Text {
+fn Labels.burst_time(self, burst: Burst) -> Text {
   "within {(burst.last - burst.first).seconds() + 1} s, at {@date_and_time(burst.first)}"
 }
 
-fn Page.explanation(self, reason: Reason) -> Text {
+fn Labels.explanation(self, reason: Reason) -> Text {
   match reason {
     :future => "dated in the future"
     :written_in(burst) => "written in a machine burst {@burst_time(burst)}"
@@ -102,15 +96,114 @@ fn Page.explanation(self, reason: Reason) -> Text {
   }
 }
 
+type Page { labels: Labels, text: Text = "" }
+
+fn Page.line(edit self, line: Str) { @text.add("{safe(line)}\n") }
+
+fn Page.add_sitting(edit self, day: Day, sitting: Sitting) {
+  claim @text.bytes == old @text.bytes + sitting_lines(@labels, day, sitting)
+
+  @text.add("    {@labels.sitting(day, sitting)}  {hours(sitting.minutes())}\n")
+  for index in sitting.files { @text.add("      {@labels.save(day, index)}\n") }
+}
+
+fn Page.add_entry(edit self, day: Day, project: Size) {
+  proved require day.entries.has(project)
+  claim @text.bytes == old @text.bytes + entry_lines(@labels, day, project)
+
+  @text.add("  {@labels.project(project)}  {hours(day.entries[project])}\n")
+  spec start = @text.bytes
+  for at, sitting in day.sittings {
+    invariant @text.bytes
+      == start + day.sittings[..at]
+        .filter(each => each.project == project)
+        .flat_map(each => sitting_lines(@labels, day, each))
+
+    if sitting.project == project { @add_sitting(day, sitting) }
+  }
+}
+
+fn Page.add_day(edit self, day: Day) {
+  claim @text.bytes == old @text.bytes + day_lines(@labels, day)
+
+  proof total_is_sum_of_entries(day)
+  @text.add("\n{@labels.day(day)}  total {hours(day.total)}\n")
+  spec start = @text.bytes
+  projects = day.entries.keys()
+  for at, project in projects {
+    invariant @text.bytes
+      == start + projects[..at].flat_map(each => entry_lines(@labels, day, each))
+
+    @add_entry(day, project)
+  }
+}
+
+fn add_entries(edit totals: List<Int>, day: Day) {
+  claim totals.size == old totals.size and totals.sum() == (old totals).sum() + day.total
+  claim every project, minutes in totals {
+    minutes == (old totals)[project] + entry_minutes(day, project)
+  }
+
+  entries = day.entries.entry_list()
+  for at, entry in entries {
+    invariant totals.size == old totals.size
+    invariant totals.sum() == (old totals).sum() + entries[..at].sum(each => each.value)
+    invariant every project, minutes in totals {
+      minutes
+        == (old totals)[project]
+          + (if entries[..at].any(each => each.key == project) {
+            day.entries.get(project) else 0
+          } else {
+            0
+          })
+    }
+
+    totals[entry.key] += entry.value
+  }
+}
+
+fn project_totals(days: [Day], count: Size) -> List<Int> {
+  claim result.size == count
+  claim every project, minutes in result { minutes == project_minutes(days, project) }
+  claim result.sum() == days.sum(day => day.total)
+
+  var totals = List.filled(count, 0)
+  for at, day in days {
+    invariant totals.size == count and totals.sum() == days[..at].sum(each => each.total)
+    invariant every project, minutes in totals { minutes == project_minutes(days[..at], project) }
+
+    add_entries(edit totals, day)
+  }
+
+  totals
+}
+
+fn Page.add_totals(edit self, days: [Day]) {
+  claim @text.bytes == old @text.bytes + period_lines(@labels, days)
+  claim projects_add_up(days, @labels.findings.projects.size)
+
+  totals = project_totals(days, @labels.findings.projects.size)
+  prove every day in days { day.total == day_minutes(day) } by { total_is_sum_of_entries(day) }
+  @text.add("\nWhole period  total {hours(days.sum(day => day.total))}\n")
+  for project, minutes in totals {
+    @text.add("  {@labels.project(project)}  {hours(minutes)}\n")
+  }
+}
+
+fn Page.heading(edit self, line: Str) {
+  @text.add("\n")
+  @line(line)
+}
+
 fn Page.add_set_aside(edit self, set_aside: [survey.SetAside], lists_all: Bool) {
   if set_aside.is_empty() { return }
   @heading("Set aside, and not counted")
   for reason, group in set_aside.group_by(each => each.reason) {
-    @line("  {group.size.with_noun("file", "files")} {@explanation(reason)}")
+    @line("  {group.size.with_noun("file", "files")} {@labels.explanation(reason)}")
     shown = if lists_all { group.size } else { min(group.size, examples_per_group) }
     for each in group[..shown] {
-      file = @file(each.file)
-      @line("    {@date_and_time(file.facts.modified)}  {@full_name(file.name)}")
+      file = @labels.file(each.file)
+      @line("    {@labels.date_and_time(file.facts.modified)}  {@labels.full_name(file.name)}")
     }
 
     if shown < group.size {
@@ -122,20 +215,36 @@ fn Page.add_set_aside(edit self, set_aside: [survey.SetAside], lists_all: Bool) 
 }
 
 fn Page.add_unreadable(edit self) {
-  if @findings.unreadable.is_empty() { return }
+  if @labels.findings.unreadable.is_empty() { return }
   @heading("Incomplete, because these couldn't be read")
-  for failure in @findings.unreadable { @line("  {failure.unquoted()}") }
+  for failure in @labels.findings.unreadable { @line("  {failure.unquoted()}") }
+}
+
+fn diary_text(labels: Labels, days: [Day]) -> Text {
+  claim result.bytes == diary_lines(labels, days)
+  claim projects_add_up(days, labels.findings.projects.size)
+
+  var page = Page { labels, text: "{labels.title()}\n" }
+  if days.is_empty() { page.text.add(no_work) }
+  spec start = page.text.bytes
+  for at, day in days {
+    invariant page.text.bytes == start + days[..at].flat_map(each => day_lines(labels, each))
+
+    page.add_day(day)
+  }
+
+  page.add_totals(days)
+  take page.text
 }
 
 pub fn render(findings: Findings, settings: Settings, outcome: Survey, lists_all: Bool) -> Text {
+  claim diary_lines(Labels { findings, settings }, outcome.days).is_prefix_of(result.bytes)
+  claim projects_add_up(outcome.days, findings.projects.size)
   claim result.ends_with("\n{warning}\n")
 
-  var page = Page { findings, settings }
-  page.line("Work diary, {settings.period.first} to {settings.period.last}")
-  if outcome.days.is_empty() { page.heading("No saves by hand were found in this period.") }
-  for day in outcome.days { page.add_day(day) }
-  page.add_totals(outcome.days)
-  page.add_set_aside(outcome.set_aside, lists_all)
-  page.add_unreadable()
-  page.text + "\n{warning}\n"
+  labels = Labels { findings, settings }
+  var remarks = Page { labels }
+  remarks.add_set_aside(outcome.set_aside, lists_all)
+  remarks.add_unreadable()
+  diary_text(labels, outcome.days) + remarks.text + "\n{warning}\n"
 }
