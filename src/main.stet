@@ -73,6 +73,34 @@ fn Options.period(self, today: time.Date) -> Period {
 }
 
 fn main() -> u8 {
+  // The survey is of the files that were found, by her options, at a time read after the scan.
+  claim before survey.conduct(found, settings) {
+    (last scan.read_folders returned findings and identical(found, findings.evidence))
+      and (after scan.read_folders returned _ {
+        any Clock.now returned now { settings.rules.now == now }
+      })
+      and settings.rules.burst.window == 10s
+      and any cli.read<Options>(_, _, _, _, _) returned options {
+        settings.rules.burst.files == options.burst
+          and settings.rules.trusts_dates == options.trust_dates
+          and settings.pace.gap == options.gap
+          and settings.pace.lead == options.lead
+      }
+  }
+
+  // What's printed is the report of that survey, and nothing else.
+  claim before report.render(findings, settings, outcome, _) {
+    any survey.conduct(found, used) returned surveyed {
+      identical(found, findings.evidence)
+        and identical(used, settings)
+        and identical(surveyed, outcome)
+    }
+  }
+
+  claim every report.render returned text {
+    result == exit_output_lost or io.printed() == text.bytes
+  }
+
   options = cli.read<Options>("sittings") catch e { return cli.report(e) }
   local = zone.local(system.time_zone()) catch e { return io.report(exit_refused, "sittings: {e}") }
   period = options.period(local.to_local(Clock.now()).date) catch e { return cli.report(e) }

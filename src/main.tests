@@ -112,6 +112,27 @@ test "a burst is set aside, and doesn't join the sittings around it" with scenar
   })
 }
 
+test "by default, a burst is ten files within ten seconds, in any folders" with scenarios {
+  with_tool(() => {
+    for n in 0..8 { save("acme/{n}", "2027-02-01 09:25:0{n}") }
+    save("birch/.hidden", "2027-02-01 09:25:08")
+    save("birch/last", "2027-02-01 09:25:10.001")
+    expect diary("acme birch").contains("Whole period  total 0h10")
+    save("birch/last", "2027-02-01 09:25:10")
+    expect diary("acme birch").contains("Whole period  total 0h00")
+  })
+}
+
+test "by default, a pause of half an hour is within a sitting" with scenarios {
+  with_tool(() => {
+    save("acme/a", "2027-02-01 09:00:00")
+    save("acme/b", "2027-02-01 09:30:00")
+    save("acme/c", "2027-02-01 10:01:00")
+    expect diary("acme").contains("08:50-09:30  0h40")
+      and diary("acme").contains("09:51-10:01  0h10")
+  })
+}
+
 test "an archive's dates count only if she says that they're hers" with scenarios {
   with_tool(() => {
     for n in 0..10 { unpack("acme/rfp/{n}", "2027-02-01 1{n}:0{n * n % 7}:00") }
