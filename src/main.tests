@@ -93,6 +93,20 @@ test "a day that the clocks skip isn't in the diary" with scenarios {
   })
 }
 
+test "the weekday is the date's, even if midnight isn't on a whole minute" with scenarios {
+  with_tool(() => {
+    save("acme/a", "2027-02-01 09:00:00")
+    expect diary("TZ=MMT0:44:30 acme").contains("Mon 2027-02-01  total 0h10")
+  })
+}
+
+test "a sitting with no minutes at midnight ends the day before" with scenarios {
+  with_tool(() => {
+    save("acme/a", "2027-02-02 00:00:00")
+    expect diary("acme --lead 0").contains("2027-02-01  total 0h00\n  acme  0h00\n    24:00-24:00")
+  })
+}
+
 test "a burst is set aside, and doesn't join the sittings around it" with scenarios {
   with_tool(() => {
     save("acme/before", "2027-02-01 09:00:00")

@@ -16,10 +16,10 @@ pub type Kind = plain | backup | bid | scan
 
 pub data Name { project: Project, kind: Kind }
 
-table Rhythm | seconds: Int {
-  slow       | 450
-  quick      | 10
-  too_quick  | 9
+pub table Rhythm | seconds: Int {
+  slow           | 450
+  quick          | 10
+  too_quick      | 9
 }
 
 // `arrived` is none for a file that hasn't been touched since it was saved.

@@ -2,6 +2,7 @@
 part report_terms
 
 import printf
+import zone
 import ./bursts { Burst }
 import ./credit
 import ./diary { Day, Sitting }
@@ -57,9 +58,7 @@ fn Labels.title(self) -> Text {
   "Work diary, {@settings.period.first} to {@settings.period.last}"
 }
 
-fn Labels.day(self, day: Day) -> Text {
-  "{@settings.local.format("%a", credit.moment_of(day.start))} {day.date}"
-}
+fn Labels.day(self, day: Day) -> Text { "{zone.format("%a", day.date.start_of_day())} {day.date}" }
 
 fn Labels.project(self, project: Int) -> Text { safe(@findings.projects[project]) }
 

@@ -22,6 +22,15 @@ test "it finds the times of files at any depth" {
   expect findings.unreadable.is_empty()
 }
 
+test "a file's size, disk and inode are read with its times" {
+  create(["acme/a"])
+  facts = read_folders([operand("acme")]).evidence.files[0].facts
+  metadata = file_details.metadata_of(io.open("acme/a"))
+  expect facts.size == 4 and facts.changed == metadata.changed.moment()
+  expect facts.id == id_of(metadata)
+  expect facts.id != id_of(unix.Metadata { ..metadata, device: metadata.device + 1 })
+}
+
 test "hard links are one file, which goes to the folder that's named first" {
   create(["acme/a", "birch/b"])
   file_details.make_hard_link("acme/a", "birch/link")

@@ -2,6 +2,8 @@
 import ./bursts
 import ./helpers { at, date }
 import ./model { Scene, Verdict }
+import ./report
+import ./scan
 
 const days = [date("2026-12-01"), date("2026-12-02"), date("2026-12-03")]
 
@@ -115,9 +117,68 @@ fn check_files(scene: Scene) {
   }
 }
 
+fn clock(scene: Scene, minute: Int) -> Text {
+  shown = scene.clocks.shown(minute) % 1440
+  "{(shown / 60).zero_pad(2)}:{(shown % 60).zero_pad(2)}"
+}
+
+fn hours(minutes: Int) -> Text { "{minutes / 60}h{minutes % 60 / 10}{minutes % 10}" }
+
+// The printed diary has the model's figures, beside the right names and what the clocks showed.
+fn check_report(scene: Scene) {
+  names: List<Text> = ["acme", "birch", "cedar"]
+  outcome = survey_of(scene)
+  credits = scene.credits()
+  files = scene.files()
+  start = moment(scene, 0).seconds() / 60
+  var expected = List<Text>()
+  for worked in outcome.days {
+    day = scene.clocks.day_of(worked.start - start)
+    today = credits.filter(each => each.day == day)
+    expected.push("{["Tue", "Wed", "Thu"][day]} {days[day]}  total {hours(today.size)}")
+    for project, sittings in worked.sittings.group_by(sitting => sitting.project) {
+      expected.push("  {names[project]}  {hours(today.count(each => each.project == project))}")
+      for sitting in sittings {
+        (from, to) = (sitting.start - start, sitting.end - start)
+        times = [from, to].map(each => if scene.clocks.day_of(each) > day {
+          "24:00"
+        } else {
+          clock(scene, each)
+        })
+
+        expected.push("    {times.join("-")}  {hours(to - from)}")
+        for index in sitting.files {
+          expected.push(
+            "      {clock(scene, files[index].minute())}  {name_of(files[index].name(), index).path}"
+          )
+        }
+      }
+    }
+  }
+
+  if expected.is_empty() { expected.push("No saves by hand were found in this period.") }
+  expected.push("Whole period  total {hours(credits.size)}")
+  for project, name in names {
+    expected.push("  {name}  {hours(credits.count(each => each.project == project))}")
+  }
+
+  findings = scan.Findings { projects: names, evidence: evidence_of(scene), unreadable: [] }
+  text = report.render(findings, settings_of(scene), outcome, lists_all: false)
+  lines = text.lines().filter(line => not line.is_empty())
+  for number, line in expected { expect lines[number + 1].cut_text(" (").0 == line }
+}
+
+fn check(scene: Scene) {
+  check_minutes(scene)
+  check_files(scene)
+  check_report(scene)
+}
+
 test "every minute goes where the model says" (scene: Scene) { check_minutes(scene) }
 
 test "every file is shown where the model says" (scene: Scene) { check_files(scene) }
+
+test "the printed diary says what the model does" (scene: Scene) { check_report(scene) }
 
 // Generated scenes seldom have a save, a clock change and the survey itself all near midnight.
 test "a save is in the right day, wherever the clocks change" {
@@ -142,9 +203,38 @@ test "a save is in the right day, wherever the clocks change" {
           trusts_dates: false,
         }
 
-        check_minutes(scene)
-        check_files(scene)
+        check(scene)
       }
     }
+  }
+}
+
+// Nor do they often link and copy the files of one series, which can break it or make a burst of
+// it.
+test "a timer's series meets a hard link and a copy" {
+  first = model.Sample {
+    name: model.Name { project: 0, kind: each(model.Kind.bid, :backup) },
+    saved: model.Time { step: 6, nudge: 0 },
+    arrived: none,
+    size: 1,
+  }
+
+  other = model.Name { project: each(0, 1), kind: each(model.Kind.plain, :backup, :bid) }
+  for of in u8(0)..6 {
+    arrived = model.Time { step: 8, nudge: 1 }
+    check(Scene {
+      events: [
+        :series(first, 5, :slow, 2),
+        :duplicate(of, other, arrived),
+        :link(of, other),
+        :duplicate(2, other, arrived),
+      ],
+      clocks: model.Clocks { offset: 23, jump: :hour_back, jumps_after: 6 },
+      period: :all_days,
+      stopped: none,
+      gap: 30,
+      lead: 10,
+      trusts_dates: of % 2 == 0,
+    })
   }
 }
