@@ -195,6 +195,8 @@ fn Page.heading(edit self, line: Str) {
 }
 
 fn Page.add_set_aside(edit self, set_aside: [survey.SetAside], lists_all: Bool) {
+  claim (old @text.bytes).is_prefix_of(@text.bytes)
+
   if set_aside.is_empty() { return }
   @heading("Set aside, and not counted")
   for reason, group in set_aside.group_by(each => each.reason) {
@@ -214,6 +216,8 @@ fn Page.add_set_aside(edit self, set_aside: [survey.SetAside], lists_all: Bool) 
 }
 
 fn Page.add_unreadable(edit self) {
+  claim (old @text.bytes).is_prefix_of(@text.bytes)
+
   if @labels.findings.unreadable.is_empty() { return }
   @heading("Incomplete, because these couldn't be read")
   for failure in @labels.findings.unreadable { @line("  {failure.unquoted()}") }
@@ -242,8 +246,8 @@ pub fn render(findings: Findings, settings: Settings, outcome: Survey, lists_all
   claim result.ends_with("\n{warning}\n")
 
   labels = Labels { findings, settings }
-  var remarks = Page { labels }
-  remarks.add_set_aside(outcome.set_aside, lists_all)
-  remarks.add_unreadable()
-  diary_text(labels, outcome.days) + remarks.text + "\n{warning}\n"
+  var page = Page { labels, text: diary_text(labels, outcome.days) }
+  page.add_set_aside(outcome.set_aside, lists_all)
+  page.add_unreadable()
+  page.text + "\n{warning}\n"
 }
