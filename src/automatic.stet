@@ -117,6 +117,18 @@ test "autosaves, backups, locks and caches are known by name" {
   )
 }
 
+test "no pattern is lost from the lists" {
+  for folder in "__MACOSX __pycache__ $RECYCLE.BIN AutoRecovery autosaves node_modules".words() {
+    expect is_automatic_name("{folder}/bid.odt")
+  }
+
+  for extension in "asd autosave bak crdownload lck lock part swp tmp wbk xlk".words() {
+    expect is_automatic_name("bid.{extension}")
+  }
+
+  expect is_automatic_name("desktop.ini") and is_automatic_name("AutoRecovery save of bid.docx")
+}
+
 test "her own files aren't mistaken for them" {
   expect not is_automatic_name(
     each(

@@ -77,6 +77,8 @@ test "the options choose the period, the pace and the zone" with scenarios {
     expect diary("acme --month 2027-01").contains("Fri 2027-01-15  total 0h20")
     expect diary("acme --from 2027-01-15 --gap 45 --lead 0").contains("2027-01-15  total 0h45")
     expect diary("acme --from 2027-01-01 --to 2027-01-14").contains("No saves by hand")
+    expect diary("acme --from 2027-01-15 --to 2027-01-15").contains("2027-01-15  total 0h20")
+    expect diary("acme --from 2027-01-01").starts_with("Work diary, 2027-01-01 to 2027-03-01")
     expect diary("acme --month 9999-12").contains("No saves by hand")
     expect diary("acme --from 2027-01-01 --to 9999-12-31").contains("Whole period  total 0h20")
     expect diary("TZ=JST-9 acme --month 2027-01").contains("Sat 2027-01-16  total 0h20")
@@ -155,6 +157,7 @@ test "an archive's dates count only if she says that they're hers" with scenario
       .contains("10 files unpacked, copied or moved in a machine burst within 1 s, at 2027-03-01")
     expect diary("acme").ends_with("run this again with --trust-dates.")
     expect diary("acme --trust-dates").contains("2027-02-01  total 1h40")
+    expect not diary("acme --trust-dates").contains("perhaps moved")
   })
 }
 
@@ -189,6 +192,25 @@ test "automatic saves don't keep a sitting going" with scenarios {
   })
 }
 
+test "copies earn nothing for a second client, and are listed by date" with scenarios {
+  with_tool(() => {
+    save("birch/a", "2027-02-01 11:00:00")
+    save("birch/b", "2027-02-01 09:00:00")
+    unpack("cedar/a", "2027-02-01 11:00:00")
+    unpack("cedar/b", "2027-02-01 09:00:00")
+    expect diary("cedar birch").ends_with("""
+      Whole period  total 0h20
+        cedar  0h00
+        birch  0h20
+
+      Set aside, and not counted
+        2 files copied from another, with the same date and size
+          2027-02-01 09:00  cedar/b
+          2027-02-01 11:00  cedar/a
+      """)
+  })
+}
+
 test "many names for one file aren't a burst" with scenarios {
   with_tool(() => {
     save("acme/a", "2027-02-01 09:00:00")
@@ -204,6 +226,14 @@ test "a name can't forge a line or control the terminal" with scenarios {
   with_tool(() => {
     save("acme/a\nb\u{1b}", "2027-02-01 09:00:00")
     expect diary("acme").contains("09:00  a\u{fffd}b\u{fffd}\n")
+  })
+}
+
+test "nor can the name of a project, or of a file that's set aside" with scenarios {
+  with_tool(() => {
+    save("a\u{1b}/b\n.bak", "2027-02-01 09:00:00")
+    text = diary("a\u{1b}")
+    expect text.contains("\n  a\u{fffd}  0h00\n") and text.ends_with("a\u{fffd}/b\u{fffd}.bak")
   })
 }
 

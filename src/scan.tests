@@ -15,7 +15,7 @@ fn names(findings: Findings) -> List<Text> {
 test "it finds the times of files at any depth" {
   create(["acme/a", "acme/old/b", "birch/c", "other/d"])
   saved = system.FileTime.from_seconds(1_700_000_000)
-  file_details.set_times("acme/a", saved, saved)
+  file_details.set_times("acme/a", modified: saved, accessed: system.FileTime.from_seconds(5))
   findings = read_folders([operand("acme/"), operand("birch")])
   expect names(findings) == ["acme: a", "acme: old/b", "birch: c"]
   expect findings.evidence.files[0].facts.modified.seconds() == 1_700_000_000
@@ -43,6 +43,12 @@ test "a backup's name for a file doesn't hide her own" {
   create(["acme/.snapshot/a"])
   file_details.make_hard_link("acme/.snapshot/a", "acme/a")
   expect names(read_folders([operand("acme")])) == ["acme: a"]
+}
+
+test "a file that has only backups' names goes to the folder that's named first" {
+  create(["acme/a.bak", "birch/b"])
+  file_details.make_hard_link("acme/a.bak", "birch/a.tmp")
+  expect names(read_folders([operand("acme"), operand("birch")])) == ["acme: a.bak", "birch: b"]
 }
 
 test "symbolic links and pipes aren't evidence, but a link may name a project" {
