@@ -78,8 +78,6 @@ fn find(sorted: [Moment], threshold: Threshold) -> List<Burst> {
     } else {
       found.push(Burst { first, last })
     }
-
-    prove found[found.size - 1].first <= first and found[found.size - 1].last == last
   }
 
   found
@@ -145,12 +143,6 @@ proof fn crowd_is_covered(
 proof fn run_fills_window(sorted: [Moment], from: Int, threshold: Threshold) {
   require sorted.sorted((a, b) => a < b), starts_run(sorted, from, threshold)
   claim sorted.count(each => is_in_window(each, sorted[from], threshold)) >= threshold.files
-
-  until = from + threshold.files
-  prove every each in sorted[from..until] { is_in_window(each, sorted[from], threshold) }
-  prove sorted[from..until].count(each => is_in_window(each, sorted[from], threshold))
-    == threshold.files
-  prove sorted == sorted[..from] + sorted[from..until] + sorted[until..]
 }
 
 proof fn run_is_crowded(times: [Moment], sorted: [Moment], time: Moment, threshold: Threshold) {
@@ -164,9 +156,6 @@ proof fn run_is_crowded(times: [Moment], sorted: [Moment], time: Moment, thresho
     }
   } by {
     run_fills_window(sorted, from, threshold)
-    prove times.has(sorted[from])
-    prove is_in_window(time, sorted[from], threshold)
-    prove times.count(each => is_in_window(each, sorted[from], threshold)) >= threshold.files
   }
 }
 

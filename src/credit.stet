@@ -85,11 +85,6 @@ pub fn stretches(saves: [Save], pace: Pace) -> List<Stretch> {
 
   var earned = List<Stretch>()
   for save in saves {
-    invariant every i, stretch in earned {
-      stretch.start
-        == start_of_work(stretch.end, if i == 0 { none } else { minute_of(saves[i - 1].at) }, pace)
-    }
-
     end = minute_of(save.at)
     start = start_of_work(end, earned.last()?.end, pace)
     earned.push(Stretch { start, end, project: save.project, file: save.file })

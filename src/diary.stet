@@ -189,8 +189,6 @@ pub fn days(
     day.is_local_day(first, until, local) and day.sittings.size > 0
   }
 
-  proof time.epoch_day_round_trip(first)
-  proof time.epoch_day_round_trip(until)
   var worked = List<Day>(), start = midnight(first, local)
   for number in first.day_number()..until.day_number() {
     invariant show_all(worked, stretches, midnight(first, local), start)

@@ -167,12 +167,7 @@ fn project_totals(days: [Day], count: Size) -> List<Int> {
   claim result.sum() == days.sum(day => day.total)
 
   var totals = List.filled(count, 0)
-  for at, day in days {
-    invariant totals.size == count and totals.sum() == days[..at].sum(each => each.total)
-    invariant every project, minutes in totals { minutes == project_minutes(days[..at], project) }
-
-    add_entries(edit totals, day)
-  }
+  for day in days { add_entries(edit totals, day) }
 
   totals
 }

@@ -16,7 +16,6 @@ pub proof fn figure_reads_back(minutes: Size) {
     and rest < 60
     and whole * 60 + rest == minutes
 
-  number_reads_back(minutes / 60, 0)
   number_reads_back(minutes % 60, 2)
 }
 

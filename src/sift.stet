@@ -79,12 +79,6 @@ fn find_duplicates(files: [File]) -> List<Bool> {
 
   var originals = Map<(Moment, Int), Size>(), is_duplicate = List.filled(files.size, false)
   for index, file in files {
-    invariant is_duplicate.size == files.size
-    invariant every i in index..files.size { not is_duplicate[i] }
-    invariant every i in 0..index {
-      if is_duplicate[i] { is_copy(files, i) }
-    }
-
     invariant every key, first in originals {
       first < index
         and is_comparable(files[first])

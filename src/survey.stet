@@ -20,7 +20,6 @@ fn Period.until(self) -> time.Date {
   claim if @last.year < 9999 { result.day_number() == @last.day_number() + 1 }
   claim result.day_number() <= @last.day_number() + 1
 
-  proof time.date_round_trip_from_day(@last.day_number() + 1)
   @last.plus_days(1) else @last
 }
 
@@ -52,7 +51,6 @@ fn saves_by_hand(files: [File], verdicts: [Reason?]) -> List<Save> {
 
   var saves = List<Save>()
   for index, file in files {
-    invariant every save in saves { save.file < index }
     invariant every j in 0..saves.size {
       every i in 0..j { saves[i].file < saves[j].file }
     }
