@@ -9,6 +9,8 @@
   one project, and its name stands for the client.
 - **Whose is a file that's hard-linked into two projects?** Its times can't say. It goes to the
   folder that's named first, and the diary shows its other names.
+- **Should `--trust-dates` count a date that was set ahead, and has passed since?** It does, since it
+  holds no time of change against a file. A strict reading of rule 4 would set that date aside.
 
 ## Rules that must always hold
 1. No minute is credited to two projects.
@@ -25,16 +27,18 @@
 - A file that arrived with an old date outside any burst counts, since a rename looks the same. The
   diary marks it "perhaps moved or copied", as it does one that got a new hard link or mode.
 - A date is "set ahead" if it's over a minute later than the file's time of change. `--trust-dates`
-  turns that rule off too, but never counts a date that's still in the future.
+  turns that rule off too, but never counts a date that's still in the future. If such a file is
+  renamed, linked or given a new mode after its date has passed, nothing shows that it was set ahead.
 - Of files with the same size and date, the one that was there first is the original. Empty files
   are never taken for copies, and a backup is never the original.
 - A timer is five or more files in one project whose paths differ only in digits, with pauses of at
   least ten seconds that are within two seconds of each other.
 - A file is automatic if its name or a folder's below the project begins with a dot, or is among the
   patterns in src/automatic.stet, in upper or lower case. With hard links, one ordinary name is
-  enough to make it hers, and the first such name decides its project.
+  enough to make it hers, and the first such name decides its project and its series.
 - A save earns the whole minutes before the one that it's in. If two projects are saved in one
-  minute, the earlier save gets the time, and the other is listed with none.
+  minute, the earlier save gets the time, and the other is listed with none. In an exact tie, the
+  file that was found first gets it.
 - A sitting ends at a change of project and at local midnight. A save outside the period can earn
   minutes inside it.
 - A day begins at its first midnight, even if the clocks then go back past it. A day that the clocks

@@ -71,20 +71,50 @@ than `--gap`, it earns just `--lead`. These files earn nothing:
 NOTES.md has the details.
 
 ## What's proved
+These hold for any files that the scan finds, and any options, in a run that prints its diary.
+
+**Which files count**
+- No file behind a sitting is dated after now, or was written in a burst. Without `--trust-dates`,
+  none arrived in a burst, or has a date that's over a minute later than its time of change.
+- No copy counts, and nor does a file with an automatic name. Every other file does count, unless
+  it's in a numbered series of five or more. Which names are automatic, and which of those series
+  were saved on a timer, is only tested.
+- The evidence holds each file once, however many hard-linked names it has, and a file is behind a
+  day's sittings only once. A file here is a device and an inode, and reading those is only tested.
+
+**Which minutes they earn**
 - No minute is in two sittings, so none is credited to two projects or two days.
-- Each day's entries add up to its total, and each entry's sittings add up to the entry.
-- Every sitting has files of its own project behind it. None of them is dated after now, or was
-  written in a burst, or (without `--trust-dates`) arrived in one.
-- The evidence holds each file once, however many hard-linked names it has.
-- Every diary ends with the warning.
+- Every sitting lists files of its own project. Each was saved during it, or else earned the day's
+  last minute and was saved after midnight.
+- The sittings hold exactly the minutes that the saves earn in the period, by the rule above, each
+  with the file that earned it. None is after now, or longer before that file's save than `--gap`
+  or `--lead`, whichever is more. A save that earns nothing is still listed.
+- Each day is a date in the period, comes once and in order, and has only minutes that are between
+  its local midnights. The midnights are taken from Stet's zone library, to the minute.
+
+**What's printed**
+- A sitting's printed figure is its length, and it has a line for each of its files. An entry's
+  figure is the sum of its sittings', and a day's total is the sum of its entries.
+- A client's figure for the period is the sum of its entries. The period's total is the sum of the
+  days' totals, and also of the clients' figures.
+- A figure such as 1h05 reads back as its minutes.
+- The program prints that diary, and it ends with the warning.
 
 The compiler checks that the only file calls are those that list folders and read metadata or the
-time zone, and the runtime denies any write to a file.
+time zone.
+
+## What's checked as it runs
+- The runtime denies any write to a file.
+- An index or a sum that's out of range would stop the program. That none can be isn't proved.
 
 ## What's only tested
-- That your own saves do count, and just which minutes they earn, against a slow model.
-- Reading the times from the disk, and printing the diary's figures, including the period's totals.
-- Local midnights and clock changes.
-- Recognizing copies, automatic saves and dates that were set ahead. These are guesses from names
-  and times, and can be wrong either way.
+- Walking the folders and reading the times from the disk, and which name a hard-linked file goes by.
+- Choosing the period from the options, reading the zone, and the options' defaults.
+- Recognizing automatic names and timers. These, like the rules for bursts and copies, are guesses
+  from names and times, and can be wrong either way.
+- The names, dates and clock times that are printed beside the figures, and the printed lists of
+  what was set aside or couldn't be read.
 - That the kernel sees no file opened or changed.
+
+The survey and its printed diary are also compared with a slow model, src/model.tests. Its scenes mix
+bursts, hard links, copies and timed series, in zones whose clocks change around midnight.
