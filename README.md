@@ -71,7 +71,7 @@ than `--gap`, it earns just `--lead`. These files earn nothing:
 NOTES.md has the details.
 
 ## What's proved
-These hold for any files that the scan finds, and any options, in a run that prints its diary.
+These hold for any files that the scan finds, and any options, unless the program is stopped first.
 
 **Which files count**
 - No file behind a sitting is dated after now, or was written in a burst. Without `--trust-dates`,
@@ -98,7 +98,7 @@ These hold for any files that the scan finds, and any options, in a run that pri
 - A client's figure for the period is the sum of its entries. The period's total is the sum of the
   days' totals, and also of the clients' figures.
 - A figure such as 1h05 reads back as its minutes.
-- The program prints that diary, and it ends with the warning.
+- Once the folders are read, the program prints that diary, or exits with 3. It ends with the warning.
 
 The compiler checks that the only file calls are those that list folders and read metadata or the
 time zone.

@@ -89,6 +89,7 @@ fn main() -> u8 {
   }
 
   // What's printed is the report of that survey, and nothing else.
+  claim after scan.read_folders returned _ { report.render returned _ }
   claim before report.render(findings, settings, outcome, _) {
     any survey.conduct(found, used) returned surveyed {
       identical(found, findings.evidence)
