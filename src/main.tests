@@ -177,7 +177,7 @@ test "a date that was set ahead doesn't count once it has passed" with scenarios
         1 file dated in the future
           2027-03-01 12:00  acme/renewal.odt
       """)
-    expect diary("acme --from 2027-02-01 --trust-dates").contains("Whole period  total 0h10")
+    expect diary("acme --from 2027-02-01 --trust-dates") == diary("acme --from 2027-02-01")
   })
 }
 

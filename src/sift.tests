@@ -32,8 +32,7 @@ test "a future date isn't work, even when dates are trusted" {
 
 test "a date that was set ahead isn't work once it has passed" {
   files = [file(1060, changed: 1000), file(2061, changed: 2000)]
-  expect judged(files) == "work dated_ahead"
-  expect judged(files, trusts_dates: true) == "work work"
+  expect judged(files, each(false, true)) == "work dated_ahead"
 }
 
 test "an archive's old dates aren't work, but a later save of one of its files is" {
