@@ -105,11 +105,11 @@ fn verdict(index: Int, files: [File], now: Int, trusts_dates: Bool) -> Verdict {
   file = files[index]
   if file.saved > now { return :future }
   if is_in_burst(file.saved, files.map(each => each.saved)) { return :written }
-  if not trusts_dates {
-    if is_in_burst(file.changed, files.map(each => each.changed)) { return :arrived }
-    if file.saved > file.changed + 60 { return :ahead }
+  if not trusts_dates and is_in_burst(file.changed, files.map(each => each.changed)) {
+    return :arrived
   }
 
+  if file.saved > file.changed + 60 { return :ahead }
   if file.names.all(name => name.kind == :backup) { return :backup }
   if is_timed(index, files) { return :timed }
   if is_duplicate(index, files) { :duplicate } else { :work }

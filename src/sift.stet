@@ -32,7 +32,7 @@ pub spec fn may_count(files: [File], index: Int, rules: Rules) -> Bool {
   if index < 0 or index >= files.size { return false }
   facts = files[index].facts
   facts.modified <= rules.now
-    and (rules.trusts_dates or not was_set_ahead(facts))
+    and not was_set_ahead(facts)
     and not bursts.is_crowded(files.map(file => file.facts.modified), facts.modified, rules.burst)
     and (rules.trusts_dates
       or not bursts.is_crowded(files.map(file => file.facts.changed), facts.changed, rules.burst))
