@@ -9,8 +9,6 @@
   one project, and its name stands for the client.
 - **Whose is a file that's hard-linked into two projects?** Its times can't say. It goes to the
   folder that's named first, and the diary shows its other names.
-- **Should `--trust-dates` count a date that was set ahead, and has passed since?** It does, since it
-  holds no time of change against a file. A strict reading of rule 4 would set that date aside.
 
 ## Rules that must always hold
 1. No minute is credited to two projects.
@@ -26,9 +24,9 @@
   within seconds of one is lost with it.
 - A file that arrived with an old date outside any burst counts, since a rename looks the same. The
   diary marks it "perhaps moved or copied", as it does one that got a new hard link or mode.
-- A date is "set ahead" if it's over a minute later than the file's time of change. `--trust-dates`
-  turns that rule off too, but never counts a date that's still in the future. If such a file is
-  renamed, linked or given a new mode after its date has passed, nothing shows that it was set ahead.
+- A date is "set ahead" if it's over a minute later than the file's time of change. It never
+  counts, even with `--trust-dates`. If such a file is renamed, linked or given a new mode after its
+  date has passed, nothing shows that it was set ahead.
 - Of files with the same size and date, the one that was there first is the original. Empty files
   are never taken for copies, and a backup is never the original.
 - A timer is five or more files in one project whose paths differ only in digits, with pauses of at

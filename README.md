@@ -74,8 +74,8 @@ NOTES.md has the details.
 These hold for any files that the scan finds, and any options, unless the program is stopped first.
 
 **Which files count**
-- No file behind a sitting is dated after now, or was written in a burst. Without `--trust-dates`,
-  none arrived in a burst, or has a date that's over a minute later than its time of change.
+- No file behind a sitting is dated after now, has a date that's over a minute later than its time
+  of change, or was written in a burst. Without `--trust-dates`, none arrived in a burst.
 - No copy counts, and nor does a file with an automatic name. Every other file does count, unless
   it's in a numbered series of five or more. Which names are automatic, and which of those series
   were saved on a timer, is only tested.

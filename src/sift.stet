@@ -9,7 +9,7 @@ const clock_slack = 1m
 pub data Rules {
   now: Moment,
   burst: Threshold,
-  // Don't hold a file's time of change against it. A restore or a move to a new disk resets those.
+  // Don't hold a late time of change against a file. A restore or a move to a new disk leaves one.
   trusts_dates: Bool = false,
 }
 
@@ -112,11 +112,8 @@ data Signs { written_in: Burst?, arrived_in: Burst?, is_timed: Bool, is_duplicat
 fn verdict(file: File, signs: Signs, rules: Rules) -> Reason? {
   if file.facts.modified > rules.now { return :future }
   if signs.written_in is some(burst) { return :written_in(burst) }
-  if not rules.trusts_dates {
-    if signs.arrived_in is some(burst) { return :arrived_in(burst) }
-    if file.facts.modified - file.facts.changed > clock_slack { return :dated_ahead }
-  }
-
+  if not rules.trusts_dates and signs.arrived_in is some(burst) { return :arrived_in(burst) }
+  if file.facts.modified - file.facts.changed > clock_slack { return :dated_ahead }
   if automatic.is_automatic_name(file.name.path) { return :automatic_name }
   if signs.is_timed { return :timed }
   if signs.is_duplicate { :duplicate } else { none }
