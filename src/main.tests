@@ -192,6 +192,33 @@ test "automatic saves don't keep a sitting going" with scenarios {
   })
 }
 
+test "copying a folder doesn't turn its automatic saves into work" with scenarios {
+  with_tool(() => {
+    for n in 1..=5 { save("acme/v1/bid-{n}.odt", "2027-02-01 09:{n}0:00") }
+    for n in 1..=5 { unpack("acme/v2/bid-{n}.odt", "2027-02-01 09:{n}0:00") }
+    expect diary("acme").contains("Whole period  total 0h00")
+  })
+}
+
+test "two documents that are left open don't hide each other's timers" with scenarios {
+  with_tool(() => {
+    for n in 1..=5 {
+      save("acme/volume1-{n}.odt", "2027-02-01 09:{n}0:00")
+      save("acme/volume2-{n}.odt", "2027-02-01 09:{n}1:13")
+    }
+
+    expect diary("acme").contains("Whole period  total 0h00")
+  })
+}
+
+test "her own save among a timer's earns only its own minutes" with scenarios {
+  with_tool(() => {
+    for n in 1..=5 { save("acme/bid-{n}.odt", "2027-02-01 09:{n}0:00") }
+    save("acme/bid-2027.odt", "2027-02-01 09:33:20")
+    expect diary("acme").contains("  acme  0h10\n    09:23-09:33  0h10\n")
+  })
+}
+
 test "copies earn nothing for a second client, and are listed by date" with scenarios {
   with_tool(() => {
     save("birch/a", "2027-02-01 11:00:00")
