@@ -71,23 +71,28 @@ fn is_in_burst(time: Int, times: [Int]) -> Bool {
   )
 }
 
+// Counts the ticks, up to `limit`, that follow `time` in one direction, which is 1 or -1. Each is
+// from `pause` to two seconds more after the last.
+fn ticks(times: [Int], time: Int, pause: Int, direction: Int, limit: Int = 4) -> Int {
+  if limit == 0 { return 0 }
+  distances = times.map(each => (each - time) * direction)
+  distances
+      .filter(far => pause <= far <= pause + 2 and distances.count(near => 0 < near < far) <= 10)
+      .map(far => 1 + ticks(times, time + far * direction, pause, direction, limit - 1))
+      .max()
+    else 0
+}
+
 fn is_timed(index: Int, files: [File]) -> Bool {
   name = files[index].name()
   if name.kind is :plain | :backup { return false }
 
-  series = List
-    .filled_by(files.size, each => each)
-    .filter(each => files[each].name() == name)
-    .sorted_by(each => files[each].saved)
-  for from in 0..series.size - 4 {
-    run = series[from..from + 5]
-    pauses = List.filled_by(4, n => files[run[n + 1]].saved - files[run[n]].saved).sorted()
-    if run.any(each => each == index) and pauses[0] >= 10 and pauses[3] - pauses[0] <= 2 {
-      return true
-    }
-  }
-
-  false
+  time = files[index].saved
+  times = Set.of(files.filter(each => each.name() == name).map(each => each.saved)).keys()
+  times.any(other => [0, 1, 2].any(late => {
+    pause = (other - time).abs() - late
+    pause >= 10 and ticks(times, time, pause, -1) + ticks(times, time, pause, 1) >= 4
+  }))
 }
 
 fn is_duplicate(index: Int, files: [File]) -> Bool {

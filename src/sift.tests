@@ -75,6 +75,38 @@ test "five numbered files at a steady pace were saved by a timer" {
   expect judged(series([0, 600, 1200, 1800, 2403])) == "work work work work work"
 }
 
+type Pause = Int where 10 <= it <= 900
+type Jitter = Int where 0 <= it <= 2
+
+// Each of `others` is a save at so many 256ths of the way through the timer's run.
+test "a timer never counts, whatever else is in its series" (
+  pause: Pause,
+  first_jitters: [Jitter; 4],
+  more_jitters: List<Jitter>,
+  others: List<u8>,
+  copies: List<u8>,
+) {
+  var ticks: List<Int> = [0]
+  for index, jitter in first_jitters[..] + more_jitters {
+    ticks.push(ticks[index] + pause + jitter)
+  }
+
+  saved = ticks + others.first_items(10).map(part => ticks[ticks.size - 1] * part / 256)
+  files = series(saved + copies.map(of => saved[of % saved.size]))
+  expect automatic.find_timed(files)[..ticks.size].all(is_timed => is_timed)
+}
+
+test "a timer shows through ten other dates in one pause, but not eleven" {
+  ticks: List<Int> = [0, 600, 1200, 1800, 2400]
+  expect automatic.find_timed(series(ticks + List.filled_by(10, n => 700 + n)))[0]
+  expect not automatic.find_timed(series(ticks + List.filled_by(11, n => 700 + n))).has(true)
+}
+
+test "a long series that's too slow for a burst and too quick for a person is timed" {
+  pause = each(1..10)
+  expect not automatic.find_timed(series(List.filled_by(50, n => n * pause))).has(false)
+}
+
 test "a steady pace alone isn't a timer" {
   files = List.filled_by(5, n => file(n * 600, path: "{"a".repeat(n + 1)}1.odt"))
   expect judged(files) == "work work work work work"
