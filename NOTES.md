@@ -30,7 +30,9 @@
 - Of files with the same size and date, the one that was there first is the original. Empty files
   are never taken for copies, and a backup is never the original.
 - A timer is five or more files in one project whose paths differ only in digits, with pauses of at
-  least ten seconds that are within two seconds of each other.
+  least ten seconds that are within two seconds of each other. Up to ten other dates of that series
+  may fall in each pause. So if she saves into one series every minute or two for hours, a few of
+  those files can look timed by chance.
 - A file is automatic if its name or a folder's below the project begins with a dot, or is among the
   patterns in src/automatic.stet, in upper or lower case. With hard links, one ordinary name is
   enough to make it hers, and the first such name decides its project and its series.

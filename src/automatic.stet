@@ -20,6 +20,9 @@ const timer_run = 5
 const timer_jitter = 2s
 const shortest_timer = 10s  // Shorter pauses would look steady by chance.
 
+// Other saves in the series may fall in a timer's pause. This limit keeps the search linear.
+const most_dates_between = 10
+
 // Whether this path, below a project's folder, is an autosave, a backup, a lock or a cache.
 pub fn is_automatic_name(path: Str) -> Bool {
   lower = path.lower_ascii()
@@ -76,25 +79,51 @@ fn numbered_series(files: [File]) -> List<List<Size>> {
   series.values()
 }
 
-fn is_steady(times: [Moment]) -> Bool {
-  pauses = List.filled_by(times.size - 1, index => times[index + 1] - times[index])
-  pauses.all(one => one >= shortest_timer and pauses.all(other => one - other <= timer_jitter))
+// Some saves that may be a timer's: how many, and the range that the next pause has to be in.
+data Run { size: Int = 1, shortest: Duration = shortest_timer, longest: Duration = forever }
+
+fn Run.after(self, pause: Duration) -> Run {
+  Run {
+    size: @size + 1,
+    shortest: max(@shortest, pause - timer_jitter),
+    longest: min(@longest, pause + timer_jitter),
+  }
+}
+
+// Returns whether the run that has reached `dates[last]` goes on to be a timer's. If so, it marks
+// that date and the later ones in every such run.
+fn follow(run: Run, dates: [Moment], last: Size, edit is_tick: [Bool]) -> Bool {
+  var is_timer = run.size == timer_run
+  if not is_timer {
+    for next in last + 1..min(last + 2 + most_dates_between, dates.size) {
+      pause = dates[next] - dates[last]
+      if pause > run.longest { break }
+      if pause >= run.shortest and follow(run.after(pause), dates, next, edit is_tick) {
+        is_timer = true
+      }
+    }
+  }
+
+  if is_timer { is_tick[last] = true }
+  is_timer
 }
 
 // Returns whether each file is part of a series that was saved too steadily for a person.
 pub fn find_timed(files: [File]) -> List<Bool> {
+  claim result.size == files.size
   claim every index, is_timed in result {
     if is_timed { is_in_long_series(files, index) }
   }
 
   var is_timed = List.filled(files.size, false)
   for series in numbered_series(files) {
-    in_order = series.sorted_by(index => files[index].facts.modified)
-    times = in_order.map(index => files[index].facts.modified)
-    for from in 0..times.size - timer_run + 1 {
-      if is_steady(times[from..from + timer_run]) {
-        for index in in_order[from..from + timer_run] { is_timed[index] = true }
-      }
+    if series.size < timer_run { continue }
+    var dates = series.map(index => files[index].facts.modified).sorted()
+    dates.dedup()  // A copy that kept its date isn't another save.
+    var is_tick = List.filled(dates.size, false)
+    for first in 0..dates.size { _ = follow(Run {}, dates, first, edit is_tick) }
+    for index in series {
+      is_timed[index] = is_tick[dates.partition_point(date => date < files[index].facts.modified)]
     }
   }
 
