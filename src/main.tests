@@ -95,6 +95,22 @@ test "a day that the clocks skip isn't in the diary" with scenarios {
   })
 }
 
+test "the hour that the clocks repeat isn't shown for two clients" with scenarios {
+  with_tool(() => {
+    save("acme/a", "2026-10-25 00:30:00")
+    save("birch/b", "2026-10-25 01:30:00")
+    expect diary("TZ=CET-1CEST,M3.5.0,M10.5.0/3 acme birch --month 2026-10").contains("""
+      Sun 2026-10-25  total 0h20
+        acme  0h10
+          02:20-02:30  0h10
+            02:30  a
+        birch  0h10
+          02:20 (repeated)-02:30 (repeated)  0h10
+            02:30 (repeated)  b
+      """)
+  })
+}
+
 test "the weekday is the date's, even if midnight isn't on a whole minute" with scenarios {
   with_tool(() => {
     save("acme/a", "2027-02-01 09:00:00")
