@@ -139,6 +139,10 @@ pub fn Clocks.shown(self, minute: Int) -> Int {
   23 * 60 + minute + (if minute >= @jumps_after * 10 { @jump.minutes } else { 0 })
 }
 
+pub fn Clocks.is_repeated(self, minute: Int) -> Bool {
+  0 <= minute - @jumps_after * 10 < -@jump.minutes
+}
+
 // Once a day has begun it goes on, even if the clocks are put back past midnight.
 pub fn Clocks.day_of(self, minute: Int) -> Int {
   max(@shown(minute), @shown(min(minute, @jumps_after * 10 - 1))) / 1440

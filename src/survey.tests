@@ -6,6 +6,7 @@ import ./report
 import ./scan
 
 const days = [date("2026-12-01"), date("2026-12-02"), date("2026-12-03")]
+const names: List<Text> = ["acme", "birch", "cedar"]
 
 fn moment(scene: Scene, seconds: Int) -> Moment {
   at("2026-12-01 23:00:00") - 15m * scene.clocks.offset + 1s * seconds
@@ -70,6 +71,11 @@ table verdict_of(reason: Reason) -> Verdict {
 
 fn survey_of(scene: Scene) -> Survey { conduct(evidence_of(scene), settings_of(scene)) }
 
+fn report_of(scene: Scene) -> Text {
+  findings = scan.Findings { projects: names, evidence: evidence_of(scene), unreadable: [] }
+  report.render(findings, settings_of(scene), survey_of(scene), lists_all: false)
+}
+
 fn check_minutes(scene: Scene) {
   expected = scene.credits()
   start = moment(scene, 0).seconds() / 60
@@ -119,14 +125,18 @@ fn check_files(scene: Scene) {
 
 fn clock(scene: Scene, minute: Int) -> Text {
   shown = scene.clocks.shown(minute) % 1440
-  "{(shown / 60).zero_pad(2)}:{(shown % 60).zero_pad(2)}"
+  mark = if scene.clocks.is_repeated(minute) { " (repeated)" } else { "" }
+  "{(shown / 60).zero_pad(2)}:{(shown % 60).zero_pad(2)}{mark}"
 }
 
 fn hours(minutes: Int) -> Text { "{minutes / 60}h{minutes % 60 / 10}{minutes % 10}" }
 
+fn without_remarks(line: Str) -> Str {
+  line.cut_text(" (saved on").0.cut_text(" (also named").0.cut_text(" (perhaps moved").0
+}
+
 // The printed diary has the model's figures, beside the right names and what the clocks showed.
 fn check_report(scene: Scene) {
-  names: List<Text> = ["acme", "birch", "cedar"]
   outcome = survey_of(scene)
   credits = scene.credits()
   files = scene.files()
@@ -162,10 +172,8 @@ fn check_report(scene: Scene) {
     expected.push("  {name}  {hours(credits.count(each => each.project == project))}")
   }
 
-  findings = scan.Findings { projects: names, evidence: evidence_of(scene), unreadable: [] }
-  text = report.render(findings, settings_of(scene), outcome, lists_all: false)
-  lines = text.lines().filter(line => not line.is_empty())
-  for number, line in expected { expect lines[number + 1].cut_text(" (").0 == line }
+  lines = report_of(scene).lines().filter(line => not line.is_empty())
+  for number, line in expected { expect without_remarks(lines[number + 1]) == line }
 }
 
 fn check(scene: Scene) {
@@ -179,6 +187,37 @@ test "every minute goes where the model says" (scene: Scene) { check_minutes(sce
 test "every file is shown where the model says" (scene: Scene) { check_files(scene) }
 
 test "the printed diary says what the model does" (scene: Scene) { check_report(scene) }
+
+// She changes clients at every save, so each is a sitting. The pauses divide every clock change.
+test "no two of a day's sittings are printed with the same start" (clocks: model.Clocks) {
+  events = List.filled_by(17, step => model.Event.save(model.Sample {
+    name: model.Name { project: step % 3, kind: :plain },
+    saved: model.Time { step, nudge: 0 },
+    arrived: none,
+    size: 1,
+  }))
+
+  scene = Scene {
+    events,
+    clocks,
+    period: :all_days,
+    stopped: none,
+    gap: 30,
+    lead: 10,
+    trusts_dates: false,
+  }
+
+  var sittings = 0
+  for day in report_of(scene).split_text("\n\n") {
+    starts = day.lines()
+      .filter(line => line.starts_with("    ") and line[4] != ' ')
+      .map(line => line.cut('-').0)
+    expect starts.all(start => starts.count(each => each == start) == 1)
+    sittings += starts.size
+  }
+
+  expect sittings >= events.size
+}
 
 // Generated scenes seldom have a save, a clock change and the survey itself all near midnight.
 test "a save is in the right day, wherever the clocks change" {
