@@ -42,7 +42,7 @@
 - A sitting ends at a change of project and at local midnight. A save outside the period can earn
   minutes inside it.
 - A day begins at its first midnight, even if the clocks then go back past it. A day that the clocks
-  skip isn't shown.
+  skip isn't shown, and a time that they show twice is marked "(repeated)" the second time.
 - A save that earns nothing is shown with the minute before it, so one at 00:00 is in the day before.
 - Set-aside files are listed if their date is in the period, or in the future.
 - Only regular files are evidence. A symbolic link is followed only if the command line names it.

@@ -46,9 +46,20 @@ fn Labels.file(self, index: Size) -> read File { @findings.evidence.files[index]
 
 fn Labels.full_name(self, name: Name) -> Text { "{@findings.projects[name.project]}/{name.path}" }
 
-fn Labels.date_and_time(self, moment: Moment) -> Text { @settings.local.format("%F %R", moment) }
+fn Labels.date_and_time(self, moment: Moment) -> Text {
+  "{@settings.date_of(moment)} {@clock(moment)}"
+}
 
-fn Labels.clock(self, moment: Moment) -> Text { @settings.local.format("%R", moment) }
+// When the clocks go back they show some times twice, and those mustn't read as the same minute.
+fn Labels.clock(self, moment: Moment) -> Text {
+  local = @settings.local
+  var shown = local.format("%R", moment)
+  if local.to_moment(local.to_local(moment)) is :ambiguous(_, again) and again <= moment {
+    shown.add(" (repeated)")
+  }
+
+  shown
+}
 
 fn Labels.time_in(self, day: Day, minute: credit.Minute) -> Text {
   if minute == day.end { "24:00" } else { @clock(credit.moment_of(minute)) }
