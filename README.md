@@ -79,7 +79,7 @@ These hold for any files that the scan finds, and any options, unless the progra
 - No copy counts, and nor does a file with an automatic name. Every other file does count, unless
   it's in a numbered series of five or more. Which names are automatic, and which of those series
   were saved on a timer, is only tested.
-- The evidence holds each file once, however many hard-linked names it has, and a file is behind a
+- The evidence holds each file once, with all of its hard-linked names, and a file is behind a
   day's sittings only once. A file here is a device and an inode, and reading those is only tested.
 
 **Which minutes they earn**

@@ -37,7 +37,18 @@ pub fn Evidence.add(edit self, take name: Name, facts: Facts) {
 
   // A new name never changes a file's times, and a new file has the times that were read.
   claim every i, file in old @files { @files[i].facts == file.facts }
-  claim every file in @files[old @files.size..] { file.facts == facts and file.name == name }
+  claim every file in @files[old @files.size..] { file == File { facts, name } }
+
+  // No other file is touched. This one gains the name, and loses none.
+  claim every i, was in old @files {
+    file = @files[i]
+    if was.facts.id != facts.id {
+      file == was
+    } else {
+      (file.name == was.name and file.other_names == was.other_names + [name])
+        or (file.name == name and file.other_names == was.other_names + [was.name])
+    }
+  }
 
   if @positions.get(facts.id) is some(position) {
     edit file = @files[position]
