@@ -73,6 +73,10 @@ NOTES.md has the details.
 ## What's proved
 These hold for any files that the scan finds, and any options, unless the program is stopped first.
 
+**What's surveyed**
+- The scan is given every folder that you name. The period is the one that the options choose, or
+  else the month before today's.
+
 **Which files count**
 - No file behind a sitting is dated after now, has a date that's over a minute later than its time
   of change, or was written in a burst. Without `--trust-dates`, none arrived in a burst.
@@ -99,6 +103,7 @@ These hold for any files that the scan finds, and any options, unless the progra
   days' totals, and also of the clients' figures.
 - A figure such as 1h05 reads back as its minutes.
 - Once the folders are read, the program prints that diary, or exits with 3. It ends with the warning.
+  It never exits with 0 if the scan has reported something that it couldn't read.
 
 The compiler checks that the only file calls are those that list folders and read metadata or the
 time zone.
@@ -109,7 +114,8 @@ time zone.
 
 ## What's only tested
 - Walking the folders and reading the times from the disk, and which name a hard-linked file goes by.
-- Choosing the period from the options, reading the zone, and the options' defaults.
+- Reading today's date and the zone, the options' defaults, and that a right command gets as far as
+  the scan.
 - Recognizing automatic names and timers. These, like the rules for bursts and copies, are guesses
   from names and times, and can be wrong either way.
 - The names, dates and clock times that are printed beside the figures, and the printed lists of

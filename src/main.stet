@@ -60,6 +60,22 @@ const exit_refused: u8 = 2
 const exit_output_lost: u8 = 3
 
 fn Options.period(self, today: time.Date) -> Period {
+  claim fails == (@from is some(first) and (@to else today) < first)
+  claim if succeeds {
+    if @from is some(first) {
+      result.first == first and result.last == (@to else today)
+    } else {
+      month = result.first.year_month()
+      result.first == month.first_day()
+        and result.last == month.last_day()
+        and (if @month is some(chosen) {
+          month == chosen
+        } else {
+          month.months_until(today.year_month()) == 1
+        })
+    }
+  }
+
   if @from is some(first) {
     last = @to else today
     if last < first {
@@ -73,6 +89,14 @@ fn Options.period(self, today: time.Date) -> Period {
 }
 
 fn main() -> u8 {
+  // Every folder that she names is scanned, in her order.
+  claim before scan.read_folders(operands) {
+    any cli.read<Options>(_, _, _, _, _) returned options {
+      operands.size == options.folders.size
+        and every i, operand in operands { identical(operand.path, options.folders[i].path()) }
+    }
+  }
+
   // The survey is of the files that were found, by her options, at a time read after the scan.
   claim before survey.conduct(found, settings) {
     (last scan.read_folders returned findings and identical(found, findings.evidence))
@@ -80,26 +104,37 @@ fn main() -> u8 {
         any Clock.now returned now { settings.rules.now == now }
       })
       and settings.rules.burst.window == 10s
+      and (any zone.local returned local { identical(settings.local, local) })
       and any cli.read<Options>(_, _, _, _, _) returned options {
         settings.rules.burst.files == options.burst
           and settings.rules.trusts_dates == options.trust_dates
           and settings.pace.gap == options.gap
           and settings.pace.lead == options.lead
+          and any Options.period(given, _) returned period {
+            identical(given, options) and settings.period == period
+          }
       }
   }
 
   // What's printed is the report of that survey, and nothing else.
   claim after scan.read_folders returned _ { report.render returned _ }
   claim before report.render(findings, settings, outcome, _) {
-    any survey.conduct(found, used) returned surveyed {
-      identical(found, findings.evidence)
-        and identical(used, settings)
-        and identical(surveyed, outcome)
-    }
+    (last scan.read_folders returned scanned and identical(scanned, findings))
+      and any survey.conduct(found, used) returned surveyed {
+        identical(found, findings.evidence)
+          and identical(used, settings)
+          and identical(surveyed, outcome)
+      }
   }
 
   claim every report.render returned text {
     result == exit_output_lost or io.printed() == text.bytes
+  }
+
+  // A diary that's missing something never passes for a whole one.
+  claim every scan.read_folders returned findings {
+    (result == 3 and io.with_stdout never returned _)
+      or result == (if findings.unreadable.is_empty() { 0 } else { 1 })
   }
 
   options = cli.read<Options>("sittings") catch e { return cli.report(e) }

@@ -18,7 +18,7 @@ pub fn Period.of_month(month: time.YearMonth) -> Period {
 // The day after the period. The calendar's last day, in the year 9999, has no end and is left out.
 fn Period.until(self) -> time.Date {
   claim if @last.year < 9999 { result.day_number() == @last.day_number() + 1 }
-  claim result.day_number() <= @last.day_number() + 1
+  claim @last.day_number() <= result.day_number() <= @last.day_number() + 1
 
   @last.plus_days(1) else @last
 }
