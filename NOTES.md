@@ -4,11 +4,27 @@
 - **Is a folder that was restored or moved to a new disk still her work?** Its file times look just
   like those of an archive that a client sent: old dates, on files that all arrived at once. SPEC.md
   says that a burst never counts, so both are set aside. The diary says so, and `--trust-dates`
-  counts them.
+  counts them. The same goes for ten of her files that she moves or hard-links at once.
+- **Should a file count if it has an old date, and arrived outside any burst?** It does, marked
+  "perhaps moved or copied", since her own file looks the same once it's renamed. So a client's
+  archive of nine files can earn 1h30, and a file that she renames out of a larger one earns 0h10.
+  So does one whose date was set ahead, if she renames it after that date. Setting all of these
+  aside would also lose every file of her own that she has renamed.
+- **Is a burst drawn widely enough?** Nine files that are copied at once with new dates earn 0h10.
+  So does a large last file that finishes over ten seconds after the rest, and a slow, uneven
+  download counts throughout. A wider rule would lose more of her saves. `--burst` lowers the number.
+- **Should copies make a burst of the save that they came from?** They do, so a save with nine
+  copies that kept its date, as in daily backups inside a project, is set aside even with
+  `--trust-dates`. Counting them as one could hide a real burst of equal files.
+- **Which of two copies is the original?** It's taken to be the one with the earlier time of change.
+  So if she copies a file to another client with its date, and then renames the original, the other
+  client gets the time. The alternative is to count neither.
 - **Is a client the same as a project?** SPEC.md uses both words. Each folder on the command line is
   one project, and its name stands for the client.
 - **Whose is a file that's hard-linked into two projects?** Its times can't say. It goes to the
   folder that's named first, and the diary shows its other names.
+- **Does "without changing anything" cover a folder's access time?** Listing a folder may update it,
+  as `ls` does. No file's times change. Avoiding it takes O_NOATIME, and so code outside Stet.
 
 ## Rules that must always hold
 1. No minute is credited to two projects.
@@ -27,8 +43,8 @@
 - A date is "set ahead" if it's over a minute later than the file's time of change. It never
   counts, even with `--trust-dates`. If such a file is renamed, linked or given a new mode after its
   date has passed, nothing shows that it was set ahead.
-- Of files with the same size and date, the one that was there first is the original. Empty files
-  are never taken for copies, and a backup is never the original.
+- Files with the same size and date are copies. Empty files are never taken for copies, and a backup
+  is never the original.
 - A timer is five or more files in one project whose paths differ only in digits, with pauses of at
   least ten seconds that are within two seconds of each other. Up to ten other dates of that series
   may fall in each pause. So if she saves into one series every minute or two for hours, a few of
@@ -49,5 +65,6 @@
   Disks that are mounted inside a folder are read.
 - A named folder inside another keeps its own files, and one that's named twice counts once. Folders
   with the same name are separate projects, shown as they were typed.
-- Listing a folder may update that folder's access time, as `ls` does. No file's times change.
+- In a zone whose offset has seconds, as some had until 1972, a day is cut at the whole minute of
+  UTC before its midnight.
 - `--gap` and `--lead` are from 0 to 1,440 minutes, and `--burst` is at least 2.

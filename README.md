@@ -23,8 +23,9 @@ folder for each client:
 | `--all` | Lists every file that's set aside |
 
 Times are local, and `TZ` chooses another zone. It exits with 0 for a whole diary, 1 if something
-inside a folder couldn't be read, 2 for a wrong option or folder, and 3 if the output was lost. A
-million files take about two seconds and 300 MB, once the system has their times cached.
+inside a folder couldn't be read, 2 for a wrong option or folder, 3 if the output was lost, and 141
+if its reader went away, as with `| head`. A million files take about three seconds and 300 MB, once
+the system has their times cached.
 
 To try it, make up some files. `touch` backdates them as a restore would, hence `--trust-dates`.
 
@@ -79,7 +80,9 @@ These hold for any files that the scan finds, and any options, unless the progra
 
 **Which files count**
 - No file behind a sitting is dated after now, has a date that's over a minute later than its time
-  of change, or was written in a burst. Without `--trust-dates`, none arrived in a burst.
+  of change, or is dated in a burst. Without `--trust-dates`, none has its time of change in one.
+  A burst here is `--burst` such times within ten seconds, as the disk has them now. So a file that
+  a machine left can still count, if it came in a smaller batch or has been renamed since.
 - No copy counts, and nor does a file with an automatic name. Every other file does count, unless
   it's in a numbered series of five or more. Which names are automatic, and which of those series
   were saved on a timer, is only tested.

@@ -42,8 +42,7 @@ spec fn is_comparable(file: File) -> Bool {
   file.facts.size != 0 and not automatic.is_automatic_name(file.name.path)
 }
 
-// Whether the file at `other` has the same size and date as the one at `index`, and was there
-// first.
+// Whether the file at `other` has the same size and date as the one at `index`, and changed first.
 spec fn is_copy_of(files: [File], index: Int, other: Int) -> Bool {
   if not (0 <= index < files.size and 0 <= other < files.size) { return false }
   is_comparable(files[index])
@@ -71,7 +70,7 @@ pub fn is_touched_since_save(facts: Facts, rules: Rules) -> Bool {
   not rules.trusts_dates and facts.changed - facts.modified > clock_slack
 }
 
-// Files with the same size and the very same date are copies of the one that was there first. An
+// Files with the same size and the very same date are copies of the one that changed first. An
 // empty file's size says nothing, and an automatic backup is never the original.
 fn find_duplicates(files: [File]) -> List<Bool> {
   claim result.size == files.size
