@@ -5,19 +5,22 @@ import ./helpers { at }
 
 fn with_tool(scene: fn()) { scenarios.run(main, autostart: false, scene) }
 
-// Writes a file at that time, as an editor would, and then puts the clock back.
-fn save(path: Path, when: Str) {
-  shift = at(when) - Clock.now()
-  scenarios.move_clock(shift)
-  unpack(path, when)
-  scenarios.move_clock(-shift)
-}
+// Writes a file at that time, as an editor would.
+fn save(path: Path, when: Str) { place(path, "{path}", when, when) }
 
 // Writes a file now, with the date that an archive gives it.
-fn unpack(path: Path, when: Str) {
-  write_file("{path}", "{path}")
+fn unpack(path: Path, when: Str, contents: Str? = none) {
+  write_file("{path}", contents else "{path}")
   saved = system.FileTime.of(at(when))
   main_host().run_function(() => file_details.set_times(path, saved, saved))
+}
+
+// Writes a file with this date at the time `changed`, and then puts the clock back.
+fn place(path: Path, contents: Str, dated: Str, changed: Str) {
+  shift = at(changed) - Clock.now()
+  scenarios.move_clock(shift)
+  unpack(path, dated, contents)
+  scenarios.move_clock(-shift)
 }
 
 // Returns what a successful run prints before the warning, which has to be there.
@@ -174,6 +177,104 @@ test "an archive's dates count only if she says that they're hers" with scenario
     expect diary("acme").ends_with("run this again with --trust-dates.")
     expect diary("acme --trust-dates").contains("2027-02-01  total 1h40")
     expect not diary("acme --trust-dates").contains("perhaps moved")
+  })
+}
+
+const arrival = "2026-12-20 15:00:00"
+
+fn december(arguments: Str) -> Text { diary("--month 2026-12 {arguments}") }
+
+test "a client's small archive isn't her work, whatever --burst is" with scenarios {
+  with_tool(() => {
+    for day in 1..=9 {
+      place("Acme/{"a".repeat(day)}.pdf", "x".repeat(day), "2026-12-0{day} 03:1{day}:00", arrival)
+    }
+
+    expect december("Acme").ends_with("""
+      Whole period  total 0h00
+        Acme  0h00
+
+      Set aside, and not counted
+        9 files unpacked, copied or moved in a machine burst within 1 s, at 2026-12-20 15:00
+          2026-12-01 03:11  Acme/a.pdf
+          2026-12-02 03:12  Acme/aa.pdf
+          2026-12-03 03:13  Acme/aaa.pdf
+          and 6 more, which --all lists
+
+      Files that arrive together with old dates usually hold someone else's work. If these are your
+      own, as after a restore or a move to a new disk, run this again with --trust-dates.
+      """)
+    expect december("Acme --burst 200") == december("Acme")
+    expect december("Acme --trust-dates").ends_with("Whole period  total 1h30\n  Acme  1h30")
+  })
+}
+
+fn unpack_two_files() {
+  place("Acme/a.pdf", "a", "2026-12-01 09:10:00", arrival)
+  place("Acme/b.pdf", "bb", "2026-12-02 09:10:00", arrival)
+}
+
+test "three old dates arrive together within two seconds, in any folders" with scenarios {
+  with_tool(() => {
+    place("Acme/a.pdf", "a", "2026-12-01 09:10:00", arrival)
+    place("Acme/b.pdf", "bb", "2026-12-02 09:10:00", "2026-12-20 15:00:01")
+    place("Birch/c.pdf", "ccc", "2026-12-03 09:10:00", "2026-12-20 15:00:02")
+    expect december("Acme Birch").contains("Whole period  total 0h00")
+    for late in ["2026-12-20 15:00:02.001", "2026-12-20 15:00:03"] {
+      place("Birch/c.pdf", "ccc", "2026-12-03 09:10:00", late)
+      expect december("Acme Birch").ends_with("total 0h30\n  Acme  0h20\n  Birch  0h10")
+      expect december("Acme Birch").count(".pdf (perhaps moved or copied on 2026-12-20)") == 3
+    }
+  })
+}
+
+test "a hidden file helps to make the three, but her save doesn't and isn't lost" with scenarios {
+  with_tool(() => {
+    unpack_two_files()
+    place("Acme/mine.odt", "mine", arrival, arrival)
+    expect december("Acme").ends_with("Whole period  total 0h30\n  Acme  0h30")
+    place("Acme/.listing", "ccc", "2026-12-03 09:10:00", arrival)
+    expect december("Acme").contains("""
+      Sun 2026-12-20  total 0h10
+        Acme  0h10
+          14:50-15:00  0h10
+            15:00  mine.odt
+
+      Whole period  total 0h10
+      """)
+    expect december("Acme").contains("3 files unpacked, copied or moved")
+  })
+}
+
+test "a second name for a file doesn't help to make the three" with scenarios {
+  with_tool(() => {
+    unpack_two_files()
+    scenarios.move_clock(at(arrival) - Clock.now())
+    main_host().run_function(() => file_details.make_hard_link("Acme/b.pdf", "Acme/link.pdf"))
+    scenarios.move_clock(24h * 20)
+    expect december("Acme").ends_with("Whole period  total 0h20\n  Acme  0h20")
+    expect december("Acme").contains("link.pdf) (perhaps moved or copied on 2026-12-20)")
+  })
+}
+
+test "copies that arrive together don't take her original with them" with scenarios {
+  with_tool(() => {
+    place("Acme/bid.odt", "bid", "2026-12-01 09:10:00", "2026-12-01 09:10:00")
+    for client in ["Acme", "Birch", "Cedar"] {
+      place("./{client}/copy.odt", "bid", "2026-12-01 09:10:00", arrival)
+    }
+
+    expect december("Acme Birch Cedar").contains("""
+            09:10  bid.odt
+
+      Whole period  total 0h10
+        Acme  0h10
+        Birch  0h00
+        Cedar  0h00
+
+      Set aside, and not counted
+        3 files unpacked, copied or moved in a machine burst within 1 s, at 2026-12-20 15:00
+      """)
   })
 }
 
