@@ -25,12 +25,16 @@ pub table Rhythm | seconds: Int {
 // `arrived` is none for a file that hasn't been touched since it was saved.
 pub data Sample { name: Name, saved: Time, arrived: Time?, size: ByteCount }
 
-// `of` chooses among the files that are there already. A series' third file is `late` by seconds.
+pub data Member { name: Name, saved: Time, size: ByteCount, late: Nudge }
+
+// `of` chooses among the files that are there already. A series' third file is `late` by seconds,
+// and so is each member of an archive.
 pub type Event =
   | save(Sample)
   | link(of: u8, name: Name)
   | duplicate(of: u8, name: Name, arrived: Time)
   | series(first: Sample, length: SeriesLength, rhythm: Rhythm, late: Nudge)
+  | archive(members: [Member; 3], arrived: Time)
 
 pub data File { names: List<Name>, saved: Int, changed: Int, size: Int }
 
@@ -39,6 +43,8 @@ pub fn File.name(self) -> Name {
 }
 
 pub fn File.minute(self) -> Int { @saved / 60 }
+
+fn File.has_old_date(self) -> Bool { @changed > @saved + 60 }
 
 fn Sample.file(self, delay: Int) -> File {
   saved = @saved.seconds() + delay
@@ -57,18 +63,39 @@ fn files_after(events: [Event]) -> List<File> {
       :series(first, length, rhythm, late) => for n in 0..length {
         files.push(first.file(n * rhythm.seconds + (if n == 2 { late } else { 0 })))
       }
+      :archive(members, arrived) => for member in members {
+        files.push(File {
+          names: [member.name],
+          saved: member.saved.seconds(),
+          changed: arrived.seconds() + member.late,
+          size: member.size,
+        })
+      }
     }
   }
 
   files
 }
 
+// With `few`, any three files that arrive together are a burst already.
+pub table BurstSize | files: Int {
+  few               | 3
+  many              | 10
+}
+
 pub type Verdict = work | future | written | arrived | ahead | backup | timed | duplicate
 
-fn is_in_burst(time: Int, times: [Int]) -> Bool {
-  times.any(
-    start => start <= time <= start + 10 and times.count(each => start <= each <= start + 10) >= 3
-  )
+fn is_in_burst(time: Int, times: [Int], burst: BurstSize) -> Bool {
+  times.any(start => {
+    start <= time <= start + 10 and times.count(each => start <= each <= start + 10) >= burst.files
+  })
+}
+
+fn arrived_together(file: File, files: [File]) -> Bool {
+  file.has_old_date() and [0, 1, 2].any(before => {
+    first = file.changed - before
+    files.count(each => each.has_old_date() and first <= each.changed <= first + 2) >= 3
+  })
 }
 
 // Counts the ticks, up to `limit`, that follow `time` in one direction, which is 1 or -1. Each is
@@ -106,14 +133,15 @@ fn is_duplicate(index: Int, files: [File]) -> Bool {
   false
 }
 
-fn verdict(index: Int, files: [File], now: Int, trusts_dates: Bool) -> Verdict {
+fn verdict(index: Int, files: [File], now: Int, burst: BurstSize, trusts_dates: Bool) -> Verdict {
   file = files[index]
   if file.saved > now { return :future }
-  if is_in_burst(file.saved, files.map(each => each.saved)) { return :written }
-  if not trusts_dates and is_in_burst(file.changed, files.map(each => each.changed)) {
+  if is_in_burst(file.saved, files.map(each => each.saved), burst) { return :written }
+  if not trusts_dates and is_in_burst(file.changed, files.map(each => each.changed), burst) {
     return :arrived
   }
 
+  if not trusts_dates and arrived_together(file, files) { return :arrived }
   if file.saved > file.changed + 60 { return :ahead }
   if file.names.all(name => name.kind == :backup) { return :backup }
   if is_timed(index, files) { return :timed }
@@ -164,6 +192,7 @@ pub data Scene {
   stopped: Time?,
   gap: Pause,
   lead: Pause,
+  burst: BurstSize,
   trusts_dates: Bool,
 }
 
@@ -173,7 +202,7 @@ pub fn Scene.files(self) -> List<File> { files_after(@events) }
 
 pub fn Scene.verdicts(self) -> List<Verdict> {
   files = @files()
-  List.filled_by(files.size, index => verdict(index, files, @now(), @trusts_dates))
+  List.filled_by(files.size, index => verdict(index, files, @now(), @burst, @trusts_dates))
 }
 
 pub fn Scene.has_day(self, day: Int) -> Bool { @period.first <= day <= @period.last }

@@ -27,8 +27,31 @@ pub type Reason =
 // isn't `clock_slack`, so that a change to that can't loosen the claims.
 spec fn was_set_ahead(facts: Facts) -> Bool { facts.modified - facts.changed > 1m }
 
-// The harm that `verdicts` rules out: counting a future date or a burst as work.
-pub spec fn may_count(files: [File], index: Int, rules: Rules) -> Bool {
+// Whether the file has an old date. This minute isn't `clock_slack` either.
+spec fn is_old(file: File) -> Bool { file.facts.changed - file.facts.modified > 1m }
+
+// Whether these are two files with old dates, whose times of change are within two seconds.
+spec fn are_close(files: [File], one: Int, other: Int) -> Bool {
+  if not (0 <= one < files.size and 0 <= other < files.size) { return false }
+  one != other
+    and is_old(files[one])
+    and is_old(files[other])
+    and -2s <= files[one].facts.changed - files[other].facts.changed <= 2s
+}
+
+// Whether the file is one of three that arrived together with old dates.
+spec fn arrived_together(files: [File], index: Int) -> Bool {
+  any second in 0..files.size {
+    any third in 0..files.size {
+      are_close(files, index, second)
+        and are_close(files, index, third)
+        and are_close(files, second, third)
+    }
+  }
+}
+
+// Whether the file's times are neither in the future nor in a burst.
+spec fn has_plausible_times(files: [File], index: Int, rules: Rules) -> Bool {
   if index < 0 or index >= files.size { return false }
   facts = files[index].facts
   facts.modified <= rules.now
@@ -36,6 +59,12 @@ pub spec fn may_count(files: [File], index: Int, rules: Rules) -> Bool {
     and not bursts.is_crowded(files.map(file => file.facts.modified), facts.modified, rules.burst)
     and (rules.trusts_dates
       or not bursts.is_crowded(files.map(file => file.facts.changed), facts.changed, rules.burst))
+}
+
+// The harm that `verdicts` rules out: counting a future date, a burst or an archive as work.
+pub spec fn may_count(files: [File], index: Int, rules: Rules) -> Bool {
+  has_plausible_times(files, index, rules)
+    and (rules.trusts_dates or not arrived_together(files, index))
 }
 
 spec fn is_comparable(file: File) -> Bool {
@@ -132,6 +161,16 @@ pub fn verdicts(files: [File], rules: Rules) -> List<Reason?> {
       looks_like_hers(files, index, rules)
     } else {
       not looks_like_hers(files, index, rules) or automatic.is_in_long_series(files, index)
+    }
+  }
+
+  // No rule about old dates takes a file that doesn't have one.
+  claim every index, file in files {
+    if not is_old(file)
+        and has_plausible_times(files, index, rules)
+        and not automatic.is_automatic_name(file.name.path)
+        and not is_copy(files, index) {
+      result[index] is none or automatic.is_in_long_series(files, index)
     }
   }
 

@@ -21,7 +21,7 @@ fn settings_of(scene: Scene) -> Settings {
     pace: Pace { gap: scene.gap, lead: scene.lead },
     rules: Rules {
       now: moment(scene, scene.now()),
-      burst: bursts.Threshold { files: 3, window: 10s },
+      burst: bursts.Threshold { files: scene.burst.files, window: 10s },
       trusts_dates: scene.trusts_dates,
     },
   }
@@ -204,6 +204,7 @@ test "no two of a day's sittings are printed with the same start" (clocks: model
     stopped: none,
     gap: 30,
     lead: 10,
+    burst: :few,
     trusts_dates: false,
   }
 
@@ -239,6 +240,7 @@ test "a save is in the right day, wherever the clocks change" {
           stopped: saved,
           gap: 30,
           lead: 10,
+          burst: :few,
           trusts_dates: false,
         }
 
@@ -273,6 +275,7 @@ test "a timer's series meets a hard link and a copy" {
       stopped: none,
       gap: 30,
       lead: 10,
+      burst: :few,
       trusts_dates: of % 2 == 0,
     })
   }
