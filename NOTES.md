@@ -5,11 +5,6 @@
   like those of an archive that a client sent: old dates, on files that all arrived at once. SPEC.md
   says that a burst never counts, so both are set aside. The diary says so, and `--trust-dates`
   counts them. The same goes for ten of her files that she moves or hard-links at once.
-- **Should a file count if it has an old date, and arrived outside any burst?** It does, marked
-  "perhaps moved or copied", since her own file looks the same once it's renamed. So a client's
-  archive of nine files can earn 1h30, and a file that she renames out of a larger one earns 0h10.
-  So does one whose date was set ahead, if she renames it after that date. Setting all of these
-  aside would also lose every file of her own that she has renamed.
 - **Is a burst drawn widely enough?** Nine files that are copied at once with new dates earn 0h10.
   So does a large last file that finishes over ten seconds after the rest, and a slow, uneven
   download counts throughout. A wider rule would lose more of her saves. `--burst` lowers the number.
@@ -34,12 +29,18 @@
 5. A file with several hard-linked names is one piece of evidence.
 6. None of my files is opened or changed.
 7. Every entry shows the files behind it, and every diary warns that later saves erase evidence.
+8. Without `--trust-dates`, three or more files that arrived together with old dates never count as
+   work.
+9. That rule never takes away a file that doesn't have an old date.
 
 ## Other rules
 - A burst is judged across all the folders and all their files, hidden ones too. So a real save
   within seconds of one is lost with it.
-- A file that arrived with an old date outside any burst counts, since a rename looks the same. The
-  diary marks it "perhaps moved or copied", as it does one that got a new hard link or mode.
+- Files that arrived together are judged across all the folders and files too, and a file with
+  several names is one. Exactly two seconds is within two seconds. They're listed as a burst, with
+  the advice about `--trust-dates`. A file without an old date doesn't help to make the three.
+- A lone file with an old date counts, since a rename looks the same. The diary marks it "perhaps
+  moved or copied", as it does one that got a new hard link or mode.
 - A date is "set ahead" if it's over a minute later than the file's time of change. It never
   counts, even with `--trust-dates`. If such a file is renamed, linked or given a new mode after its
   date has passed, nothing shows that it was set ahead.

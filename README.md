@@ -66,6 +66,10 @@ than `--gap`, it earns just `--lead`. These files earn nothing:
 
 - Those dated in the future, or given a date that was in the future then.
 - Those written in a burst, or unpacked or copied in one with their old dates.
+- Three or more that arrived together with old dates, as a small archive does. A file has an *old
+  date* if its time of change is over a minute later than its date, and files *arrived together* if
+  their times of change are within two seconds, first to last. `--trust-dates` turns this rule off,
+  and `--burst` doesn't alter it.
 - Copies with the same date and size as another file.
 - Autosaves, backups, locks and hidden files, and numbered series that were saved on a timer.
 
@@ -83,6 +87,8 @@ These hold for any files that the scan finds, and any options, unless the progra
   of change, or is dated in a burst. Without `--trust-dates`, none has its time of change in one.
   A burst here is `--burst` such times within ten seconds, as the disk has them now. So a file that
   a machine left can still count, if it came in a smaller batch or has been renamed since.
+- Without `--trust-dates`, no file behind a sitting is one of three that arrived together with old
+  dates.
 - No copy counts, and nor does a file with an automatic name. Every other file does count, unless
   it's in a numbered series of five or more. Which names are automatic, and which of those series
   were saved on a timer, is only tested.

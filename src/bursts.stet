@@ -177,3 +177,97 @@ pub fn of_each(times: [Moment], threshold: Threshold) -> List<Burst?> {
 
   times.map(time => containing(found, time))
 }
+
+pub spec fn are_near(times: [Moment], one: Int, other: Int, window: Duration) -> Bool {
+  if not (0 <= one < times.size and 0 <= other < times.size) { return false }
+  one != other and times[one] - times[other] <= window and times[other] - times[one] <= window
+}
+
+pub spec fn is_one_of_three(times: [Moment], at: Int, window: Duration) -> Bool {
+  any second in 0..times.size {
+    any third in 0..times.size {
+      are_near(times, at, second, window)
+        and are_near(times, at, third, window)
+        and are_near(times, second, third, window)
+    }
+  }
+}
+
+// A window with three times in it has two besides the one at `at`.
+proof fn two_others(times: [Moment], at: Int, start: Moment, threshold: Threshold) {
+  require 0 <= at < times.size, is_in_window(times[at], start, threshold)
+  require times.count(each => is_in_window(each, start, threshold)) >= 3
+  claim is_one_of_three(times, at, threshold.window)
+
+  first = times.find_where(each => is_in_window(each, start, threshold)) else 0
+  last = times.find_last_where(each => is_in_window(each, start, threshold)) else 0
+  prove times[..first].count(each => is_in_window(each, start, threshold)) == 0
+  prove times[last + 1..].count(each => is_in_window(each, start, threshold)) == 0
+  prove first < last
+  prove times[first + 1..last].count(each => is_in_window(each, start, threshold)) >= 1
+  middle = first
+    + 1
+    + (times[first + 1..last].find_where(each => is_in_window(each, start, threshold)) else 0)
+  prove first < middle < last and is_in_window(times[middle], start, threshold)
+  second = if at == first { middle } else { first }
+  third = if at == last { middle } else { last }
+  prove are_near(times, at, second, threshold.window)
+    and are_near(times, at, third, threshold.window)
+    and are_near(times, second, third, threshold.window)
+}
+
+// The window that starts with the earliest of three near times holds them all.
+proof fn three_fill_window(
+  times: [Moment],
+  at: Int,
+  second: Int,
+  third: Int,
+  threshold: Threshold,
+) {
+  require threshold.files == 3, are_near(times, at, second, threshold.window)
+  require are_near(times, at, third, threshold.window),
+    are_near(times, second, third, threshold.window)
+  claim is_crowded(times, times[at], threshold)
+
+  start = min(times[at], min(times[second], times[third]))
+  first = min(at, min(second, third))
+  last = max(at, max(second, third))
+  middle = at + second + third - first - last
+  prove times[..middle].count(each => is_in_window(each, start, threshold)) >= 1
+  prove times[middle + 1..].count(each => is_in_window(each, start, threshold)) >= 1
+  prove times.count(each => is_in_window(each, start, threshold)) >= 3
+}
+
+// Says what a burst of three is without counting.
+pub proof fn crowd_of_three(times: [Moment], at: Int, threshold: Threshold) {
+  require threshold.files == 3, 0 <= at < times.size
+  claim is_crowded(times, times[at], threshold) == is_one_of_three(times, at, threshold.window)
+
+  prove every start in times {
+    if is_in_window(times[at], start, threshold)
+        and times.count(each => is_in_window(each, start, threshold)) >= 3 {
+      is_one_of_three(times, at, threshold.window)
+    }
+  } by {
+    if is_in_window(times[at], start, threshold)
+        and times.count(each => is_in_window(each, start, threshold)) >= 3 {
+      two_others(times, at, start, threshold)
+    }
+  }
+
+  prove every second in 0..times.size {
+    every third in 0..times.size {
+      if are_near(times, at, second, threshold.window)
+          and are_near(times, at, third, threshold.window)
+          and are_near(times, second, third, threshold.window) {
+        is_crowded(times, times[at], threshold)
+      }
+    }
+  } by {
+    if are_near(times, at, second, threshold.window)
+        and are_near(times, at, third, threshold.window)
+        and are_near(times, second, third, threshold.window) {
+      three_fill_window(times, at, second, third, threshold)
+    }
+  }
+}

@@ -15,12 +15,23 @@ fn unpack(path: Path, when: Str, contents: Str? = none) {
   main_host().run_function(() => file_details.set_times(path, saved, saved))
 }
 
-// Writes a file with this date at the time `changed`, and then puts the clock back.
-fn place(path: Path, contents: Str, dated: Str, changed: Str) {
-  shift = at(changed) - Clock.now()
+fn time_of_change(path: Path) -> Moment {
+  main_host().run_function(() => file_details.metadata_of(io.open(path)).changed.moment())
+}
+
+// Makes a change at exactly that time, and then puts the clock back. The disk's clock ticks up to
+// 10 ms behind the program's, so it's read from a new file.
+fn change_at(when: Str, change: fn()) {
+  write_file("clock", "")
+  shift = at(when) - time_of_change("clock")
   scenarios.move_clock(shift)
-  unpack(path, dated, contents)
+  change()
   scenarios.move_clock(-shift)
+}
+
+fn place(path: Path, contents: Str, dated: Str, changed: Str) {
+  change_at(changed, () => unpack(path, dated, contents))
+  expect time_of_change(path) == at(changed)
 }
 
 // Returns what a successful run prints before the warning, which has to be there.
@@ -249,9 +260,10 @@ test "a hidden file helps to make the three, but her save doesn't and isn't lost
 test "a second name for a file doesn't help to make the three" with scenarios {
   with_tool(() => {
     unpack_two_files()
-    scenarios.move_clock(at(arrival) - Clock.now())
-    main_host().run_function(() => file_details.make_hard_link("Acme/b.pdf", "Acme/link.pdf"))
-    scenarios.move_clock(24h * 20)
+    change_at(arrival, () => {
+      main_host().run_function(() => file_details.make_hard_link("Acme/b.pdf", "Acme/link.pdf"))
+    })
+
     expect december("Acme").ends_with("Whole period  total 0h20\n  Acme  0h20")
     expect december("Acme").contains("link.pdf) (perhaps moved or copied on 2026-12-20)")
   })
@@ -314,6 +326,7 @@ test "copying a folder doesn't turn its automatic saves into work" with scenario
     for n in 1..=5 { save("acme/v1/bid-{n}.odt", "2027-02-01 09:{n}0:00") }
     for n in 1..=5 { unpack("acme/v2/bid-{n}.odt", "2027-02-01 09:{n}0:00") }
     expect diary("acme").contains("Whole period  total 0h00")
+    expect diary("acme --trust-dates").contains("Whole period  total 0h00")
   })
 }
 

@@ -6,6 +6,9 @@ import ./evidence { Facts, File }
 // How far a save's two times may differ, as they do on a FAT disk or a network share.
 const clock_slack = 1m
 
+// So few files are a burst only if they all have old dates.
+const small_archive = Threshold { files: 3, window: 2s }
+
 pub data Rules {
   now: Moment,
   burst: Threshold,
@@ -18,7 +21,7 @@ pub type Reason =
   | future
   | dated_ahead  // its date was in the future when it was set, and has passed since
   | written_in(Burst)
-  | arrived_in(Burst)  // it was unpacked or copied with many others, and kept its old date
+  | arrived_in(Burst)  // it was unpacked or copied with others, and kept its old date
   | automatic_name
   | timed
   | duplicate
@@ -93,10 +96,74 @@ spec fn looks_like_hers(files: [File], index: Int, rules: Rules) -> Bool {
     and not is_copy(files, index)
 }
 
+fn has_old_date(facts: Facts) -> Bool { facts.changed - facts.modified > clock_slack }
+
 // Whether something happened to the file after its last save. A rename looks just like a copy that
 // kept its date, so alone this is only worth a remark.
 pub fn is_touched_since_save(facts: Facts, rules: Rules) -> Bool {
-  not rules.trusts_dates and facts.changed - facts.modified > clock_slack
+  not rules.trusts_dates and has_old_date(facts)
+}
+
+// Gives each file that arrived in no burst the small archive that it came in, if any.
+fn add_small_archives(edit arrived_in: List<Burst?>, files: [File]) {
+  require arrived_in.size == files.size
+  claim arrived_in.size == files.size
+  claim every index, burst in old arrived_in {
+    (arrived_in[index] is not none) == (burst is not none or arrived_together(files, index))
+  }
+
+  backdated = with_old_dates(files)
+  times = backdated.map(index => files[index].facts.changed)
+  archives = bursts.of_each(times, small_archive)
+  prove every at, index in backdated {
+    (archives[at] is not none) == arrived_together(files, index)
+  } by {
+    bursts.crowd_of_three(times, at, small_archive)
+    three_times_are_three_files(files, backdated, times, at)
+  }
+
+  for at, index in backdated {
+    invariant arrived_in.size == files.size
+    invariant every i, burst in old arrived_in {
+      (arrived_in[i] is not none)
+        == (burst is not none or (backdated[..at].has(i) and arrived_together(files, i)))
+    }
+
+    if arrived_in[index] is none { arrived_in[index] = archives[at] }
+  }
+}
+
+spec fn lists_old_dates(listed: [Size], files: [File]) -> Bool {
+  (every j in 0..listed.size {
+    every i in 0..j { listed[i] < listed[j] }
+  })
+    and (every index in listed { index < files.size and is_old(files[index]) })
+    and every index, file in files {
+      if is_old(file) { listed.has(index) }
+    }
+}
+
+fn with_old_dates(files: [File]) -> List<Size> {
+  claim lists_old_dates(result, files)
+
+  var listed = List<Size>()
+  for index, file in files {
+    if has_old_date(file.facts) { listed.push(index) }
+  }
+
+  listed
+}
+
+proof fn three_times_are_three_files(files: [File], listed: [Size], times: [Moment], at: Int) {
+  require lists_old_dates(listed, files), times.size == listed.size, 0 <= at < listed.size
+  require every i, index in listed { times[i] == files[index].facts.changed }
+  claim bursts.is_one_of_three(times, at, 2s) == arrived_together(files, listed[at])
+
+  prove every i in 0..listed.size {
+    every j in 0..listed.size {
+      bursts.are_near(times, i, j, 2s) == are_close(files, listed[i], listed[j])
+    }
+  }
 }
 
 // Files with the same size and the very same date are copies of the one that changed first. An
@@ -175,7 +242,8 @@ pub fn verdicts(files: [File], rules: Rules) -> List<Reason?> {
   }
 
   written_in = bursts.of_each(files.map(file => file.facts.modified), rules.burst)
-  arrived_in = bursts.of_each(files.map(file => file.facts.changed), rules.burst)
+  var arrived_in = bursts.of_each(files.map(file => file.facts.changed), rules.burst)
+  if not rules.trusts_dates { add_small_archives(edit arrived_in, files) }
   is_timed = automatic.find_timed(files)
   is_duplicate = find_duplicates(files)
   List.filled_by(files.size, index => {

@@ -15,8 +15,8 @@ fn file(modified: Int, changed: Int? = none, size: Int = 0, path: Str = "draft.o
   File { facts, name: evidence.Name { project: 0, path } }
 }
 
-fn judged(files: [File], trusts_dates: Bool = false) -> Text {
-  verdicts(files, Rules { ..rules, trusts_dates })
+fn judged(files: [File], trusts_dates: Bool = false, burst: bursts.FileCount = 3) -> Text {
+  verdicts(files, Rules { ..rules, burst: Threshold { ..rules.burst, files: burst }, trusts_dates })
     .map(found => match found {
       none => "work"
       some(:written_in(_)) => "written"
@@ -39,6 +39,23 @@ test "an archive's old dates aren't work, but a later save of one of its files i
   files = [file(100, 9000), file(700, 9000), file(1500, 9001), file(9500)]
   expect judged(files) == "arrived arrived arrived work"
   expect judged(files, trusts_dates: true) == "work work work work"
+}
+
+test "a date is old, and helps to make a small archive, only after a whole minute" {
+  archive = [file(100, 9000), file(700, 9000)]
+  expect judged(archive + [file(8940, 9000)], burst: 10) == "work work work"
+  expect judged(archive + [file(8939, 9000)], burst: 10) == "arrived arrived arrived"
+}
+
+test "a file is in a small archive only if two others are within the same two seconds" {
+  files = [file(100, 9004), file(700, 9000), file(1500, 9002), file(2000, 9001)]
+  expect judged(files, burst: 10) == "work arrived arrived arrived"
+}
+
+test "a small archive inside a burst is listed with that burst" {
+  files = [file(100, 9000), file(700, 9000), file(1500, 9000), file(9008)]
+  whole = Burst { first: Moment.from_seconds(9000), last: Moment.from_seconds(9008) }
+  expect verdicts(files, rules).all(reason => reason == :arrived_in(whole))
 }
 
 test "files that were written at once aren't work, even when dates are trusted" {

@@ -42,6 +42,13 @@ expect_exit 0 "$PROGRAM" --month 2020-03 cedar
 expect_text out 'Whole period  total 0h00'
 expect_text out '12 files unpacked, copied or moved in a machine burst'
 
+# Nine are too few for --burst, but they still arrive together.
+mkdir dogwood
+tar -cf - rfp/1[0-8].pdf | tar -xf - -C dogwood
+expect_exit 0 "$PROGRAM" --month 2020-03 dogwood
+expect_text out 'Whole period  total 0h00'
+expect_text out '9 files unpacked, copied or moved in a machine burst'
+
 expect_exit 2 "$PROGRAM" missing
 expect_text err 'no such file or folder'
 
