@@ -368,6 +368,62 @@ test "copies earn nothing for a second client, and are listed by date" with scen
   })
 }
 
+// She saves the bios, copies them with their date at `arrival`, and renames the original.
+fn copy_bios(to: Path, renamed: Str) {
+  place("Acme/bios-final.odt", "bios", "2026-12-01 09:10:00", renamed)
+  place(to, "bios", "2026-12-01 09:10:00", arrival)
+}
+
+test "no client is billed for a save whose original can't be told" with scenarios {
+  with_tool(() => {
+    for renamed in ["2026-12-20 16:00:00", "2026-12-01 09:11:01"] {
+      copy_bios("Birch/bios.odt", renamed)
+      expect december("Acme Birch").ends_with("""
+        Whole period  total 0h00
+          Acme  0h00
+          Birch  0h00
+
+        Set aside, and not counted
+          2 files in several projects with the same date and size, so whose they are is unknown
+            2026-12-01 09:10  Acme/bios-final.odt
+            2026-12-01 09:10  Birch/bios.odt
+        """)
+      expect december("Acme Birch --trust-dates") == december("Acme Birch")
+    }
+  })
+}
+
+test "an original that changed within a minute of its save keeps its time" with scenarios {
+  with_tool(() => {
+    copy_bios("Birch/bios.odt", renamed: "2026-12-01 09:11:00")
+    expect december("Acme Birch").ends_with("""
+      Whole period  total 0h10
+        Acme  0h10
+        Birch  0h00
+
+      Set aside, and not counted
+        1 file copied from another, with the same date and size
+          2026-12-01 09:10  Birch/bios.odt
+      """)
+  })
+}
+
+test "of copies in one project, the one that changed first counts" with scenarios {
+  with_tool(() => {
+    copy_bios("Acme/bios.odt", renamed: "2026-12-20 16:00:00")
+    expect december("Acme").ends_with("""
+            09:10  bios.odt (perhaps moved or copied on 2026-12-20)
+
+      Whole period  total 0h10
+        Acme  0h10
+
+      Set aside, and not counted
+        1 file copied from another, with the same date and size
+          2026-12-01 09:10  Acme/bios-final.odt
+      """)
+  })
+}
+
 test "many names for one file aren't a burst" with scenarios {
   with_tool(() => {
     save("acme/a", "2027-02-01 09:00:00")
