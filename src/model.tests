@@ -83,7 +83,7 @@ pub table BurstSize | files: Int {
   many              | 10
 }
 
-pub type Verdict = work | future | written | arrived | ahead | backup | timed | duplicate
+pub type Verdict = work | future | written | arrived | ahead | backup | timed | disputed | duplicate
 
 fn is_in_burst(time: Int, times: [Int], burst: BurstSize) -> Bool {
   times.any(start => {
@@ -122,15 +122,27 @@ fn is_timed(index: Int, files: [File]) -> Bool {
   }))
 }
 
+fn are_copies(file: File, other: File) -> Bool {
+  file.size > 0
+    and other.size == file.size
+    and other.saved == file.saved
+    and other.name().kind != :backup
+}
+
 fn is_duplicate(index: Int, files: [File]) -> Bool {
   file = files[index]
   for position, other in files {
-    is_alike = file.size > 0 and other.size == file.size and other.saved == file.saved
     is_older = (other.changed, Int(position)) < (file.changed, index)
-    if is_alike and is_older and other.name().kind != :backup { return true }
+    if are_copies(file, other) and is_older { return true }
   }
 
   false
+}
+
+fn is_disputed(file: File, files: [File]) -> Bool {
+  copies = files.filter(other => are_copies(file, other))
+  earliest = copies.min_by(each => each.changed) else return false
+  earliest.has_old_date() and Set.of(copies.map(each => each.name().project)).size > 1
 }
 
 fn verdict(index: Int, files: [File], now: Int, burst: BurstSize, trusts_dates: Bool) -> Verdict {
@@ -145,6 +157,7 @@ fn verdict(index: Int, files: [File], now: Int, burst: BurstSize, trusts_dates: 
   if file.saved > file.changed + 60 { return :ahead }
   if file.names.all(name => name.kind == :backup) { return :backup }
   if is_timed(index, files) { return :timed }
+  if is_disputed(file, files) { return :disputed }
   if is_duplicate(index, files) { :duplicate } else { :work }
 }
 

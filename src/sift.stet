@@ -64,29 +64,46 @@ spec fn has_plausible_times(files: [File], index: Int, rules: Rules) -> Bool {
       or not bursts.is_crowded(files.map(file => file.facts.changed), facts.changed, rules.burst))
 }
 
-// The harm that `verdicts` rules out: counting a future date, a burst or an archive as work.
-pub spec fn may_count(files: [File], index: Int, rules: Rules) -> Bool {
-  has_plausible_times(files, index, rules)
-    and (rules.trusts_dates or not arrived_together(files, index))
-}
-
 spec fn is_comparable(file: File) -> Bool {
   file.facts.size != 0 and not automatic.is_automatic_name(file.name.path)
+}
+
+spec fn are_alike(one: File, other: File) -> Bool {
+  is_comparable(one)
+    and is_comparable(other)
+    and other.facts.size == one.facts.size
+    and other.facts.modified == one.facts.modified
 }
 
 // Whether the file at `other` has the same size and date as the one at `index`, and changed first.
 spec fn is_copy_of(files: [File], index: Int, other: Int) -> Bool {
   if not (0 <= index < files.size and 0 <= other < files.size) { return false }
-  is_comparable(files[index])
-    and is_comparable(files[other])
-    and files[other].facts.size == files[index].facts.size
-    and files[other].facts.modified == files[index].facts.modified
+  are_alike(files[index], files[other])
     and (files[other].facts.changed < files[index].facts.changed
       or (files[other].facts.changed == files[index].facts.changed and other < index))
 }
 
 spec fn is_copy(files: [File], index: Int) -> Bool {
   any other in 0..files.size { is_copy_of(files, index, other) }
+}
+
+// Whether the file is among copies in several projects that all have old dates.
+spec fn is_disputed(files: [File], index: Int) -> Bool {
+  file = files.get(index) else return false
+  (any other in files {
+    are_alike(file, other) and other.name.project != file.name.project
+  })
+    and every other in files {
+      if are_alike(file, other) { is_old(other) }
+    }
+}
+
+// The harm that `verdicts` rules out: counting a future date, a burst or an archive as work, or
+// billing one client for what may be another's.
+pub spec fn may_count(files: [File], index: Int, rules: Rules) -> Bool {
+  has_plausible_times(files, index, rules)
+    and (rules.trusts_dates or not arrived_together(files, index))
+    and not is_disputed(files, index)
 }
 
 // Whether nothing but a timer could speak against the file.
