@@ -11,9 +11,10 @@
 - **Should copies make a burst of the save that they came from?** They do, so a save with nine
   copies that kept its date, as in daily backups inside a project, is set aside even with
   `--trust-dates`. Counting them as one could hide a real burst of equal files.
-- **Which of two copies is the original?** It's taken to be the one with the earlier time of change.
-  So if she copies a file to another client with its date, and then renames the original, the other
-  client gets the time. The alternative is to count neither.
+- **How are copies in several projects listed if they also arrived together?** Both rules set them
+  aside, and each has its own wording. They're listed as having arrived together, as they would be
+  in a larger burst. So the advice about `--trust-dates` is printed, though with that option they
+  still don't count, and are listed as being in several projects.
 - **Is a client the same as a project?** SPEC.md uses both words. Each folder on the command line is
   one project, and its name stands for the client.
 - **Whose is a file that's hard-linked into two projects?** Its times can't say. It goes to the
@@ -31,7 +32,8 @@
 7. Every entry shows the files behind it, and every diary warns that later saves erase evidence.
 8. Without `--trust-dates`, three or more files that arrived together with old dates never count as
    work.
-9. That rule never takes away a file that doesn't have an old date.
+9. When copies in several projects all have old dates, no project gets time for them.
+10. Neither rule 8 nor rule 9 takes away a file that doesn't have an old date.
 
 ## Other rules
 - A burst is judged across all the folders and all their files, hidden ones too. So a real save
@@ -46,6 +48,10 @@
   date has passed, nothing shows that it was set ahead.
 - Files with the same size and date are copies. Empty files are never taken for copies, and a backup
   is never the original.
+- The original is the copy with the earliest time of change. If that has an old date and the copies
+  are in several projects, there's no original. They're listed as "in several projects with the same
+  date and size, so whose they are is unknown", but for any that has another reason to be set aside.
+  A hard-linked file is only in the project that it goes to, and a backup is in none.
 - A timer is five or more files in one project whose paths differ only in digits, with pauses of at
   least ten seconds that are within two seconds of each other. Up to ten other dates of that series
   may fall in each pause. So if she saves into one series every minute or two for hours, a few of

@@ -70,7 +70,8 @@ than `--gap`, it earns just `--lead`. These files earn nothing:
   date* if its time of change is over a minute later than its date, and files *arrived together* if
   their times of change are within two seconds, first to last. `--trust-dates` turns this rule off,
   and `--burst` doesn't alter it.
-- Copies with the same date and size as another file.
+- Copies, which have the same date and size as a file that changed before them. If they're in several
+  projects and even the first has an old date, that one earns nothing either, whatever the options.
 - Autosaves, backups, locks and hidden files, and numbered series that were saved on a timer.
 
 NOTES.md has the details.
@@ -89,9 +90,11 @@ These hold for any files that the scan finds, and any options, unless the progra
   a machine left can still count, if it came in a smaller batch or has been renamed since.
 - Without `--trust-dates`, no file behind a sitting is one of three that arrived together with old
   dates.
+- When copies in several projects all have old dates, none is behind a sitting.
 - No copy counts, and nor does a file with an automatic name. Every other file does count, unless
-  it's in a numbered series of five or more. Which names are automatic, and which of those series
-  were saved on a timer, is only tested.
+  it's in a numbered series of five or more. So the two rules about old dates take no file that
+  doesn't have one. Which names are automatic, and which of those series were saved on a timer, is
+  only tested.
 - The evidence holds each file once, with all of its hard-linked names, and a file is behind a
   day's sittings only once. A file here is a device and an inode, and reading those is only tested.
 
@@ -128,8 +131,9 @@ time zone.
 - Recognizing automatic names and timers. These, like the rules for bursts and copies, are guesses
   from names and times, and can be wrong either way.
 - The names, dates and clock times that are printed beside the figures, and the printed lists of
-  what was set aside or couldn't be read.
+  what was set aside, with the reasons, or couldn't be read.
 - That the kernel sees no file opened or changed.
 
 The survey and its printed diary are also compared with a slow model, src/model.tests. Its scenes mix
-bursts, hard links, copies and timed series, in zones whose clocks change around midnight.
+bursts, small archives, hard links, copies and timed series, in zones whose clocks change around
+midnight.

@@ -24,6 +24,7 @@ pub type Reason =
   | arrived_in(Burst)  // it was unpacked or copied with others, and kept its old date
   | automatic_name
   | timed
+  | disputed  // it has copies in several projects, and none of them can be told for the original
   | duplicate
 
 // Whether the file's date was in the future when it was set. The minute is the one in NOTES.md, and
@@ -183,30 +184,39 @@ proof fn three_times_are_three_files(files: [File], listed: [Size], times: [Mome
   }
 }
 
+fn date_and_size(file: File) -> (Moment, Int) { (file.facts.modified, file.facts.size) }
+
+// `disputed` has the date and size of each set of copies that has no original.
+data Copies { is_duplicate: List<Bool>, disputed: Set<(Moment, Int)> }
+
 // Files with the same size and the very same date are copies of the one that changed first. An
 // empty file's size says nothing, and an automatic backup is never the original.
-fn find_duplicates(files: [File]) -> List<Bool> {
-  claim result.size == files.size
-  claim every index in 0..files.size { result[index] == is_copy(files, index) }
+fn find_copies(files: [File]) -> Copies {
+  claim result.is_duplicate.size == files.size
+  claim every index in 0..files.size { result.is_duplicate[index] == is_copy(files, index) }
+  claim every index, file in files {
+    if not automatic.is_automatic_name(file.name.path) {
+      result.disputed.has(date_and_size(file)) == is_disputed(files, index)
+    }
+  }
 
   var originals = Map<(Moment, Int), Size>(), is_duplicate = List.filled(files.size, false)
   for index, file in files {
     invariant every key, first in originals {
       first < index
         and is_comparable(files[first])
-        and key == (files[first].facts.modified, files[first].facts.size)
+        and key == date_and_size(files[first])
         and every other in 0..index { not is_copy_of(files, first, other) }
     }
 
     invariant every i in 0..index {
       if is_comparable(files[i]) {
-        originals.get((files[i].facts.modified, files[i].facts.size)) is some(first)
-          and (is_duplicate[i] or first == i)
+        originals.get(date_and_size(files[i])) is some(first) and (is_duplicate[i] or first == i)
       }
     }
 
     if file.facts.size == 0 or automatic.is_automatic_name(file.name.path) { continue }
-    edit original = originals.get_or_insert((file.facts.modified, file.facts.size), index)
+    edit original = originals.get_or_insert(date_and_size(file), index)
     if file.facts.changed < files[original].facts.changed {
       is_duplicate[original] = true
       original = index
@@ -215,11 +225,75 @@ fn find_duplicates(files: [File]) -> List<Bool> {
     is_duplicate[index] = original != index
   }
 
-  is_duplicate
+  disputed = find_disputed(files, originals, is_duplicate)
+  Copies { is_duplicate, disputed }
+}
+
+// Whether the file at `first` is like the one at `index`, and none that's like it changed earlier.
+spec fn is_first_of(files: [File], index: Int, first: Int) -> Bool {
+  if not (0 <= index < files.size and 0 <= first < files.size) { return false }
+  are_alike(files[index], files[first]) and every other in files {
+    if are_alike(files[index], other) { files[first].facts.changed <= other.facts.changed }
+  }
+}
+
+// If even the first of some copies has an old date, its original may have been renamed since. That
+// only matters if they're in several projects.
+fn find_disputed(
+  files: [File],
+  originals: Map<(Moment, Int), Size>,
+  is_duplicate: [Bool],
+) -> Set<(Moment, Int)> {
+  proved require is_duplicate.size == files.size
+  proved require every index, file in files {
+    if is_comparable(file) {
+      originals.get(date_and_size(file)) is some(first)
+        and is_first_of(files, index, first)
+        and (is_duplicate[index] or first == index)
+    } else {
+      not is_duplicate[index]
+    }
+  }
+
+  claim every index, file in files {
+    if not automatic.is_automatic_name(file.name.path) {
+      result.has(date_and_size(file)) == is_disputed(files, index)
+    }
+  }
+
+  var disputed = Set<(Moment, Int)>()
+  for index, file in files {
+    invariant every key in disputed {
+      any i in 0..index { key == date_and_size(files[i]) and is_disputed(files, i) }
+    }
+
+    invariant every i in 0..index {
+      if is_comparable(files[i]) and originals.get(date_and_size(files[i])) is some(first) {
+        disputed.has(date_and_size(files[i]))
+          or not is_old(files[first])
+          or files[first].name.project == files[i].name.project
+      }
+    }
+
+    if not is_duplicate[index] { continue }
+    first = files[originals[date_and_size(file)]]
+    if first.name.project != file.name.project and has_old_date(first.facts) {
+      prove is_disputed(files, index)
+      _ = disputed.add(date_and_size(file))
+    }
+  }
+
+  disputed
 }
 
 // What a file's neighbors say about it.
-data Signs { written_in: Burst?, arrived_in: Burst?, is_timed: Bool, is_duplicate: Bool }
+data Signs {
+  written_in: Burst?,
+  arrived_in: Burst?,
+  is_timed: Bool,
+  is_disputed: Bool,
+  is_duplicate: Bool,
+}
 
 fn verdict(file: File, signs: Signs, rules: Rules) -> Reason? {
   if file.facts.modified > rules.now { return :future }
@@ -228,6 +302,7 @@ fn verdict(file: File, signs: Signs, rules: Rules) -> Reason? {
   if file.facts.modified - file.facts.changed > clock_slack { return :dated_ahead }
   if automatic.is_automatic_name(file.name.path) { return :automatic_name }
   if signs.is_timed { return :timed }
+  if signs.is_disputed { return :disputed }
   if signs.is_duplicate { :duplicate } else { none }
 }
 
@@ -262,13 +337,14 @@ pub fn verdicts(files: [File], rules: Rules) -> List<Reason?> {
   var arrived_in = bursts.of_each(files.map(file => file.facts.changed), rules.burst)
   if not rules.trusts_dates { add_small_archives(edit arrived_in, files) }
   is_timed = automatic.find_timed(files)
-  is_duplicate = find_duplicates(files)
+  copies = find_copies(files)
   List.filled_by(files.size, index => {
     signs = Signs {
       written_in: written_in[index],
       arrived_in: arrived_in[index],
       is_timed: is_timed[index],
-      is_duplicate: is_duplicate[index],
+      is_disputed: copies.disputed.has(date_and_size(files[index])),
+      is_duplicate: copies.is_duplicate[index],
     }
 
     verdict(files[index], signs, rules)

@@ -4,7 +4,13 @@ const rules = Rules {
 }
 
 // A file with these times in seconds, which by default is as a save leaves it.
-fn file(modified: Int, changed: Int? = none, size: Int = 0, path: Str = "draft.odt") -> File {
+fn file(
+  modified: Int,
+  changed: Int? = none,
+  size: Int = 0,
+  path: Str = "draft.odt",
+  project: Size = 0,
+) -> File {
   facts = Facts {
     id: evidence.FileId { device: 0, inode: 0 },
     size,
@@ -12,7 +18,7 @@ fn file(modified: Int, changed: Int? = none, size: Int = 0, path: Str = "draft.o
     changed: Moment.from_seconds(changed else modified),
   }
 
-  File { facts, name: evidence.Name { project: 0, path } }
+  File { facts, name: evidence.Name { project, path } }
 }
 
 fn judged(files: [File], trusts_dates: Bool = false, burst: bursts.FileCount = 3) -> Text {
@@ -80,6 +86,25 @@ test "a file that's copied out of an archive isn't work either" {
 test "a backup isn't work, and doesn't make a copy of the file that it's from" {
   expect judged([file(100, 200, 7, "a.odt.bak"), file(100, 9000, 7, "a.odt")])
     == "automatic_name work"
+}
+
+test "a copy in another project disputes them all, in whatever order they're found" {
+  var files = [file(100, 5000, 7), file(100, 6000, 7), file(100, 7000, 7, project: 1)]
+  files.swap(0, each(0..3))
+  files.swap(1, each(1..3))
+  expect judged(files, each(false, true), burst: 10) == "disputed disputed disputed"
+}
+
+test "a backup or an empty file in another project disputes nothing" {
+  expect judged([file(100, 5000, 7), file(100, 6000, 7, "a.bak", project: 1)])
+    == "work automatic_name"
+  expect judged([file(100, 5000), file(100, 6000, project: 1)]) == "work work"
+}
+
+test "a disputed copy that's set aside for another reason keeps it" {
+  files = [file(100, 9000, 7), file(700, 9000), file(1500, 9000), file(100, 5000, 7, project: 1)]
+  expect judged(files, burst: each(3, 10)) == "arrived arrived arrived disputed"
+  expect judged(files, trusts_dates: true) == "disputed work work disputed"
 }
 
 fn series(seconds: [Int]) -> List<File> {

@@ -49,6 +49,16 @@ expect_exit 0 "$PROGRAM" --month 2020-03 dogwood
 expect_text out 'Whole period  total 0h00'
 expect_text out '9 files unpacked, copied or moved in a machine burst'
 
+# Once the original is renamed, the other client's copy is the one that changed first.
+mkdir elm fir
+echo bios > elm/bios.odt
+touch -d '2020-03-04 09:10' elm/bios.odt
+cp -p elm/bios.odt fir
+mv elm/bios.odt elm/bios-final.odt
+expect_exit 0 "$PROGRAM" --month 2020-03 fir elm
+expect_text out 'Whole period  total 0h00'
+expect_text out '2 files in several projects with the same date and size'
+
 expect_exit 2 "$PROGRAM" missing
 expect_text err 'no such file or folder'
 
