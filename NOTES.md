@@ -1,26 +1,10 @@
 # Notes
 
 ## Open questions
-- **Is a folder that was restored or moved to a new disk still her work?** Its file times look just
-  like those of an archive that a client sent: old dates, on files that all arrived at once. SPEC.md
-  says that a burst never counts, so both are set aside. The diary says so, and `--trust-dates`
-  counts them. The same goes for ten of her files that she moves or hard-links at once.
-- **Is a burst drawn widely enough?** Nine files that are copied at once with new dates earn 0h10.
-  So does a large last file that finishes over ten seconds after the rest, and a slow, uneven
-  download counts throughout. A wider rule would lose more of her saves. `--burst` lowers the number.
-- **Should copies make a burst of the save that they came from?** They do, so a save with nine
-  copies that kept its date, as in daily backups inside a project, is set aside even with
-  `--trust-dates`. Counting them as one could hide a real burst of equal files.
 - **How are copies in several projects listed if they also arrived together?** Both rules set them
   aside, and each has its own wording. They're listed as having arrived together, as they would be
   in a larger burst. So the advice about `--trust-dates` is printed, though with that option they
   still don't count, and are listed as being in several projects.
-- **Is a client the same as a project?** SPEC.md uses both words. Each folder on the command line is
-  one project, and its name stands for the client.
-- **Whose is a file that's hard-linked into two projects?** Its times can't say. It goes to the
-  folder that's named first, and the diary shows its other names.
-- **Does "without changing anything" cover a folder's access time?** Listing a folder may update it,
-  as `ls` does. No file's times change. Avoiding it takes O_NOATIME, and so code outside Stet.
 
 ## Rules that must always hold
 1. No minute is credited to two projects.
@@ -36,8 +20,15 @@
 10. Neither rule 8 nor rule 9 takes away a file that doesn't have an old date.
 
 ## Other rules
+- Each folder on the command line is one project and one client.
+- A folder that was restored or moved to a new disk is set aside unless `--trust-dates` is given.
 - A burst is judged across all the folders and all their files, hidden ones too. So a real save
   within seconds of one is lost with it.
+- A burst is drawn no wider than `--burst` files in ten seconds, or three with old dates in two. So
+  nine files that are copied at once with new dates count, and so do a large last file that
+  finishes over ten seconds after the rest, and a slow, uneven download.
+- Copies help to make a burst. So a save with nine copies that kept its date, as in daily backups
+  inside a project, is set aside even with `--trust-dates`.
 - Files that arrived together are judged across all the folders and files too, and a file with
   several names is one. Exactly two seconds is within two seconds. They're listed as a burst, with
   the advice about `--trust-dates`. A file without an old date doesn't help to make the three.
@@ -59,6 +50,8 @@
 - A file is automatic if its name or a folder's below the project begins with a dot, or is among the
   patterns in src/automatic.stet, in upper or lower case. With hard links, one ordinary name is
   enough to make it hers, and the first such name decides its project and its series.
+- A file that's hard-linked into two projects goes to the one that's named first, and the diary
+  shows its other names.
 - A save earns the whole minutes before the one that it's in. If two projects are saved in one
   minute, the earlier save gets the time, and the other is listed with none. In an exact tie, the
   file that was found first gets it.
@@ -70,6 +63,7 @@
 - Set-aside files are listed if their date is in the period, or in the future.
 - Only regular files are evidence. A symbolic link is followed only if the command line names it.
   Disks that are mounted inside a folder are read.
+- Listing a folder may update that folder's access time, as `ls` does. No file's times change.
 - A named folder inside another keeps its own files, and one that's named twice counts once. Folders
   with the same name are separate projects, shown as they were typed.
 - In a zone whose offset has seconds, as some had until 1972, a day is cut at the whole minute of

@@ -70,11 +70,21 @@ than `--gap`, it earns just `--lead`. These files earn nothing:
   date* if its time of change is over a minute later than its date, and files *arrived together* if
   their times of change are within two seconds, first to last. `--trust-dates` turns this rule off,
   and `--burst` doesn't alter it.
-- Copies, which have the same date and size as a file that changed before them. If they're in several
-  projects and even the first has an old date, that one earns nothing either, whatever the options.
+- Copies, which have the same date and size as a file that changed before them. If they're in
+  several projects and even the first has an old date, none of them counts, whatever the options.
 - Autosaves, backups, locks and hidden files, and numbered series that were saved on a timer.
 
 NOTES.md has the details.
+
+## What it still gets wrong
+File times can't always tell your work from someone else's, or an original from its copy.
+
+- One or two files that arrive with old dates count as your work. They're marked "perhaps moved or
+  copied".
+- Three files of your own that you move at once don't count, unless you give `--trust-dates`.
+- A copy can get the time, even in another client's folder, if its original is gone, was saved
+  again, or was renamed within a minute of the save. So can a copy that was itself made within a
+  minute of the save, however much later the original is renamed.
 
 ## What's proved
 These hold for any files that the scan finds, and any options, unless the program is stopped first.
@@ -92,9 +102,9 @@ These hold for any files that the scan finds, and any options, unless the progra
   dates.
 - When copies in several projects all have old dates, none is behind a sitting.
 - No copy counts, and nor does a file with an automatic name. Every other file does count, unless
-  it's in a numbered series of five or more. So the two rules about old dates take no file that
-  doesn't have one. Which names are automatic, and which of those series were saved on a timer, is
-  only tested.
+  it's in a numbered series of five or more. So outside such a series, the two rules about old dates
+  take no file that doesn't have one. Which names are automatic, and which of those series count,
+  is only tested.
 - The evidence holds each file once, with all of its hard-linked names, and a file is behind a
   day's sittings only once. A file here is a device and an inode, and reading those is only tested.
 
