@@ -35,7 +35,7 @@ assert len(set(re.findall(r"\d+\.odt", diary))) == FILES
 _, *days, whole, _ = diary.split("\n\n")
 for day in days:
     [total] = durations(r"\S.* total", day)
-    assert total == sum(durations(r"  client-\d+", day)) == sum(durations(r"    \S+", day)), day
+    assert total == sum(durations(r"  client-\d+", day)) == sum(durations(r"    \S.*\S", day)), day
 
 [total] = durations("Whole period  total", whole)
 assert total == sum(durations(r"  client-\d+", whole))
