@@ -193,29 +193,6 @@ pub spec fn is_one_of_three(times: [Moment], at: Int, window: Duration) -> Bool 
   }
 }
 
-// A window with three times in it has two besides the one at `at`.
-proof fn two_others(times: [Moment], at: Int, start: Moment, threshold: Threshold) {
-  require 0 <= at < times.size, is_in_window(times[at], start, threshold)
-  require times.count(each => is_in_window(each, start, threshold)) >= 3
-  claim is_one_of_three(times, at, threshold.window)
-
-  first = times.find_where(each => is_in_window(each, start, threshold)) else 0
-  last = times.find_last_where(each => is_in_window(each, start, threshold)) else 0
-  prove times[..first].count(each => is_in_window(each, start, threshold)) == 0
-  prove times[last + 1..].count(each => is_in_window(each, start, threshold)) == 0
-  prove first < last
-  prove times[first + 1..last].count(each => is_in_window(each, start, threshold)) >= 1
-  middle = first
-    + 1
-    + (times[first + 1..last].find_where(each => is_in_window(each, start, threshold)) else 0)
-  prove first < middle < last and is_in_window(times[middle], start, threshold)
-  second = if at == first { middle } else { first }
-  third = if at == last { middle } else { last }
-  prove are_near(times, at, second, threshold.window)
-    and are_near(times, at, third, threshold.window)
-    and are_near(times, second, third, threshold.window)
-}
-
 // The window that starts with the earliest of three near times holds them all.
 proof fn three_fill_window(
   times: [Moment],
@@ -235,7 +212,6 @@ proof fn three_fill_window(
   middle = at + second + third - first - last
   prove times[..middle].count(each => is_in_window(each, start, threshold)) >= 1
   prove times[middle + 1..].count(each => is_in_window(each, start, threshold)) >= 1
-  prove times.count(each => is_in_window(each, start, threshold)) >= 3
 }
 
 // Says what a burst of three is without counting.
@@ -247,11 +223,6 @@ pub proof fn crowd_of_three(times: [Moment], at: Int, threshold: Threshold) {
     if is_in_window(times[at], start, threshold)
         and times.count(each => is_in_window(each, start, threshold)) >= 3 {
       is_one_of_three(times, at, threshold.window)
-    }
-  } by {
-    if is_in_window(times[at], start, threshold)
-        and times.count(each => is_in_window(each, start, threshold)) >= 3 {
-      two_others(times, at, start, threshold)
     }
   }
 

@@ -141,7 +141,6 @@ fn add_small_archives(edit arrived_in: List<Burst?>, files: [File]) {
   }
 
   for at, index in backdated {
-    invariant arrived_in.size == files.size
     invariant every i, burst in old arrived_in {
       (arrived_in[i] is not none)
         == (burst is not none or (backdated[..at].has(i) and arrived_together(files, i)))
@@ -176,12 +175,6 @@ proof fn three_times_are_three_files(files: [File], listed: [Size], times: [Mome
   require lists_old_dates(listed, files), times.size == listed.size, 0 <= at < listed.size
   require every i, index in listed { times[i] == files[index].facts.changed }
   claim bursts.is_one_of_three(times, at, 2s) == arrived_together(files, listed[at])
-
-  prove every i in 0..listed.size {
-    every j in 0..listed.size {
-      bursts.are_near(times, i, j, 2s) == are_close(files, listed[i], listed[j])
-    }
-  }
 }
 
 fn date_and_size(file: File) -> (Moment, Int) { (file.facts.modified, file.facts.size) }
