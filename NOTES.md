@@ -1,10 +1,7 @@
 # Notes
 
 ## Open questions
-- **How are copies in several projects listed if they also arrived together?** Both rules set them
-  aside, and each has its own wording. They're listed as having arrived together, as they would be
-  in a larger burst. So the advice about `--trust-dates` is printed, though with that option they
-  still don't count, and are listed as being in several projects.
+None.
 
 ## Rules that must always hold
 1. No minute is credited to two projects.
@@ -12,12 +9,15 @@
 3. A machine burst never counts as work.
 4. A future date never counts as work.
 5. A file with several hard-linked names is one piece of evidence.
-6. None of my files is opened or changed.
+6. No file in my project folders is opened or changed.
 7. Every entry shows the files behind it, and every diary warns that later saves erase evidence.
 8. Without `--trust-dates`, three or more files that arrived together with old dates never count as
    work.
 9. When copies in several projects all have old dates, no project gets time for them.
 10. Neither rule 8 nor rule 9 takes away a file that doesn't have an old date.
+11. Once a save is recorded, no later recording loses or alters it, even one that fails.
+12. A save is one piece of evidence however often it's seen, so recording a survey's folders, in its
+    order, just before it never changes its diary.
 
 ## Other rules
 - Each folder on the command line is one project and one client.
@@ -43,6 +43,7 @@
   are in several projects, there's no original. They're listed as "in several projects with the same
   date and size, so whose they are is unknown", but for any that has another reason to be set aside.
   A hard-linked file is only in the project that it goes to, and a backup is in none.
+- Copies in several projects that also arrived together are listed as having arrived together.
 - A timer is five or more files in one project whose paths differ only in digits, with pauses of at
   least ten seconds that are within two seconds of each other. Up to ten other dates of that series
   may fall in each pause. So if she saves into one series every minute or two for hours, a few of
@@ -69,3 +70,18 @@
 - In a zone whose offset has seconds, as some had until 1972, a day is cut at the whole minute of
   UTC before its midnight.
 - `--gap` and `--lead` are from 0 to 1,440 minutes, and `--burst` is at least 2.
+
+### With a journal
+- The saves of a path with digits are a series by themselves, as well as part of their numbered
+  series. Either way they're listed as a numbered series.
+- A file with several names is at the same path as another sighting if any of their names agree.
+- A hard-linked save is recorded for the project that it goes to. It plays no part unless that folder
+  is named, and its names in folders that aren't named aren't shown.
+- "(from the journal)" goes by the name that begins the line, and not by the file's other names.
+- The folders under "In the journal, but not surveyed" are in order of their paths. A save that would
+  be set aside is enough to list one.
+- A journal that has a hard link in a named folder lies inside that folder, and is refused.
+- A folder, a pipe or a device isn't a journal. A journal that's been cut short or added to is damaged.
+- A journal that can't be read ends a recording with 3, and a survey with 2.
+- A recording keeps the permissions of a journal that's there already.
+- `--record` refuses another option even if it's given its default, as in `--gap 30`.
