@@ -18,17 +18,23 @@ pub data Facts {
 // is a program's, such as a backup's, and a later one is hers.
 pub data File { facts: Facts, name: Name, other_names: List<Name> = [] }
 
+pub spec fn are_distinct_files(files: [File]) -> Bool {
+  every j in 0..files.size {
+    every i in 0..j { files[i].facts.id != files[j].facts.id }
+  }
+}
+
 pub type Evidence { pub readonly files: List<File> = [], positions: Map<FileId, Size> = Map() }
   // A file with several names is one piece of evidence.
-  claim every j in 0..@files.size {
-    every i in 0..j { @files[i].facts.id != @files[j].facts.id }
-  }
+  claim are_distinct_files(@files)
   claim every i, file in @files { @positions.get(file.facts.id) == i }
   claim every id, position in @positions {
     position < @files.size and @files[position].facts.id == id
   }
 
 pub fn Evidence.new() -> Evidence { Evidence {} }
+
+pub fn Evidence.into_files(take self) -> List<File> { take @files }
 
 pub fn Evidence.add(edit self, take name: Name, facts: Facts) {
   claim @files.size

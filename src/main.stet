@@ -10,6 +10,7 @@ import time
 import zone
 import ./bursts
 import ./credit { Minutes, Pace }
+import ./evidence
 import ./report
 import ./scan
 import ./sift
@@ -99,10 +100,11 @@ fn main() -> u8 {
 
   // The survey is of the files that were found, by her options, at a time read after the scan.
   claim before survey.conduct(found, settings) {
-    (last scan.read_folders returned findings and identical(found, findings.evidence))
+    (last scan.read_folders returned findings and identical(found, findings.files))
       and (after scan.read_folders returned _ {
         any Clock.now returned now { settings.rules.now == now }
       })
+      and evidence.are_distinct_files(found)
       and settings.rules.burst.window == 10s
       and (any zone.local returned local { identical(settings.local, local) })
       and any cli.read<Options>(_, _, _, _, _) returned options {
@@ -121,7 +123,7 @@ fn main() -> u8 {
   claim before report.render(findings, settings, outcome, _) {
     (last scan.read_folders returned scanned and identical(scanned, findings))
       and any survey.conduct(found, used) returned surveyed {
-        identical(found, findings.evidence)
+        identical(found, findings.files)
           and identical(used, settings)
           and identical(surveyed, outcome)
       }
@@ -152,7 +154,7 @@ fn main() -> u8 {
   }
 
   settings = Settings { period, local, pace: Pace { gap: options.gap, lead: options.lead }, rules }
-  outcome = survey.conduct(findings.evidence, settings)
+  outcome = survey.conduct(findings.files, settings)
   text = report.render(findings, settings, outcome, lists_all: options.all)
   io.with_stdout(add => add(text)) catch e {
     return io.report(exit_output_lost, "sittings: the output is incomplete: {e}")

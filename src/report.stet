@@ -42,7 +42,7 @@ fn hours(minutes: Int) -> Text {
 // The names and clock times that stand beside the figures.
 type Labels { findings: read Findings, settings: read Settings }
 
-fn Labels.file(self, index: Size) -> read File { @findings.evidence.files[index] }
+fn Labels.file(self, index: Size) -> read File { @findings.files[index] }
 
 fn Labels.full_name(self, name: Name) -> Text { "{@findings.projects[name.project]}/{name.path}" }
 

@@ -4,16 +4,19 @@ import file_trees
 import io
 import system
 import unix
-import ./evidence { Evidence, Facts, FileId, Name }
+import ./evidence { Evidence, Facts, File, FileId, Name }
 
 // A folder from the command line, and the text that named it.
 pub data Operand { path: Path, text: Text }
 
 pub data Findings {
   projects: List<Text>,  // each project's name
-  evidence: Evidence,
+  files: List<File>,
   unreadable: List<io.Error>,  // what's missing from the evidence
 }
+
+// What a scan has found so far.
+data Scan { projects: List<Text>, evidence: Evidence, unreadable: List<io.Error> = [] }
 
 data Root { operand: Operand, name: Text, id: FileId }
 
@@ -61,7 +64,7 @@ fn project_names(roots: [Root]) -> List<Text> {
 // Records the entry if it's a regular file, and says whether to enter it if it's a folder.
 // `claimed` has every project's folder, so that one inside another keeps its own files, and those
 // entered so far, so that a folder that's mounted twice is read once.
-fn Findings.visit(
+fn Scan.visit(
   edit self,
   project: Size,
   entry: file_trees.WalkEntry,
@@ -80,7 +83,7 @@ fn Findings.visit(
   :skip
 }
 
-fn Findings.add_unreadable(
+fn Scan.add_unreadable(
   edit self,
   project: Size,
   entry: file_trees.WalkEntry,
@@ -92,27 +95,25 @@ fn Findings.add_unreadable(
 
 // Symbolic links below a folder aren't followed, and aren't evidence.
 pub fn read_folders(operands: [Operand]) -> Findings {
-  roots = find_roots(operands)
-  var findings = Findings {
-    projects: project_names(roots),
-    evidence: Evidence.new(),
-    unreadable: [],
-  }
+  claim if succeeds { evidence.are_distinct_files(result.files) }
 
+  roots = find_roots(operands)
+  var scan = Scan { projects: project_names(roots), evidence: Evidence.new() }
   var claimed = Set.of(roots.map(root => root.id))
   for project, root in roots {
     file_trees.walk_in(io.Folder.open_to_read(root.operand.path), entry => match entry.event {
-      :found(_) => findings.visit(project, entry, edit claimed) catch e {
-        findings.add_unreadable(project, entry, e.reason)
+      :found(_) => scan.visit(project, entry, edit claimed) catch e {
+        scan.add_unreadable(project, entry, e.reason)
         :skip
       }
       :failed(reason) => {
-        findings.add_unreadable(project, entry, reason)
+        scan.add_unreadable(project, entry, reason)
         :skip
       }
       :leaving(..) => :skip
     })
   }
 
-  findings
+  Scan { projects, evidence: found, unreadable } = take scan
+  Findings { projects, files: found.into_files(), unreadable }
 }

@@ -9,7 +9,7 @@ fn create(names: [Str]) {
 fn operand(path: Path) -> Operand { Operand { path, text: "{path}" } }
 
 fn names(findings: Findings) -> List<Text> {
-  findings.evidence.files.map(file => "{findings.projects[file.name.project]}: {file.name.path}")
+  findings.files.map(file => "{findings.projects[file.name.project]}: {file.name.path}")
 }
 
 test "it finds the times of files at any depth" {
@@ -18,13 +18,13 @@ test "it finds the times of files at any depth" {
   file_details.set_times("acme/a", modified: saved, accessed: system.FileTime.from_seconds(5))
   findings = read_folders([operand("acme/"), operand("birch")])
   expect names(findings) == ["acme: a", "acme: old/b", "birch: c"]
-  expect findings.evidence.files[0].facts.modified.seconds() == 1_700_000_000
+  expect findings.files[0].facts.modified.seconds() == 1_700_000_000
   expect findings.unreadable.is_empty()
 }
 
 test "a file's size, disk and inode are read with its times" {
   create(["acme/a"])
-  facts = read_folders([operand("acme")]).evidence.files[0].facts
+  facts = read_folders([operand("acme")]).files[0].facts
   metadata = file_details.metadata_of(io.open("acme/a"))
   expect facts.size == 4 and facts.changed == metadata.changed.moment()
   expect facts.id == id_of(metadata)
@@ -36,7 +36,7 @@ test "hard links are one file, which goes to the folder that's named first" {
   file_details.make_hard_link("acme/a", "birch/link")
   findings = read_folders([operand("birch"), operand("acme")])
   expect names(findings) == ["birch: b", "birch: link"]
-  expect findings.evidence.files[1].other_names == [Name { project: 1, path: "a" }]
+  expect findings.files[1].other_names == [Name { project: 1, path: "a" }]
 }
 
 test "a backup's name for a file doesn't hide her own" {

@@ -5,7 +5,7 @@ import time
 import zone
 import ./credit { Pace, Save }
 import ./diary { Day }
-import ./evidence { Evidence, File }
+import ./evidence { File }
 import ./sift { Reason, Rules }
 
 // Local dates, including both ends.
@@ -82,7 +82,7 @@ fn set_aside_in_period(files: [File], verdicts: [Reason?], settings: Settings) -
   listed
 }
 
-pub fn conduct(found: Evidence, settings: Settings) -> Survey {
+pub fn conduct(files: [File], settings: Settings) -> Survey {
   // The days are local dates in the period, each once and in order.
   claim diary.are_apart(result.days)
   claim every day in result.days {
@@ -90,14 +90,15 @@ pub fn conduct(found: Evidence, settings: Settings) -> Survey {
       and day.sittings.size > 0
   }
 
-  claim every day in result.days { lists_each_file_once(day, found.files) }
+  claim if evidence.are_distinct_files(files) {
+    every day in result.days { lists_each_file_once(day, files) }
+  }
 
   // Every sitting rests on its own project's files, and none is in a burst or in the future.
   claim every day in result.days {
     every sitting in day.sittings {
       sitting.files.size > 0 and every file in sitting.files {
-        sift.may_count(found.files, file, settings.rules)
-          and found.files[file].name.project == sitting.project
+        sift.may_count(files, file, settings.rules) and files[file].name.project == sitting.project
       }
     }
   }
@@ -108,16 +109,15 @@ pub fn conduct(found: Evidence, settings: Settings) -> Survey {
       sitting.end <= credit.minute_of(settings.rules.now)
         and every minute in sitting.start..sitting.end {
           any file in sitting.files {
-            file < found.files.size
-              and is_saved_soon_after(found.files[file], minute, settings.pace)
+            file < files.size and is_saved_soon_after(files[file], minute, settings.pace)
           }
         }
     }
   }
 
   // The sittings hold just what the saves by hand have earned.
-  spec reasons = sift.verdicts(found.files, settings.rules)
-  spec saves = saves_by_hand(found.files, reasons)
+  spec reasons = sift.verdicts(files, settings.rules)
+  spec saves = saves_by_hand(files, reasons)
   claim every day in result.days {
     every sitting in day.sittings { is_earned(sitting, day, saves, settings.pace) }
   }
@@ -137,9 +137,8 @@ pub fn conduct(found: Evidence, settings: Settings) -> Survey {
     }
   }
 
-  claim lists_set_aside(result.set_aside, found.files, reasons, settings)
+  claim lists_set_aside(result.set_aside, files, reasons, settings)
 
-  files = found.files
   verdicts = sift.verdicts(files, settings.rules)
   stretches = credit.stretches(saves_by_hand(files, verdicts), settings.pace)
   Survey {

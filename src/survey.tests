@@ -39,7 +39,7 @@ fn name_of(name: model.Name, number: Int) -> evidence.Name {
 }
 
 // Finds every file's first name before any second one. Files on two disks share inode numbers.
-fn evidence_of(scene: Scene) -> evidence.Evidence {
+fn evidence_of(scene: Scene) -> List<File> {
   files = scene.files()
   var found = evidence.Evidence.new()
   for round in 0..(files.map(file => file.names.size).max() else 0) {
@@ -56,7 +56,7 @@ fn evidence_of(scene: Scene) -> evidence.Evidence {
     }
   }
 
-  found
+  found.into_files()
 }
 
 table verdict_of(reason: Reason) -> Verdict {
@@ -73,7 +73,7 @@ table verdict_of(reason: Reason) -> Verdict {
 fn survey_of(scene: Scene) -> Survey { conduct(evidence_of(scene), settings_of(scene)) }
 
 fn report_of(scene: Scene) -> Text {
-  findings = scan.Findings { projects: names, evidence: evidence_of(scene), unreadable: [] }
+  findings = scan.Findings { projects: names, files: evidence_of(scene), unreadable: [] }
   report.render(findings, settings_of(scene), survey_of(scene), lists_all: false)
 }
 
