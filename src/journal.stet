@@ -50,10 +50,11 @@ fn Journal.missing_entries(self, folders: [Text], on_disk: [File]) -> List<Entry
 }
 
 // A journal's file is this line, the Journal's bytes, and their CRC-32.
-const header = "sittings journal\n"
+pub const header = "sittings journal\n"
 const checksum_size = 4
 
 pub table Refusal | message: LogLine {
+  in_project      | "is inside a project's folder, where a journal can't be kept"
   not_a_journal   | "isn't a journal"
   damaged         | "is a damaged journal"
 }

@@ -1,6 +1,8 @@
 // sittings [OPTIONS] FOLDER...
+// sittings --record --journal FILE FOLDER...
 //
-// Reads the file times in each project folder, and prints a diary of the work that they show.
+// Reads the file times in each project folder, and prints a diary of the work that they show, or
+// records them for a later diary.
 import cli
 import file_details
 import file_trees
@@ -8,16 +10,18 @@ import io
 import system
 import time
 import zone
-import ./bursts
+import ./bursts { FileCount }
 import ./credit { Minutes, Pace }
 import ./evidence
+import ./journal
+import ./journal_file
 import ./report
 import ./scan
 import ./sift
 import ./survey { Period, Settings }
 
 // None of her files is opened or changed. These calls only open folders and read metadata, apart
-// from the one that reads the machine's time zone.
+// from the one that reads the machine's time zone, and those on the journal.
 claim never uses files except [
   io.Folder.open_to_read,
   io.real_path,
@@ -25,24 +29,32 @@ claim never uses files except [
   file_trees.walk_in,
   file_trees.metadata_of,
   system.time_zone,
+  journal_file.record,
 ]
 
 type Folders = List<cli.File> where it.size > 0
 
 // Rebuilds a timesheet from the file times in project folders, without opening any file.
 data Options {
-  folders: Folders,  // one for each client or project
+  folders: Folders,        // one for each client or project
   month: time.YearMonth?,  // the month to survey, if not last month
-  from: time.Date?,  // the first day to survey, in place of a month
-  to: time.Date?,  // the last day to survey, if not today
-  gap: Minutes = 30,  // the longest pause between two saves of one sitting
-  lead: Minutes = 10,  // the work to assume before a sitting's first save
-  burst: bursts.FileCount = 10,  // how many files within ten seconds make a machine burst
-  trust_dates: Bool,  // count old dates on files that arrived together, as after a restore
-  all: Bool,  // list every file that's set aside, and not just a few of each kind
+  from: time.Date?,        // the first day to survey, in place of a month
+  to: time.Date?,          // the last day to survey, if not today
+  gap: Minutes?,           // the longest pause between two saves of one sitting (30 by default)
+  lead: Minutes?,          // the work to assume before a sitting's first save (10 by default)
+  burst: FileCount?,       // how many files within ten seconds make a machine burst (10 by default)
+  trust_dates: Bool,       // count old dates on files that arrived together, as after a restore
+  all: Bool,               // list every file that's set aside, and not just a few of each kind
+  journal: cli.File?,      // the journal of saves that have been recorded
+  record: Bool,            // add the saves on the disk to the journal, and print no diary
 }
   where month is none or from is none, "give --month or --from, but not both",
-    to is none or from is not none, "--to needs --from"
+    to is none or from is not none, "--to needs --from",
+    not record or journal is not none, "--record needs --journal",
+    not record
+      or ((month, from, gap, lead, burst) is (none, none, none, none, none)
+        and not trust_dates
+        and not all), "--record takes no option but --journal"
 
 Options is cli.Cli {
   folders as "FOLDER",
@@ -51,8 +63,13 @@ Options is cli.Cli {
   to as "--to YYYY-MM-DD",
   gap as "--gap MINUTES",
   lead as "--lead MINUTES",
-  burst as "--burst FILES"
+  burst as "--burst FILES",
+  journal as "--journal FILE"
 }
+
+// These aren't the fields' defaults, since --record has to know whether an option was given.
+const default_pace = Pace { gap: 30, lead: 10 }
+const default_burst: FileCount = 10
 
 const burst_window = 10s
 
@@ -89,15 +106,38 @@ fn Options.period(self, today: time.Date) -> Period {
   Period.of_month(@month else today.year_month().plus_months(-1) else panic("it's past the year 0"))
 }
 
-fn main() -> u8 {
-  // Every folder that she names is scanned, in her order.
-  claim before scan.read_folders(operands) {
-    any cli.read<Options>(_, _, _, _, _) returned options {
-      operands.size == options.folders.size
-        and every i, operand in operands { identical(operand.path, options.folders[i].path()) }
+fn Options.operands(self) -> List<scan.Operand> {
+  @folders.map(folder => scan.Operand { path: folder.path(), text: folder.text() })
+}
+
+fn record_saves(options: Options, path: Path) -> u8 {
+  // What's recorded is what was found.
+  claim before journal_file.record(to, findings) {
+    identical(to, path) and last scan.read_folders returned scanned and identical(scanned, findings)
+  }
+
+  // A recording that's missing something never passes for a whole one.
+  claim if result == 0 or result == 1 { journal_file.record returned _ }
+  claim every journal_file.record(_, findings) returned _ {
+    result == (if findings.unreadable.is_empty() { 0 } else { 1 })
+  }
+
+  findings = scan.read_folders(options.operands()) catch e {
+    return io.report(exit_refused, "sittings: {e}")
+  }
+
+  for failure in findings.unreadable { Log.line("sittings: couldn't read {failure}") }
+  journal_file.record(path, findings) catch e {
+    return match e {
+      journal.Refusal(refusal) => io.report(exit_refused, "sittings: {path} {refusal.message}")
+      io.Error(failure) => io.report(exit_output_lost, "sittings: the recording failed: {failure}")
     }
   }
 
+  if findings.unreadable.is_empty() { 0 } else { exit_incomplete }
+}
+
+fn print_diary(options: Options) -> u8 {
   // The survey is of the files that were found, by her options, at a time read after the scan.
   claim before survey.conduct(found, settings) {
     (last scan.read_folders returned findings and identical(found, findings.files))
@@ -107,14 +147,12 @@ fn main() -> u8 {
       and evidence.are_distinct_files(found)
       and settings.rules.burst.window == 10s
       and (any zone.local returned local { identical(settings.local, local) })
-      and any cli.read<Options>(_, _, _, _, _) returned options {
-        settings.rules.burst.files == options.burst
-          and settings.rules.trusts_dates == options.trust_dates
-          and settings.pace.gap == options.gap
-          and settings.pace.lead == options.lead
-          and any Options.period(given, _) returned period {
-            identical(given, options) and settings.period == period
-          }
+      and settings.rules.burst.files == (options.burst else 10)
+      and settings.rules.trusts_dates == options.trust_dates
+      and settings.pace.gap == (options.gap else 30)
+      and settings.pace.lead == (options.lead else 10)
+      and any Options.period(given, _) returned period {
+        identical(given, options) and settings.period == period
       }
   }
 
@@ -129,31 +167,27 @@ fn main() -> u8 {
       }
   }
 
-  claim every report.render returned text {
-    result == exit_output_lost or io.printed() == text.bytes
-  }
-
   // A diary that's missing something never passes for a whole one.
   claim every scan.read_folders returned findings {
     (result == 3 and io.with_stdout never returned _)
       or result == (if findings.unreadable.is_empty() { 0 } else { 1 })
   }
 
-  options = cli.read<Options>("sittings") catch e { return cli.report(e) }
   local = zone.local(system.time_zone()) catch e { return io.report(exit_refused, "sittings: {e}") }
   period = options.period(local.to_local(Clock.now()).date) catch e { return cli.report(e) }
-  operands =
-    options.folders.map(folder => scan.Operand { path: folder.path(), text: folder.text() })
-  findings = scan.read_folders(operands) catch e { return io.report(exit_refused, "sittings: {e}") }
+  findings = scan.read_folders(options.operands()) catch e {
+    return io.report(exit_refused, "sittings: {e}")
+  }
 
   // The clock is read after the scan, so that a file that's saved during it isn't in the future.
   rules = sift.Rules {
     now: Clock.now(),
-    burst: bursts.Threshold { files: options.burst, window: burst_window },
+    burst: bursts.Threshold { files: options.burst else default_burst, window: burst_window },
     trusts_dates: options.trust_dates,
   }
 
-  settings = Settings { period, local, pace: Pace { gap: options.gap, lead: options.lead }, rules }
+  pace = Pace { gap: options.gap else default_pace.gap, lead: options.lead else default_pace.lead }
+  settings = Settings { period, local, pace, rules }
   outcome = survey.conduct(findings.files, settings)
   text = report.render(findings, settings, outcome, lists_all: options.all)
   io.with_stdout(add => add(text)) catch e {
@@ -162,4 +196,39 @@ fn main() -> u8 {
 
   if findings.unreadable.is_empty() { return 0 }
   io.report(exit_incomplete, "sittings: the diary is incomplete, and lists what couldn't be read")
+}
+
+fn main() -> u8 {
+  // Every folder that she names is scanned, in her order.
+  claim before scan.read_folders(operands) {
+    any cli.read<Options>(_, _, _, _, _) returned options {
+      operands.size == options.folders.size
+        and every i, operand in operands { identical(operand.path, options.folders[i].path()) }
+    }
+  }
+
+  // A diary is made by her options, and its exit code is the program's.
+  claim before print_diary(given) {
+    any cli.read<Options>(_, _, _, _, _) returned options { identical(given, options) }
+  }
+
+  claim every print_diary returned code { result == code }
+  claim every record_saves returned code { result == code }
+
+  // Nothing is printed but the diary.
+  claim every report.render returned text {
+    result == exit_output_lost or io.printed() == text.bytes
+  }
+
+  // A survey writes to no file.
+  claim before journal_file.record(_, _) {
+    any cli.read<Options>(_, _, _, _, _) returned options { options.record }
+  }
+
+  options = cli.read<Options>("sittings") catch e { return cli.report(e) }
+  if options.record and options.journal is some(file) {
+    record_saves(options, file.path())
+  } else {
+    print_diary(options)
+  }
 }

@@ -1,5 +1,6 @@
 // These tests run the real main on a simulated machine, whose date is 1 March 2027.
 import file_details
+import unix
 import server/scenarios { CommandResult, main_host, run_command, start_command, write_file }
 import ./helpers { at }
 
@@ -485,5 +486,121 @@ test "a reader that goes away ends the tool with 141" with scenarios {
     process = start_command(".")
     process.close_output()
     expect process.wait_for_exit(1m) == 141
+  })
+}
+
+const recording = "--record --journal journal Acme Birch"
+
+fn with_clients(scene: fn()) {
+  with_tool(() => {
+    main_host().run_function(() => {
+      io.make_folders("Acme")
+      io.make_folders("Birch")
+    })
+
+    scene()
+  })
+}
+
+fn record() { expect run_command(recording) == CommandResult {} }
+
+fn recorded_paths() -> List<Text> {
+  contents = scenarios.read_file_bytes("journal") else panic("there's no journal")
+  journal.decode(contents).entries.map(entry => entry.place.path)
+}
+
+fn metadata(path: Path) -> unix.Metadata {
+  main_host().run_function(() => file_details.metadata_of(io.open(path)))
+}
+
+test "a recording makes a private journal, and leaves it alone if nothing is new" with scenarios {
+  with_clients(() => {
+    record()
+    expect (metadata("journal").mode & 0o777) == 0o600 and recorded_paths().is_empty()
+    save("Acme/bid.odt", "2026-12-01 09:10:00")
+    record()
+    expect (metadata("journal").mode & 0o777) == 0o600 and recorded_paths() == ["bid.odt"]
+    before = metadata("journal")
+    scenarios.move_clock(10m)
+    record()
+    expect metadata("journal").changed == before.changed
+  })
+}
+
+test "a recording says what it couldn't read, and records the rest" with scenarios {
+  with_clients(() => {
+    save("Acme/locked/a", "2026-12-01 09:00:00")
+    save("Birch/b", "2026-12-01 09:10:00")
+    main_host().run_function(() => file_details.chmod("Acme/locked", 0))
+    expect run_command(recording) == CommandResult {
+      exit_code: 1,
+      stderr: "sittings: couldn't read \"Acme/locked\": access is denied\n",
+    }
+
+    expect recorded_paths() == ["b"]
+  })
+}
+
+test "a journal that can't be written ends a recording with 3" with scenarios {
+  with_clients(() => {
+    save("Acme/a", "2026-12-01 09:00:00")
+    record()
+    save("Acme/b", "2026-12-01 09:10:00")
+    expect run_command("--record --journal missing/journal Acme").exit_code == 3
+    main_host().run_function(() => file_details.chmod("journal", 0o400))
+    expect run_command(recording).exit_code == 3
+    main_host().run_function(() => file_details.chmod("journal", 0o600))
+    main_host().edit_disk(disk => disk.free_bytes = 0)
+    expect run_command(recording).exit_code == 3
+    expect recorded_paths() == ["a"]
+  })
+}
+
+// Every name on the disk, with each file's size, date and identity.
+fn disk_listing() -> List<(Text, io.Stat)> {
+  main_host().run_function(() => io.walk(".", _ => true).map(entry => (entry.name, entry.stat)))
+}
+
+test "a journal that's in a project, or isn't one, is refused and nothing changes" with scenarios {
+  with_clients(() => {
+    for name in ["Acme/empty", "Acme/linked"] { write_file(name, "") }
+    write_file("letter", "Dear Sir")
+    write_file("damaged", "{journal.header}Dear Sir")
+    main_host().run_function(() => {
+      file_details.make_symlink("Acme/empty", "to-file")
+      file_details.make_symlink("Acme/missing", "to-nothing")
+      file_details.make_symlink("Birch", "to-folder")
+      file_details.make_hard_link("Acme/linked", "hard-link")
+      file_details.make_pipe("pipe", 0o600)
+    })
+
+    before = disk_listing()
+    command = "--record Acme Birch --journal"
+    for inside in "Acme/journal to-file to-nothing to-folder/journal hard-link Birch".words() {
+      expect is_refused("{command} {inside}", "is inside a project's folder")
+    }
+
+    expect is_refused("--record to-folder --journal Birch/journal", "is inside a project's folder")
+    for other in ["letter", "pipe", "."] {
+      expect is_refused("{command} {other}", "isn't a journal")
+    }
+
+    expect is_refused("{command} damaged", "is a damaged journal")
+    expect disk_listing() == before
+  })
+}
+
+test "--record needs a journal and its folders, and takes no other option" with scenarios {
+  with_clients(() => {
+    before = disk_listing()
+    expect is_refused("--record Acme Birch", "--record needs --journal")
+    expect is_refused("{recording} typo", "no such file or folder")
+    expect is_refused("{recording} --to 2026-12-01", "--to needs --from")
+    others = "--month=2026-12 --from=2026-12-01 --gap=30 --lead=10 --burst=10 --trust-dates --all"
+    for other in others.words() {
+      expect is_refused("{recording} {other}", "--record takes no option but --journal")
+    }
+
+    expect disk_listing() == before
   })
 }

@@ -10,7 +10,8 @@ import ./evidence { Evidence, Facts, File, FileId, Name }
 pub data Operand { path: Path, text: Text }
 
 pub data Findings {
-  projects: List<Text>,  // each project's name
+  projects: List<Text>,      // each project's name
+  folders: List<Path> = [],  // and its folder
   files: List<File>,
   unreadable: List<io.Error>,  // what's missing from the evidence
 }
@@ -115,5 +116,6 @@ pub fn read_folders(operands: [Operand]) -> Findings {
   }
 
   Scan { projects, evidence: found, unreadable } = take scan
-  Findings { projects, files: found.into_files(), unreadable }
+  folders = roots.map(root => root.operand.path)
+  Findings { projects, folders, files: found.into_files(), unreadable }
 }

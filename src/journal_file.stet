@@ -1,0 +1,39 @@
+// Reads and writes the journal, which is the only file that the program opens or changes.
+import file_details
+import io
+import system
+import ./journal { Refusal }
+import ./scan { Findings }
+
+// Fails unless the journal is outside every project, and is missing or begins as a journal does.
+fn check(path: Path, findings: Findings) {
+  if lies_inside(path, findings) { fail Refusal.in_project }
+  stat = io.stat(path) else return
+  if stat.kind is not :file { fail Refusal.not_a_journal }
+
+  // A file that's named by mistake may be huge, or in a folder where no lock can be made.
+  file = io.open(path)
+  start = file.read_exact(0, min(file.size(), journal.header.size)) else fail file.error(:changed)
+  if not journal.header.bytes.starts_with(start) { fail Refusal.not_a_journal }
+}
+
+fn lies_inside(path: Path, findings: Findings) -> Bool {
+  // `is_within` doesn't follow a link to a file that's still to be made, but a recording would.
+  target = file_details.resolve_link(path)
+  if findings.folders.any(folder => io.is_within(target, folder)) { return true }
+
+  // A hard link in a project makes it one of her files too.
+  stat = io.stat(path) else return false
+  findings.files.any(
+    file => file.facts.id.device == stat.device and file.facts.id.inode == stat.inode
+  )
+}
+
+// Adds the saves that were found. Recordings take turns, and each replaces the file whole, so a
+// survey or a crash meets either the old journal or the new one.
+pub fn record(path: Path, findings: Findings) {
+  check(path, findings)
+  folders = findings.folders.map(folder => io.real_path(folder))
+  system.private_file_modes()
+  io.update(path, contents => journal.after_recording(contents else [], folders, findings.files))
+}
