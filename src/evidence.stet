@@ -16,7 +16,12 @@ pub data Facts {
 
 // `name` decides which project the file counts for. It's the first that was found, unless that one
 // is a program's, such as a backup's, and a later one is hers.
-pub data File { facts: Facts, name: Name, other_names: List<Name> = [] }
+pub data File {
+  facts: Facts,
+  name: Name,
+  other_names: List<Name> = [],
+  is_from_journal: Bool = false,  // the disk no longer has this save under `name`
+}
 
 pub spec fn are_distinct_files(files: [File]) -> Bool {
   every j in 0..files.size {

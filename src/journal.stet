@@ -49,6 +49,44 @@ fn Journal.missing_entries(self, folders: [Text], on_disk: [File]) -> List<Entry
   sightings.new_saves(@sightings_in(folders), on_disk).map(file => entry_of(file, folders))
 }
 
+// A folder inside another can be recorded as part of it and then surveyed by itself, so the same
+// place on the disk may have two Names.
+fn date_size_and_path(file: File, name: Name, folders: [Text]) -> (Moment, Int, Text) {
+  (file.facts.modified, file.facts.size, "{folders[name.project]}/{name.path}")
+}
+
+fn mark_from_journal(take saves: List<File>, folders: [Text], on_disk: [File]) -> List<File> {
+  var present = Set<(Moment, Int, Text)>()
+  for file in on_disk {
+    _ = present.add(date_size_and_path(file, file.name, folders))
+    for name in file.other_names { _ = present.add(date_size_and_path(file, name, folders)) }
+  }
+
+  for edit save in saves {
+    save.is_from_journal = not present.has(date_size_and_path(save, save.name, folders))
+  }
+
+  saves
+}
+
+// Returns a survey's evidence: each save that's recorded or on the disk, as it was first seen.
+pub fn Journal.all_saves(self, folders: [Text], on_disk: [File]) -> List<File> {
+  saves = sightings.new_saves([], @sightings_in(folders) + on_disk)
+  mark_from_journal(saves, folders, on_disk)
+}
+
+// Returns the dates of the saves in each folder that isn't one of these.
+pub fn Journal.dates_outside(self, folders: [Text]) -> Map<Text, List<Moment>> {
+  var dates = Map<Text, List<Moment>>()
+  for entry in @entries {
+    if not folders.has(entry.place.folder) {
+      dates.get_or_insert(entry.place.folder, []).push(entry.facts.modified)
+    }
+  }
+
+  dates
+}
+
 // A journal's file is this line, the Journal's bytes, and their CRC-32.
 pub const header = "sittings journal\n"
 const checksum_size = 4

@@ -29,11 +29,28 @@ fn lies_inside(path: Path, findings: Findings) -> Bool {
   )
 }
 
+fn real_paths(findings: Findings) -> List<Text> {
+  findings.folders.map(folder => io.real_path(folder))
+}
+
+// Returns what the scan found, with the recorded saves among its files.
+pub fn consult(path: Path, take findings: Findings) -> Findings {
+  claim never uses files except [files.read]
+
+  check(path, findings)
+  folders = real_paths(findings)
+  recorded = journal.decode(io.read(path))
+  findings.files = recorded.all_saves(folders, findings.files)
+  findings.has_journal = true
+  findings.unsurveyed = recorded.dates_outside(folders)
+  findings
+}
+
 // Adds the saves that were found. Recordings take turns, and each replaces the file whole, so a
 // survey or a crash meets either the old journal or the new one.
 pub fn record(path: Path, findings: Findings) {
   check(path, findings)
-  folders = findings.folders.map(folder => io.real_path(folder))
+  folders = real_paths(findings)
   system.private_file_modes()
   io.update(path, contents => journal.after_recording(contents else [], folders, findings.files))
 }

@@ -18,6 +18,7 @@ import ./journal_file
 import ./report
 import ./scan
 import ./sift
+import ./sightings
 import ./survey { Period, Settings }
 
 // None of her files is opened or changed. These calls only open folders and read metadata, apart
@@ -29,6 +30,7 @@ claim never uses files except [
   file_trees.walk_in,
   file_trees.metadata_of,
   system.time_zone,
+  journal_file.consult,
   journal_file.record,
 ]
 
@@ -110,6 +112,10 @@ fn Options.operands(self) -> List<scan.Operand> {
   @folders.map(folder => scan.Operand { path: folder.path(), text: folder.text() })
 }
 
+fn refuse_journal(path: Path, refusal: journal.Refusal) -> u8 {
+  io.report(exit_refused, "sittings: {path} {refusal.message}")
+}
+
 fn record_saves(options: Options, path: Path) -> u8 {
   // What's recorded is what was found.
   claim before journal_file.record(to, findings) {
@@ -129,7 +135,7 @@ fn record_saves(options: Options, path: Path) -> u8 {
   for failure in findings.unreadable { Log.line("sittings: couldn't read {failure}") }
   journal_file.record(path, findings) catch e {
     return match e {
-      journal.Refusal(refusal) => io.report(exit_refused, "sittings: {path} {refusal.message}")
+      journal.Refusal(refusal) => refuse_journal(path, refusal)
       io.Error(failure) => io.report(exit_output_lost, "sittings: the recording failed: {failure}")
     }
   }
@@ -138,13 +144,27 @@ fn record_saves(options: Options, path: Path) -> u8 {
 }
 
 fn print_diary(options: Options) -> u8 {
-  // The survey is of the files that were found, by her options, at a time read after the scan.
+  // The journal that she names adds to what was scanned.
+  claim before journal_file.consult(path, findings) {
+    identical(some(path), options.journal?.path())
+      and last scan.read_folders returned scanned
+      and identical(scanned, findings)
+  }
+
+  // The survey has each file or save once, and is by her options, at a time read after the
+  // evidence.
   claim before survey.conduct(found, settings) {
-    (last scan.read_folders returned findings and identical(found, findings.files))
+    (if options.journal is none {
+      evidence.are_distinct_files(found)
+    } else {
+      sightings.are_distinct_saves(found)
+    })
       and (after scan.read_folders returned _ {
         any Clock.now returned now { settings.rules.now == now }
       })
-      and evidence.are_distinct_files(found)
+      and (after journal_file.consult returned _ {
+        any Clock.now returned now { settings.rules.now == now }
+      })
       and settings.rules.burst.window == 10s
       and (any zone.local returned local { identical(settings.local, local) })
       and settings.rules.burst.files == (options.burst else 10)
@@ -156,10 +176,18 @@ fn print_diary(options: Options) -> u8 {
       }
   }
 
-  // What's printed is the report of that survey, and nothing else.
-  claim after scan.read_folders returned _ { report.render returned _ }
+  // What's printed is the report of a survey of all that was found.
+  claim if options.journal is none {
+    after scan.read_folders returned _ { report.render returned _ }
+  }
+
+  claim after journal_file.consult returned _ { report.render returned _ }
   claim before report.render(findings, settings, outcome, _) {
-    (last scan.read_folders returned scanned and identical(scanned, findings))
+    (if options.journal is none {
+      last scan.read_folders returned scanned and identical(scanned, findings)
+    } else {
+      last journal_file.consult returned merged and identical(merged, findings)
+    })
       and any survey.conduct(found, used) returned surveyed {
         identical(found, findings.files)
           and identical(used, settings)
@@ -169,17 +197,27 @@ fn print_diary(options: Options) -> u8 {
 
   // A diary that's missing something never passes for a whole one.
   claim every scan.read_folders returned findings {
-    (result == 3 and io.with_stdout never returned _)
+    (result == 2 and options.journal is not none and journal_file.consult never returned _)
+      or (result == 3 and io.with_stdout never returned _)
       or result == (if findings.unreadable.is_empty() { 0 } else { 1 })
   }
 
   local = zone.local(system.time_zone()) catch e { return io.report(exit_refused, "sittings: {e}") }
   period = options.period(local.to_local(Clock.now()).date) catch e { return cli.report(e) }
-  findings = scan.read_folders(options.operands()) catch e {
+  var findings = scan.read_folders(options.operands()) catch e {
     return io.report(exit_refused, "sittings: {e}")
   }
 
-  // The clock is read after the scan, so that a file that's saved during it isn't in the future.
+  if options.journal is some(file) {
+    findings = journal_file.consult(file.path(), findings) catch e {
+      return match e {
+        journal.Refusal(refusal) => refuse_journal(file.path(), refusal)
+        io.Error(failure) => io.report(exit_refused, "sittings: {failure}")
+      }
+    }
+  }
+
+  // The clock is read last, so that a file that's saved or recorded meanwhile isn't in the future.
   rules = sift.Rules {
     now: Clock.now(),
     burst: bursts.Threshold { files: options.burst else default_burst, window: burst_window },

@@ -575,7 +575,7 @@ test "a journal that's in a project, or isn't one, is refused and nothing change
     })
 
     before = disk_listing()
-    command = "--record Acme Birch --journal"
+    command = each("--record Acme Birch --journal", "Acme Birch --journal")
     for inside in "Acme/journal to-file to-nothing to-folder/journal hard-link Birch".words() {
       expect is_refused("{command} {inside}", "is inside a project's folder")
     }
@@ -586,6 +586,7 @@ test "a journal that's in a project, or isn't one, is refused and nothing change
     }
 
     expect is_refused("{command} damaged", "is a damaged journal")
+    expect is_refused("Acme Birch --journal missing", "no such file or folder")
     expect disk_listing() == before
   })
 }
@@ -602,5 +603,178 @@ test "--record needs a journal and its folders, and takes no other option" with 
     }
 
     expect disk_listing() == before
+  })
+}
+
+fn with_journal(arguments: Str = "Acme Birch") -> Text { december("--journal journal {arguments}") }
+
+fn totals(whole: Str, acme: Str, birch: Str = "0h00") -> Text {
+  "Whole period  total {whole}\n  Acme  {acme}\n  Birch  {birch}"
+}
+
+fn rename_at(when: Str, from: Path, to: Path) {
+  change_at(when, () => main_host().run_function(() => io.rename(from, to)))
+}
+
+// Saves the bid three times, and records the first two.
+fn save_bid(replaces: Bool) {
+  for number, clock in ["09:10", "09:35", "09:58"] {
+    when = "2026-12-01 {clock}:00"
+    place(if replaces { "Acme/new" } else { "Acme/bid.odt" }, "x".repeat(number + 1), when, when)
+    if replaces { rename_at(when, "Acme/new", "Acme/bid.odt") }
+    if number < 2 { record() }
+  }
+}
+
+test "a later save doesn't erase one that was recorded" with scenarios {
+  with_clients(() => {
+    save_bid(replaces: each(false, true))
+    expected = """
+      Work diary, 2026-12-01 to 2026-12-31
+
+      Tue 2026-12-01  total 0h58
+        Acme  0h58
+          09:00-09:58  0h58
+            09:10  bid.odt (from the journal)
+            09:35  bid.odt (from the journal)
+            09:58  bid.odt
+
+      {totals("0h58", "0h58")}
+      """
+    before = disk_listing()
+    expect with_journal() == expected
+    expect disk_listing() == before
+    expect with_journal("Acme Birch --gap 20").ends_with(totals("0h30", "0h30"))
+    expect december("Acme Birch").ends_with(totals("0h10", "0h10"))
+
+    record()
+    recorded = scenarios.read_file_bytes("journal")
+    record()
+    expect scenarios.read_file_bytes("journal") == recorded
+    expect with_journal() == expected
+
+    scenarios.remove_file("Acme/bid.odt")
+    expect with_journal() == expected.replace("bid.odt\n", "bid.odt (from the journal)\n")
+  })
+}
+
+test "the warning speaks of recording only if there's a journal" with scenarios {
+  with_clients(() => {
+    write_file("journal", "")
+    text = run_command("--journal journal Acme").stdout
+    expect text.contains("later saves erase earlier evidence unless it was recorded first")
+    plain = run_command("Acme").stdout
+    expect not plain.contains("record")
+    cautions = plain.cut_text("is missing here").1 else panic("the warning has other cautions")
+    expect text.ends_with(cautions)
+  })
+}
+
+test "a project is known by its real path, and one that isn't named is only listed" with scenarios {
+  with_clients(() => {
+    save("Birch/letter.odt", "2026-12-01 09:20:00")
+    save_bid(replaces: false)
+    save("Birch/letter.odt", "2027-01-04 09:00:00")
+    expect with_journal().ends_with(totals("0h58", "0h48", "0h10"))
+    expect with_journal().contains("2026-12-01  total 0h58")
+
+    birch = main_host().run_function(() => io.real_path("Birch"))
+    alone = with_journal("Acme")
+    expect alone.ends_with("  Acme  0h58\n\nIn the journal, but not surveyed\n  {birch}")
+    expect with_journal("{birch}/../Acme/") == alone
+    main_host().run_function(() => file_details.make_symlink("Acme", "Link"))
+    expect with_journal("Link") == alone.replace("Acme", "Link")
+    expect not diary("--journal journal --month 2027-01 Acme").contains("not surveyed")
+  })
+}
+
+test "recorded files that are moved to another client stay with the first" with scenarios {
+  with_clients(() => {
+    names = ["a.odt", "b.odt", "c.odt"]
+    for day, name in names { save("Acme/{name}", "2026-12-0{day + 1} 09:10:00") }
+    record()
+    for name in names { rename_at(arrival, "Acme/{name}", "Birch/{name}") }
+    record()
+    expect with_journal().ends_with(totals("0h30", "0h30"))
+    for name in names {
+      expect with_journal().contains("09:10  {name} (from the journal)\n")
+    }
+
+    expect december("Acme Birch").contains(totals("0h00", "0h00"))
+  })
+}
+
+test "a burst that two recordings saw is one burst, even once it's deleted" with scenarios {
+  with_clients(() => {
+    for n in 0..12 {
+      save("Acme/{"a".repeat(n + 1)}", "2026-12-01 14:00:0{n / 2}")
+      if n == 4 or n == 11 { record() }
+    }
+
+    for n in 1..12 { scenarios.remove_file("Acme/{"a".repeat(n + 1)}") }
+    expect with_journal().contains(totals("0h00", "0h00"))
+    expect with_journal().contains("12 files written in a machine burst within 6 s")
+    expect december("Acme Birch").ends_with(totals("0h10", "0h10"))
+  })
+}
+
+test "a rename doesn't hide that a recorded date was set ahead" with scenarios {
+  with_clients(() => {
+    place("Acme/plan.odt", "plan", "2026-12-05 09:10:00", "2026-12-01 09:00:00")
+    change_at("2026-12-01 09:00:00", record)
+    rename_at(arrival, "Acme/plan.odt", "Acme/final.odt")
+    expect with_journal().ends_with("""
+      {totals("0h00", "0h00")}
+
+      Set aside, and not counted
+        1 file given a date that was then in the future
+          2026-12-05 09:10  Acme/plan.odt
+      """)
+    expect december("Acme Birch").ends_with(totals("0h10", "0h10"))
+  })
+}
+
+test "a recorded original keeps its names and its time when it's copied and renamed"
+    with scenarios {
+  with_clients(() => {
+    saved = "2026-12-01 09:10:00"
+    place("Acme/bios.odt", "bios", saved, saved)
+    change_at(saved, () => {
+      main_host().run_function(() => file_details.make_hard_link("Acme/bios.odt", "Acme/team.odt"))
+    })
+
+    record()
+    place("Birch/bios.odt", "bios", saved, arrival)
+    rename_at("2026-12-20 16:00:00", "Acme/bios.odt", "Acme/final.odt")
+    expect with_journal().ends_with("""
+          09:00-09:10  0h10
+            09:10  bios.odt (also named Acme/team.odt) (from the journal)
+
+      {totals("0h10", "0h10")}
+
+      Set aside, and not counted
+        1 file copied from another, with the same date and size
+          2026-12-01 09:10  Birch/bios.odt
+      """)
+    expect december("Acme Birch").contains(totals("0h00", "0h00"))
+  })
+}
+
+test "recorded files that are restored still count, and are still on the disk" with scenarios {
+  with_clients(() => {
+    for day in 1..=3 {
+      save("Acme/bid/{"a".repeat(day)}", "2026-12-0{day} 09:10:00")
+    }
+
+    record()
+    before = with_journal()
+    expect before.ends_with(totals("0h30", "0h30")) and not before.contains("(")
+    expect with_journal("Acme Birch Acme/bid") == "{before}\n  bid  0h00"
+    rename_at(arrival, "Acme", "Old")
+    for day in 1..=3 {
+      unpack("Acme/bid/{"a".repeat(day)}", "2026-12-0{day} 09:10:00")
+    }
+
+    expect with_journal() == before
   })
 }

@@ -18,6 +18,13 @@ const warning = """
   calendar before you bill it.
   """
 
+const journal_warning = """
+  Warning: later saves erase earlier evidence unless it was recorded first.
+  Work on a file that you saved again before a recording saw it is missing here, and so are
+  reading, calls and meetings. File times don't say who saved, either. Check this against your
+  calendar before you bill it.
+  """
+
 const arrival_advice = """
   Files that arrive together with old dates usually hold someone else's work. If these are your
   own, as after a restore or a move to a new disk, run this again with --trust-dates.
@@ -87,6 +94,7 @@ fn Labels.save(self, day: Day, index: Size) -> Text {
     line.add(" (perhaps moved or copied on {@settings.date_of(file.facts.changed)})")
   }
 
+  if file.is_from_journal { line.add(" (from the journal)") }
   safe(line)
 }
 
@@ -201,6 +209,19 @@ fn Page.heading(edit self, line: Str) {
   @line(line)
 }
 
+fn Page.add_unsurveyed(edit self) {
+  claim (old @text.bytes).is_prefix_of(@text.bytes)
+
+  var folders = List<Text>()
+  for folder, dates in @labels.findings.unsurveyed {
+    if dates.any(date => @labels.settings.is_in_period(date)) { folders.push(folder) }
+  }
+
+  if folders.is_empty() { return }
+  @heading("In the journal, but not surveyed")
+  for folder in folders.sorted() { @line("  {folder}") }
+}
+
 fn Page.add_set_aside(edit self, set_aside: [survey.SetAside], lists_all: Bool) {
   claim (old @text.bytes).is_prefix_of(@text.bytes)
 
@@ -250,11 +271,12 @@ fn diary_text(labels: Labels, days: [Day]) -> Text {
 pub fn render(findings: Findings, settings: Settings, outcome: Survey, lists_all: Bool) -> Text {
   claim diary_lines(Labels { findings, settings }, outcome.days).is_prefix_of(result.bytes)
   claim projects_add_up(outcome.days, findings.projects.size)
-  claim result.ends_with("\n{warning}\n")
+  claim result.ends_with("\n{if findings.has_journal { journal_warning } else { warning }}\n")
 
   labels = Labels { findings, settings }
   var page = Page { labels, text: diary_text(labels, outcome.days) }
+  page.add_unsurveyed()
   page.add_set_aside(outcome.set_aside, lists_all)
   page.add_unreadable()
-  page.text + "\n{warning}\n"
+  page.text + "\n{if findings.has_journal { journal_warning } else { warning }}\n"
 }

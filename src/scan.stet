@@ -14,6 +14,9 @@ pub data Findings {
   folders: List<Path> = [],  // and its folder
   files: List<File>,
   unreadable: List<io.Error>,  // what's missing from the evidence
+  has_journal: Bool = false,
+  // the journal's other folders, and their saves' dates
+  unsurveyed: Map<Text, List<Moment>> = Map(),
 }
 
 // What a scan has found so far.

@@ -27,6 +27,10 @@ pub data Settings { period: Period, local: zone.Zone, pace: Pace, rules: Rules }
 
 pub fn Settings.date_of(self, moment: Moment) -> time.Date { @local.to_local(moment).date }
 
+pub fn Settings.is_in_period(self, moment: Moment) -> Bool {
+  @period.first <= @date_of(moment) <= @period.last
+}
+
 pub data SetAside { file: Size, reason: Reason }
 
 // `set_aside` is in order of time.
@@ -71,9 +75,7 @@ fn set_aside_in_period(files: [File], verdicts: [Reason?], settings: Settings) -
   var listed = List<SetAside>()
   for index, file in files {
     reason = verdicts[index] else continue
-    date = settings.date_of(file.facts.modified)
-    if file.facts.modified > settings.rules.now
-        or settings.period.first <= date <= settings.period.last {
+    if file.facts.modified > settings.rules.now or settings.is_in_period(file.facts.modified) {
       listed.push(SetAside { file: index, reason })
     }
   }
