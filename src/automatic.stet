@@ -1,5 +1,5 @@
 // Recognizes what programs save by themselves, by its name or by its rhythm.
-import ./evidence { File }
+import ./evidence { File, Name }
 
 // These are all in lower case. A name that begins with a dot is covered by `is_automatic_name`.
 const folders: [Str] = [
@@ -44,12 +44,16 @@ spec fn is_in_series(file: File, project: Int, stem: [u8]) -> Bool {
   file.name.project == project and stem_of(file) == stem and stem.size < file.name.path.size
 }
 
-// Whether the file is one of five or more in its project whose paths differ only in their digits.
+// Whether the file is one of five or more saves in its project whose paths are the same, or differ
+// only in their digits.
 pub spec fn is_in_long_series(files: [File], index: Int) -> Bool {
   file = files.get(index) else return false
-  is_in_series(file, file.name.project, stem_of(file))
-    and files.count(other => is_in_series(other, file.name.project, stem_of(file))) >= 5
+  files.count(other => other.name == file.name) >= 5
+    or (is_in_series(file, file.name.project, stem_of(file))
+      and files.count(other => is_in_series(other, file.name.project, stem_of(file))) >= 5)
 }
+
+pub fn is_numbered(path: Str) -> Bool { path.bytes.any(byte => byte.is_digit()) }
 
 // Returns the files of each series, such as bid-01.odt and bid-02.odt: those in one project whose
 // paths differ only in their digits.
@@ -74,6 +78,34 @@ fn numbered_series(files: [File]) -> List<List<Size>> {
     if stem.size < file.name.path.size {
       series.get_or_insert((file.name.project, stem), []).push(index)
     }
+  }
+
+  series.values()
+}
+
+// Returns the saves of each path. A numbered path needs this too, since the rest of its series can
+// hide its rhythm.
+fn series_by_path(files: [File]) -> List<List<Size>> {
+  claim every members in result {
+    if members.size >= 5 {
+      every index in members { is_in_long_series(files, index) }
+    }
+  }
+
+  // The disk alone has one save at each path.
+  if not files.any(file => file.is_from_journal) { return [] }
+
+  var series = Map<Name, List<Size>>()
+  for index, file in files {
+    invariant every name, members in series {
+      members.size <= files[..index].count(other => other.name == name)
+    }
+
+    invariant every name, members in series {
+      every member in members { member < index and files[member].name == name }
+    }
+
+    series.get_or_insert(file.name, []).push(index)
   }
 
   series.values()
@@ -116,7 +148,7 @@ pub fn find_timed(files: [File]) -> List<Bool> {
   }
 
   var is_timed = List.filled(files.size, false)
-  for series in numbered_series(files) {
+  for series in numbered_series(files) + series_by_path(files) {
     if series.size < timer_run { continue }
     var dates = series.map(index => files[index].facts.modified).sorted()
     dates.dedup()  // A copy that kept its date isn't another save.

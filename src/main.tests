@@ -778,3 +778,26 @@ test "recorded files that are restored still count, and are still on the disk" w
     expect with_journal() == before
   })
 }
+
+test "a log that's rewritten on a timer isn't billed" with scenarios {
+  with_clients(() => {
+    for n in 0..5 {
+      when = "2026-12-01 09:{n}0:00"
+      place("Acme/sync.log", "x".repeat(n + 1), when, when)
+      record()
+      if n == 3 { expect with_journal().ends_with(totals("0h40", "0h40")) }
+    }
+
+    expect with_journal("Acme Birch --all").ends_with("""
+      {totals("0h00", "0h00")}
+
+      Set aside, and not counted
+        5 files rewritten on a timer
+          2026-12-01 09:00  Acme/sync.log
+          2026-12-01 09:10  Acme/sync.log
+          2026-12-01 09:20  Acme/sync.log
+          2026-12-01 09:30  Acme/sync.log
+          2026-12-01 09:40  Acme/sync.log
+      """)
+  })
+}

@@ -83,7 +83,17 @@ pub table BurstSize | files: Int {
   many              | 10
 }
 
-pub type Verdict = work | future | written | arrived | ahead | backup | timed | disputed | duplicate
+pub type Verdict =
+  | work
+  | future
+  | written
+  | arrived
+  | ahead
+  | backup
+  | timed
+  | rewritten
+  | disputed
+  | duplicate
 
 fn is_in_burst(time: Int, times: [Int], burst: BurstSize) -> Bool {
   times.any(start => {

@@ -110,6 +110,7 @@ fn Labels.explanation(self, reason: Reason) -> Text {
     :dated_ahead => "given a date that was then in the future"
     :automatic_name => "with the name of an autosave, a backup, a lock or a hidden file"
     :timed => "in a numbered series that was saved on a timer"
+    :rewritten => "rewritten on a timer"
     :disputed => "in several projects with the same date and size, so whose they are is unknown"
     :duplicate => "copied from another, with the same date and size"
   }

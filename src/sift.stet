@@ -24,7 +24,8 @@ pub type Reason =
   | arrived_in(Burst)  // it was unpacked or copied with others, and kept its old date
   | automatic_name
   | timed
-  | disputed  // it has copies in several projects, and none of them can be told for the original
+  | rewritten  // it's timed too, but its path has no digits
+  | disputed   // it has copies in several projects, and none of them can be told for the original
   | duplicate
 
 // Whether the file's date was in the future when it was set. The minute is the one in NOTES.md, and
@@ -294,7 +295,10 @@ fn verdict(file: File, signs: Signs, rules: Rules) -> Reason? {
   if not rules.trusts_dates and signs.arrived_in is some(burst) { return :arrived_in(burst) }
   if file.facts.modified - file.facts.changed > clock_slack { return :dated_ahead }
   if automatic.is_automatic_name(file.name.path) { return :automatic_name }
-  if signs.is_timed { return :timed }
+  if signs.is_timed {
+    return if automatic.is_numbered(file.name.path) { :timed } else { :rewritten }
+  }
+
   if signs.is_disputed { return :disputed }
   if signs.is_duplicate { :duplicate } else { none }
 }

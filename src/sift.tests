@@ -157,3 +157,28 @@ test "a steady pace alone isn't a timer" {
 test "files that come all at once are left to the rule for bursts" {
   expect not automatic.find_timed(series([0, 0, 1, 1, 2])).has(true)
 }
+
+fn rewrites(path: Str, seconds: [Int], project: Size = 0) -> List<File> {
+  seconds.map(second => File {
+    ..file(second, path: path, project: project),
+    is_from_journal: true,
+  })
+}
+
+test "five saves of one path at a steady pace were made by a timer" {
+  expect judged(rewrites("log", [2400, 0, 601, 1200, 1800, 2750]))
+    == "rewritten rewritten rewritten rewritten rewritten work"
+  expect judged(rewrites("2026/log", [0, 600, 1200, 1800, 2400])) == "timed timed timed timed timed"
+  expect judged(rewrites("log", [0, 600, 1200, 1800, 2403])) == "work work work work work"
+}
+
+test "a path with no digits is in no series with another path or project" {
+  other = each(rewrites("log1", [2400]), rewrites("log", [2400], project: 1))
+  expect judged(rewrites("log", [0, 600, 1200, 1800]) + other) == "work work work work work"
+}
+
+test "many numbered logs don't hide each other's timers" {
+  logs =
+    List.filled_by(20, n => rewrites("log{n}", List.filled_by(5, tick => tick * 3600 + n * n * 9)))
+  expect not automatic.find_timed(logs.join([])).has(false)
+}

@@ -66,6 +66,7 @@ table verdict_of(reason: Reason) -> Verdict {
   :arrived_in(_)  => :arrived
   :automatic_name => :backup
   :timed          => :timed
+  :rewritten      => :rewritten
   :disputed       => :disputed
   :duplicate      => :duplicate
 }
