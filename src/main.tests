@@ -801,3 +801,46 @@ test "a log that's rewritten on a timer isn't billed" with scenarios {
       """)
   })
 }
+
+// The journal has a save that the disk has lost, and each folder has one that it lacks.
+fn with_unrecorded_saves(scene: fn()) {
+  with_clients(() => {
+    save_bid(replaces: false)
+    save("Birch/letter.odt", "2026-12-01 09:20:00")
+    scene()
+  })
+}
+
+const surveying = "--journal journal --month 2026-12 Acme Birch"
+
+// Just one save is new, since a fault in the scan rightly leaves the others recorded.
+test "a kill, a power cut or a failing disk leaves the old journal or the new" with scenarios {
+  with_clients(() => {
+    save_bid(replaces: false)
+    scenarios.check_all_or_nothing(recording)
+  })
+}
+
+test "a first recording that fails leaves no journal, or a usable one" with scenarios {
+  with_unrecorded_saves(() => {
+    scenarios.remove_file("journal")
+    scenarios.check_all_or_nothing(recording, reads: [surveying])
+  })
+}
+
+test "two recordings at once both get their saves in" with scenarios {
+  with_unrecorded_saves(() => {
+    if each(false, true) { scenarios.remove_file("journal") }
+    scenarios.check_concurrent(
+      "--record --journal journal Acme",
+      "--record --journal journal Birch",
+    )
+  })
+}
+
+test "a survey works during a recording" with scenarios {
+  with_unrecorded_saves(() => {
+    (paused, other) = each((recording, surveying), (surveying, recording))
+    scenarios.check_concurrent(paused, other)
+  })
+}
