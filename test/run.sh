@@ -59,6 +59,21 @@ expect_exit 0 "$PROGRAM" --month 2020-03 fir elm
 expect_text out 'Whole period  total 0h00'
 expect_text out '2 files in several projects with the same date and size'
 
+# The journal knows a project from any working folder, and keeps names that aren't UTF-8.
+gum=$(printf 'gum\351')
+mkdir "$gum"
+touch -d '2020-03-05 09:10' "$gum/$gum.odt"
+expect_exit 0 "$PROGRAM" --record --journal journal "$gum" elm
+[ ! -s out ]
+[ ! -s err ]
+[ "$(stat -c %a journal)" = 600 ]
+touch -d '2020-03-05 09:35' "$gum/$gum.odt"
+expect_exit 0 env -C "$gum" "$PROGRAM" --month 2020-03 --journal ../journal .
+expect_text out 'Whole period  total 0h35'
+expect_text out "  $(pwd -P)/elm"
+[ "$(grep -c 'from the journal' out)" = 1 ]
+expect_exit 3 "$PROGRAM" --record --journal missing/journal elm
+
 expect_exit 2 "$PROGRAM" missing
 expect_text err 'no such file or folder'
 

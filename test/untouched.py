@@ -1,5 +1,6 @@
 #!/usr/bin/env python3
-"""Has the kernel watch a project during a survey, to see that no file is opened or changed."""
+"""Has the kernel watch a project during surveys and recordings, to see that no file is opened or
+changed."""
 import ctypes
 import os
 import struct
@@ -21,14 +22,27 @@ for number, name in enumerate(FILES):
         file.write(name)
     os.utime(name, (0, 1_583_140_000 + number * 600))
 
+os.link(FILES[0], "hard-link")
+os.symlink(FILES[0], "link")
+os.symlink("acme/missing", "link-to-nothing")
+
 libc = ctypes.CDLL(None)
 watcher = libc.inotify_init1(os.O_NONBLOCK)
 for folder in FOLDERS:
     assert libc.inotify_add_watch(watcher, folder.encode(), IN_ALL_EVENTS) >= 0
 
 before = times()
-diary = subprocess.check_output([os.environ["PROGRAM"], "--month", "2020-03", "acme"], text=True)
-assert "costs/budget.ods" in diary, diary
+command = [os.environ["PROGRAM"], "acme"]
+subprocess.check_call([*command, "--record", "--journal", "journal"])
+for options in [[], ["--journal", "journal"]]:
+    diary = subprocess.check_output([*command, "--month", "2020-03", *options], text=True)
+    assert "costs/budget.ods" in diary, diary
+
+for options in [[], ["--record"]]:
+    for journal in ["acme/journal", FILES[0], "hard-link", "link", "link-to-nothing"]:
+        run = subprocess.run([*command, "--journal", journal, *options], capture_output=True)
+        assert run.returncode == 2 and b"is inside a project's folder" in run.stderr, run
+
 assert times() == before
 
 # This fails if there are no events, so the watch is known to work.
