@@ -155,7 +155,8 @@ pub fn find_timed(files: [File]) -> List<Bool> {
     var is_tick = List.filled(dates.size, false)
     for first in 0..dates.size { _ = follow(Run {}, dates, first, edit is_tick) }
     for index in series {
-      is_timed[index] = is_tick[dates.partition_point(date => date < files[index].facts.modified)]
+      at = dates.partition_point(date => date < files[index].facts.modified)
+      if is_tick[at] { is_timed[index] = true }  // Either of a save's two series is enough.
     }
   }
 

@@ -59,3 +59,96 @@ test "a journal that's altered, cut short or added to is refused" {
     }
   }
 }
+
+// The rest is a slow model, written from README.md. Its values are few, so that they often meet.
+type Few = Int where 0 <= it <= 2
+
+// A name on the disk.
+data Slot { folder: Few, file: Few }
+
+// What a file holds. Slots with the same inode are hard links.
+data Contents { inode: Few, is_later: Bool, is_empty: Bool }
+
+// `write` saves the file with that inode, and gives it this name too.
+type Step = write(Slot, Contents) | remove(Slot) | record(named: List<Few>)
+
+data Sighting { contents: Contents, slots: List<Slot>, step: Int }
+
+fn Sighting.is_same(self, other: Sighting) -> Bool {
+  @contents.is_later == other.contents.is_later
+    and @contents.is_empty == other.contents.is_empty
+    and (@contents.inode == other.contents.inode or @slots.any(slot => other.slots.has(slot)))
+}
+
+fn in_folders(seen: [Sighting], named: [Few]) -> List<Sighting> {
+  seen
+    .filter(each => named.has(each.slots[0].folder))
+    .map(each => Sighting { ..each, slots: each.slots.filter(slot => named.has(slot.folder)) })
+}
+
+fn look(disk: Map<Slot, Contents>, named: [Few], step: Int) -> List<Sighting> {
+  slots = named.flat_map(folder => disk.keys().filter(slot => slot.folder == folder))
+  slots
+    .group_by(slot => disk[slot].inode)
+    .map((_, links) => Sighting { contents: disk[links[0]], slots: links, step })
+}
+
+fn Sighting.file(self, named: [Few]) -> File {
+  names = @slots.map(slot => Name {
+    project: named.find(slot.folder) else panic("its folder is named"),
+    path: "{slot.file}",
+  })
+
+  facts = Facts {
+    id: evidence.FileId { device: 0, inode: @contents.inode },
+    size: Int(not @contents.is_empty),
+    modified: Moment.from_seconds(Int(@contents.is_later)),
+    changed: Moment.from_seconds(@step),
+  }
+
+  File { facts, name: names[0], other_names: copy names[1..] }
+}
+
+fn expected_saves(recorded: [Sighting], now: [Sighting], named: [Few]) -> List<File> {
+  seen = in_folders(recorded, named) + now
+  var saves = List<File>()
+  for at, sighting in seen {
+    if seen[..at].any(earlier => earlier.is_same(sighting)) { continue }
+    is_there = now.any(each => each.is_same(sighting) and each.slots.has(sighting.slots[0]))
+    saves.push(File { ..sighting.file(named), is_from_journal: not is_there })
+  }
+
+  saves
+}
+
+test "a survey has the model's saves, just before a recording and just after" (steps: List<Step>) {
+  var disk = Map<Slot, Contents>(), recorded = List<Sighting>(), saved = List<u8>()
+  for at, step in steps {
+    match step {
+      :write(slot, contents) => {
+        disk[slot] = contents
+        for link in disk.keys() {
+          if disk[link].inode == contents.inode { disk[link] = contents }
+        }
+      }
+      :remove(slot) => _ = disk.swap_remove(slot)
+      :record(typed) => {
+        named = Set.of(typed).keys()
+        folders = named.map(folder => "/{folder}")
+        now = look(disk, named, at)
+        on_disk = now.map(each => each.file(named))
+        expected = expected_saves(recorded, now, named)
+        before = decode(saved)
+        expect before.all_saves(folders, on_disk) == expected
+
+        held = in_folders(recorded, named)
+        recorded.append(now.filter(each => not held.any(other => other.is_same(each))))
+        saved = after_recording(saved, folders, on_disk)
+        after = decode(saved)
+        expect after.entries.size == recorded.size
+        expect after.entries[..before.entries.size] == before.entries
+        expect after.all_saves(folders, on_disk) == expected
+      }
+    }
+  }
+}

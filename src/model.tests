@@ -28,15 +28,17 @@ pub data Sample { name: Name, saved: Time, arrived: Time?, size: ByteCount }
 pub data Member { name: Name, saved: Time, size: ByteCount, late: Nudge }
 
 // `of` chooses among the files that are there already. A series' third file is `late` by seconds,
-// and so is each member of an archive.
+// and so is each member of an archive. A log is a series at one path, which only the journal has.
 pub type Event =
   | save(Sample)
   | link(of: u8, name: Name)
   | duplicate(of: u8, name: Name, arrived: Time)
   | series(first: Sample, length: SeriesLength, rhythm: Rhythm, late: Nudge)
+  | log(first: Sample, length: SeriesLength, rhythm: Rhythm, late: Nudge)
   | archive(members: [Member; 3], arrived: Time)
 
-pub data File { names: List<Name>, saved: Int, changed: Int, size: Int }
+// The saves of a log all have the position of its first in `log`.
+pub data File { names: List<Name>, saved: Int, changed: Int, size: Int, log: Int? = none }
 
 pub fn File.name(self) -> Name {
   @names.first_where(name => name.kind != :backup) else @names[0]
@@ -58,10 +60,19 @@ fn files_after(events: [Event]) -> List<File> {
       :save(sample) => files.push(sample.file(0))
       :link(of, name) => if not files.is_empty() { files[of % files.size].names.push(name) }
       :duplicate(of, name, arrived) => if not files.is_empty() {
-        files.push(File { ..files[of % files.size], names: [name], changed: arrived.seconds() })
+        files.push(File {
+          ..files[of % files.size],
+          names: [name],
+          changed: arrived.seconds(),
+          log: none,
+        })
       }
       :series(first, length, rhythm, late) => for n in 0..length {
         files.push(first.file(n * rhythm.seconds + (if n == 2 { late } else { 0 })))
+      }
+      :log(first, length, rhythm, late) => for n in 0..length {
+        save = first.file(n * rhythm.seconds + (if n == 2 { late } else { 0 }))
+        files.push(File { ..save, log: files.size - n })
       }
       :archive(members, arrived) => for member in members {
         files.push(File {
@@ -120,16 +131,18 @@ fn ticks(times: [Int], time: Int, pause: Int, direction: Int, limit: Int = 4) ->
     else 0
 }
 
-fn is_timed(index: Int, files: [File]) -> Bool {
-  name = files[index].name()
-  if name.kind is :plain | :backup { return false }
-
-  time = files[index].saved
-  times = Set.of(files.filter(each => each.name() == name).map(each => each.saved)).keys()
+fn is_tick(time: Int, series: [File]) -> Bool {
+  times = Set.of(series.map(each => each.saved)).keys()
   times.any(other => [0, 1, 2].any(late => {
     pause = (other - time).abs() - late
     pause >= 10 and ticks(times, time, pause, -1) + ticks(times, time, pause, 1) >= 4
   }))
+}
+
+fn is_timed(file: File, files: [File]) -> Bool {
+  alike = files.filter(each => each.name() == file.name())
+  (file.name().kind is :bid | :scan and is_tick(file.saved, alike))
+    or (file.log is not none and is_tick(file.saved, alike.filter(each => each.log == file.log)))
 }
 
 fn are_copies(file: File, other: File) -> Bool {
@@ -166,7 +179,10 @@ fn verdict(index: Int, files: [File], now: Int, burst: BurstSize, trusts_dates: 
   if not trusts_dates and arrived_together(file, files) { return :arrived }
   if file.saved > file.changed + 60 { return :ahead }
   if file.names.all(name => name.kind == :backup) { return :backup }
-  if is_timed(index, files) { return :timed }
+  if is_timed(file, files) {
+    return if file.name().kind is :plain { :rewritten } else { :timed }
+  }
+
   if is_disputed(file, files) { return :disputed }
   if is_duplicate(index, files) { :duplicate } else { :work }
 }

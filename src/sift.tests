@@ -182,3 +182,8 @@ test "many numbered logs don't hide each other's timers" {
     List.filled_by(20, n => rewrites("log{n}", List.filled_by(5, tick => tick * 3600 + n * n * 9)))
   expect not automatic.find_timed(logs.join([])).has(false)
 }
+
+test "a save that's timed in its numbered series needn't be among its path's saves" {
+  files = rewrites("bid-1", [0, 1200, 2400, 2750, 3333]) + rewrites("bid-2", [600, 1800])
+  expect judged(files) == "timed timed timed work work timed timed"
+}

@@ -29,8 +29,8 @@ fn settings_of(scene: Scene) -> Settings {
 
 fn name_of(name: model.Name, number: Int) -> evidence.Name {
   path = match name.kind {
-    :plain => "a"
-    :backup => "a.bak"
+    :plain => "a".repeat(number + 1)
+    :backup => "{"a".repeat(number + 1)}.bak"
     :bid => "bid-{number}"
     :scan => "{number}/scan"
   }
@@ -52,11 +52,13 @@ fn evidence_of(scene: Scene) -> List<File> {
         changed: moment(scene, file.changed),
       }
 
-      found.add(name_of(name, index), facts)
+      found.add(name_of(name, file.log else index), facts)
     }
   }
 
-  found.into_files()
+  var saves = found.into_files()
+  for index, file in files { saves[index].is_from_journal = file.log is not none }
+  saves
 }
 
 table verdict_of(reason: Reason) -> Verdict {
@@ -133,8 +135,13 @@ fn clock(scene: Scene, minute: Int) -> Text {
 
 fn hours(minutes: Int) -> Text { "{minutes / 60}h{minutes % 60 / 10}{minutes % 10}" }
 
-fn without_remarks(line: Str) -> Str {
-  line.cut_text(" (saved on").0.cut_text(" (also named").0.cut_text(" (perhaps moved").0
+const journal_mark = " (from the journal)"
+
+// Keeps just the journal's mark, if that ends the line.
+fn without_remarks(line: Str) -> Text {
+  unmarked = line.trim_suffix(journal_mark)
+  unmarked.cut_text(" (saved on").0.cut_text(" (also named").0.cut_text(" (perhaps moved").0
+    + line[unmarked.size..]
 }
 
 // The printed diary has the model's figures, beside the right names and what the clocks showed.
@@ -160,9 +167,10 @@ fn check_report(scene: Scene) {
 
         expected.push("    {times.join("-")}  {hours(to - from)}")
         for index in sitting.files {
-          expected.push(
-            "      {clock(scene, files[index].minute())}  {name_of(files[index].name(), index).path}"
-          )
+          file = files[index]
+          path = name_of(file.name(), file.log else index).path
+          mark = if file.log is none { "" } else { journal_mark }
+          expected.push("      {clock(scene, file.minute())}  {path}{mark}")
         }
       }
     }
