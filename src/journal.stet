@@ -15,6 +15,16 @@ pub data Journal { entries: List<Entry> = [] }
 
 Journal is Bytes { is_saved = true }
 
+spec fn is_found_in(file: File, folders: [Text]) -> Bool {
+  not file.is_from_journal
+    and file.name.project < folders.size
+    and every name in file.other_names { name.project < folders.size }
+}
+
+spec fn is_scan_of(files: [File], folders: [Text]) -> Bool {
+  folders.all_distinct(folder => folder) and every file in files { is_found_in(file, folders) }
+}
+
 fn place_of(name: Name, folders: [Text]) -> Place {
   Place { folder: folders[name.project], path: name.path }
 }
@@ -24,6 +34,8 @@ fn name_of(place: Place, folders: [Text]) -> Name? {
 }
 
 fn entry_of(file: File, folders: [Text]) -> Entry {
+  claim if is_scan_of([file], folders) { file_of(result, folders) == file }
+
   Entry {
     facts: file.facts,
     place: place_of(file.name, folders),
@@ -46,22 +58,77 @@ fn Journal.sightings_in(self, folders: [Text]) -> List<File> {
 
 // Returns an entry for each save on the disk that isn't yet recorded for these folders.
 fn Journal.missing_entries(self, folders: [Text], on_disk: [File]) -> List<Entry> {
-  sightings.new_saves(@sightings_in(folders), on_disk).map(file => entry_of(file, folders))
+  claim if is_scan_of(on_disk, folders) {
+    result.filter_map(entry => file_of(entry, folders))
+      == sightings.first_sightings(@sightings_in(folders), on_disk)
+  }
+
+  proof sightings.each_save_once(@sightings_in(folders), on_disk)
+  saves = sightings.new_saves(@sightings_in(folders), on_disk)
+  var missing = List<Entry>()
+  for at, save in saves {
+    invariant if is_scan_of(on_disk, folders) {
+      missing.filter_map(entry => file_of(entry, folders)) == saves[..at]
+    }
+
+    missing.push(entry_of(save, folders))
+  }
+
+  missing
+}
+
+spec fn full_path(name: Name, folders: [Text]) -> [u8] {
+  folder = folders.get(name.project) else return []
+  folder.bytes + "/".bytes + name.path.bytes
+}
+
+spec fn is_at(file: File, date: Moment, size: Int, path: [u8], folders: [Text]) -> Bool {
+  file.facts.modified == date
+    and file.facts.size == size
+    and (full_path(file.name, folders) == path
+      or any name in file.other_names { full_path(name, folders) == path })
+}
+
+spec fn is_on_disk(save: File, folders: [Text], on_disk: [File]) -> Bool {
+  any file in on_disk {
+    is_at(file, save.facts.modified, save.facts.size, full_path(save.name, folders), folders)
+  }
 }
 
 // A folder inside another can be recorded as part of it and then surveyed by itself, so the same
 // place on the disk may have two Names.
 fn date_size_and_path(file: File, name: Name, folders: [Text]) -> (Moment, Int, Text) {
+  claim result.0 == file.facts.modified and result.1 == file.facts.size
+  claim result.2.bytes == full_path(name, folders)
+
   (file.facts.modified, file.facts.size, "{folders[name.project]}/{name.path}")
 }
 
-fn mark_from_journal(take saves: List<File>, folders: [Text], on_disk: [File]) -> List<File> {
-  var present = Set<(Moment, Int, Text)>()
-  for file in on_disk {
-    _ = present.add(date_size_and_path(file, file.name, folders))
-    for name in file.other_names { _ = present.add(date_size_and_path(file, name, folders)) }
+fn index_by_path(files: [File], folders: [Text]) -> Set<(Moment, Int, Text)> {
+  claim every key: (Moment, Int, Text) {
+    result.has(key) == any file in files { is_at(file, key.0, key.1, key.2.bytes, folders) }
   }
 
+  var index = Set<(Moment, Int, Text)>()
+  for at, file in files {
+    invariant every key: (Moment, Int, Text) {
+      index.has(key) == any each in files[..at] { is_at(each, key.0, key.1, key.2.bytes, folders) }
+    }
+
+    _ = index.add(date_size_and_path(file, file.name, folders))
+    index.extend(file.other_names.map(name => date_size_and_path(file, name, folders)))
+  }
+
+  index
+}
+
+fn mark_from_journal(take saves: List<File>, folders: [Text], on_disk: [File]) -> List<File> {
+  claim result.size == old saves.size
+  claim every at, save in old saves {
+    result[at] == File { ..save, is_from_journal: not is_on_disk(save, folders, on_disk) }
+  }
+
+  present = index_by_path(on_disk, folders)
   for edit save in saves {
     save.is_from_journal = not present.has(date_size_and_path(save, save.name, folders))
   }
@@ -71,6 +138,15 @@ fn mark_from_journal(take saves: List<File>, folders: [Text], on_disk: [File]) -
 
 // Returns a survey's evidence: each save that's recorded or on the disk, as it was first seen.
 pub fn Journal.all_saves(self, folders: [Text], on_disk: [File]) -> List<File> {
+  claim sightings.are_distinct_saves(result)
+
+  spec firsts = sightings.first_sightings([], @sightings_in(folders) + on_disk)
+  claim result.size == firsts.size
+  claim every at, first in firsts {
+    result[at] == File { ..first, is_from_journal: not is_on_disk(first, folders, on_disk) }
+  }
+
+  proof sightings.each_save_once([], @sightings_in(folders) + on_disk)
   saves = sightings.new_saves([], @sightings_in(folders) + on_disk)
   mark_from_journal(saves, folders, on_disk)
 }
@@ -97,12 +173,27 @@ pub table Refusal | message: LogLine {
   damaged         | "is a damaged journal"
 }
 
+spec fn spells(contents: [u8], journal: Journal) -> Bool {
+  if contents.size == 0 { return journal.entries.size == 0 }
+  end = contents.size - checksum_size
+  header.size <= end
+    and contents[..header.size] == header.bytes
+    and bytes.spells(contents[header.size..end], journal)
+    and contents.le32(end) == crc.crc32_of(0, contents[header.size..end])
+}
+
 fn encode(journal: Journal) -> List<u8> {
+  claim spells(result, journal)
+
   body = bytes.encode(journal)
   header.bytes + body + crc.crc32(0, body).le_bytes()
 }
 
 pub fn decode(contents: [u8]) -> Journal {
+  claim every journal: Journal {
+    if spells(contents, journal) { succeeds and result == journal }
+  }
+
   if contents.is_empty() { return Journal {} }
   rest = contents.strip_prefix(header) else fail Refusal.not_a_journal
   body = rest.slice(0, rest.size - checksum_size) else fail Refusal.damaged
@@ -112,9 +203,36 @@ pub fn decode(contents: [u8]) -> Journal {
 
 // Returns what a journal's file holds once the saves on the disk have been recorded in it.
 pub fn after_recording(contents: [u8], folders: [Text], on_disk: [File]) -> List<u8> {
+  // Every save that was recorded reads back as it was, and the missing ones follow.
+  claim every was: Journal {
+    if spells(contents, was) {
+      succeeds and any now: Journal {
+        spells(result, now) and now.entries == was.entries + was.missing_entries(folders, on_disk)
+      }
+    }
+  }
+
   var journal = decode(contents)
   missing = journal.missing_entries(folders, on_disk)
   if missing.is_empty() { return copy contents }
   journal.entries.append(missing)
   encode(journal)
+}
+
+// Recording a survey's folders just before it doesn't change its evidence.
+pub proof fn recording_changes_no_survey(
+  was: Journal,
+  now: Journal,
+  folders: [Text],
+  on_disk: [File],
+) {
+  require is_scan_of(on_disk, folders)
+  claim if was.missing_entries(folders, on_disk) returns missing
+      and now.entries == was.entries + missing
+      and was.all_saves(folders, on_disk) returns before
+      and now.all_saves(folders, on_disk) returns after {
+    before == after
+  }
+
+  sightings.seen_again(was.sightings_in(folders), on_disk)
 }

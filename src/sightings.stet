@@ -41,10 +41,14 @@ fn Seen.has(self, file: File) -> Bool {
 }
 
 fn Seen.add(edit self, file: File) {
+  claim every other: File {
+    @has(other) == ((old self).has(other) or is_same_save(file, other))
+  }
+
   (date, size) = (file.facts.modified, file.facts.size)
   _ = @ids.add((date, size, file.facts.id))
   _ = @names.add((date, size, file.name))
-  for name in file.other_names { _ = @names.add((date, size, name)) }
+  @names.extend(file.other_names.map(name => (date, size, name)))
 }
 
 // Returns the first sighting of each save in `later` that `earlier` doesn't have.
@@ -52,11 +56,75 @@ pub fn new_saves(earlier: [File], later: [File]) -> List<File> {
   claim result == first_sightings(earlier, later)
 
   var seen = Seen {}, saves = List<File>()
-  for file in earlier { seen.add(file) }
-  for file in later {
+  for at, file in earlier {
+    invariant every other: File { seen.has(other) == holds(earlier[..at], other) }
+
+    seen.add(file)
+  }
+
+  for at, file in later {
+    invariant every other: File {
+      seen.has(other) == (holds(earlier, other) or holds(later[..at], other))
+    }
+
+    invariant saves == first_sightings(earlier, later[..at])
+
     if not seen.has(file) { saves.push(file) }
     seen.add(file)
   }
 
   saves
+}
+
+// No save is there twice, or was seen earlier, and none is made up or left out.
+pub proof fn each_save_once(earlier: [File], later: [File]) {
+  spec saves = first_sightings(earlier, later)
+  claim are_distinct_saves(saves)
+  claim every save in saves { later.has(save) and not holds(earlier, save) }
+  claim every at, file in later {
+    holds(earlier, file) or holds(later[..at], file) or saves.has(file)
+  }
+
+  if later.size > 0 { each_save_once(earlier, later[..later.size - 1]) }
+}
+
+proof fn splits(earlier: [File], front: [File], back: [File]) {
+  claim first_sightings(earlier, front + back)
+    == first_sightings(earlier, front) + first_sightings(earlier + front, back)
+
+  if back.last() is some(last) {
+    before = back[..back.size - 1]
+    splits(earlier, front, before)
+    prove (front + back)[..front.size + back.size - 1] == front + before
+    prove holds(front + before, last) == (holds(front, last) or holds(before, last))
+    prove holds(earlier + front, last) == (holds(earlier, last) or holds(front, last))
+  }
+}
+
+proof fn all_are_new(earlier: [File], later: [File]) {
+  require are_distinct_saves(later), every file in later { not holds(earlier, file) }
+  claim first_sightings(earlier, later) == later
+
+  if later.size > 0 { all_are_new(earlier, later[..later.size - 1]) }
+}
+
+proof fn none_is_new(earlier: [File], added: [File], later: [File]) {
+  require every save in first_sightings(earlier, later) { added.has(save) }
+  claim first_sightings(earlier + added, later).size == 0
+
+  if later.size > 0 { none_is_new(earlier, added, later[..later.size - 1]) }
+}
+
+// Seeing the new saves one more time changes nothing.
+pub proof fn seen_again(earlier: [File], later: [File]) {
+  claim first_sightings([], earlier + first_sightings(earlier, later) + later)
+    == first_sightings([], earlier + later)
+
+  added = first_sightings(earlier, later)
+  each_save_once(earlier, later)
+  all_are_new(earlier, added)
+  none_is_new(earlier, added, later)
+  splits([], earlier, later)
+  splits([], earlier, added)
+  splits([], earlier + added, later)
 }
