@@ -7,6 +7,18 @@ import ./scan { Findings }
 
 // Fails unless the journal is outside every project, and is missing or begins as a journal does.
 fn check(path: Path, findings: Findings) {
+  claim never uses files except [
+    file_details.resolve_link,
+    io.is_within,
+    io.stat,
+    io.open,
+    io.File.size,
+    io.File.read_exact,
+  ]
+  claim before lies_inside(tested, found) { identical(tested, path) and identical(found, findings) }
+  claim before io.open(opened) { identical(opened, path) and lies_inside returned false }
+  claim if succeeds { lies_inside returned false }
+
   if lies_inside(path, findings) { fail Refusal.in_project }
   stat = io.stat(path) else return
   if stat.kind is not :file { fail Refusal.not_a_journal }
@@ -35,7 +47,24 @@ fn real_paths(findings: Findings) -> List<Text> {
 
 // Returns what the scan found, with the recorded saves among its files.
 pub fn consult(path: Path, take findings: Findings) -> Findings {
-  claim never uses files except [files.read]
+  claim never uses files except [check, io.real_path, io.read]
+  claim before io.read(opened, _) {
+    any check(tested, found) returned _ {
+      identical(tested, opened) and identical(found, old findings)
+    }
+  }
+
+  claim before journal.decode(contents) {
+    any io.read returned saved { saved == contents }
+  }
+
+  claim if succeeds {
+    any journal.Journal.all_saves(recorded, _, on_disk) returned saves {
+      (any journal.decode returned decoded { decoded == recorded })
+        and on_disk == old findings.files
+        and result.files == saves
+    }
+  }
 
   check(path, findings)
   folders = real_paths(findings)
@@ -49,6 +78,15 @@ pub fn consult(path: Path, take findings: Findings) -> Findings {
 // Adds the saves that were found. Recordings take turns, and each replaces the file whole, so a
 // survey or a crash meets either the old journal or the new one.
 pub fn record(path: Path, findings: Findings) {
+  claim never uses files except [check, io.real_path, io.update]
+  claim before io.update(changed, _, _, _) {
+    any check(tested, found) returned _ {
+      identical(tested, changed) and identical(found, findings)
+    }
+  }
+
+  claim if succeeds { io.update returned _ }
+
   check(path, findings)
   folders = real_paths(findings)
   system.private_file_modes()
