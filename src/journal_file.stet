@@ -10,7 +10,7 @@ fn check(path: Path, findings: Findings) {
   claim never uses files except [
     file_details.resolve_link,
     io.is_within,
-    io.stat,
+    file_details.metadata,
     io.open,
     io.File.size,
     io.File.read_exact,
@@ -20,8 +20,8 @@ fn check(path: Path, findings: Findings) {
   claim if succeeds { lies_inside returned false }
 
   if lies_inside(path, findings) { fail Refusal.in_project }
-  stat = io.stat(path) else return
-  if stat.kind is not :file { fail Refusal.not_a_journal }
+  metadata = file_details.metadata(path, follow: true) else return
+  if metadata.kind is not :file { fail Refusal.not_a_journal }
 
   // A file that's named by mistake may be huge, or in a folder where no lock can be made.
   file = io.open(path)
@@ -34,11 +34,10 @@ fn lies_inside(path: Path, findings: Findings) -> Bool {
   target = file_details.resolve_link(path)
   if findings.folders.any(folder => io.is_within(target, folder)) { return true }
 
-  // A hard link in a project makes it one of her files too.
-  stat = io.stat(path) else return false
-  findings.files.any(
-    file => file.facts.id.device == stat.device and file.facts.id.inode == stat.inode
-  )
+  // A hard link in a project makes it one of her files too. The inode alone doesn't show that,
+  // since another recording may have been given that of a file that was removed after the scan.
+  metadata = file_details.metadata(path, follow: true) else return false
+  metadata.links > 1 and findings.files.any(file => file.facts.id == scan.id_of(metadata))
 }
 
 fn real_paths(findings: Findings) -> List<Text> {

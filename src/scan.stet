@@ -24,7 +24,7 @@ data Scan { projects: List<Text>, evidence: Evidence, unreadable: List<io.Error>
 
 data Root { operand: Operand, name: Text, id: FileId }
 
-fn id_of(metadata: unix.Metadata) -> FileId {
+pub fn id_of(metadata: unix.Metadata) -> FileId {
   FileId { device: metadata.device, inode: metadata.inode }
 }
 
