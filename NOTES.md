@@ -80,7 +80,8 @@ None.
 - "(from the journal)" goes by the name that begins the line, and not by the file's other names.
 - The folders under "In the journal, but not surveyed" are in order of their paths. A save that would
   be set aside is enough to list one.
-- A journal that has a hard link in a named folder lies inside that folder, and is refused.
+- A journal that has a hard link in a named folder lies inside that folder, and is refused. One
+  that only has a symbolic link to it there doesn't.
 - A folder, a pipe or a device isn't a journal. A journal that's been cut short or added to is damaged.
 - A journal that can't be read ends a recording with 3, and a survey with 2.
 - A recording keeps the permissions of a journal that's there already.

@@ -2,9 +2,10 @@
 
 Rebuilds a forgotten timesheet from the file times in your project folders, on Linux. It sets aside
 what machines did, groups your own saves into sittings, and prints a diary by day and client, with
-the files behind each entry. It opens no file and changes none.
+the files behind each entry. It opens no file in those folders, and changes none.
 
-A file keeps only the time of its last save, so the diary misses work. It's an aid to memory.
+A file keeps only the time of its last save, so the diary misses work, though much less if you keep
+a journal. It's an aid to memory.
 
 ## Running it
 `stet build` writes the program to tmp/main. Put that on your PATH as `sittings`, and name one
@@ -21,6 +22,7 @@ folder for each client:
 | `--burst 10` | How many files within ten seconds make a machine burst |
 | `--trust-dates` | Counts old dates on files that arrived together. Use it if the folders were restored, moved to another disk or given new permissions |
 | `--all` | Lists every file that's set aside |
+| `--journal FILE` | Also uses the saves that were recorded in that journal |
 
 Times are local, and `TZ` chooses another zone. It exits with 0 for a whole diary, 1 if something
 inside a folder couldn't be read, 2 for a wrong option or folder, 3 if the output was lost, and 141
@@ -60,9 +62,42 @@ That prints this, and then a warning that later saves erase earlier evidence:
         2026-12-01 14:00  Acme/rfp-003.pdf
         and 297 more, which --all lists
 
+## Keeping a journal
+`sittings --record --journal FILE FOLDER...` adds the saves that FILE doesn't yet hold, so that later
+saves can't erase them. To record every ten minutes, add this line with `crontab -e`:
+
+    */10 * * * * "$HOME/bin/sittings" --record --journal "$HOME/.sittings-journal" "$HOME"/Clients/*/
+
+Then name the journal when you survey:
+
+    sittings --journal ~/.sittings-journal ~/Clients/*/
+
+A recording takes no other option, and prints nothing if all goes well. It creates a missing journal,
+readable only by you. It exits with 1 if it recorded all but something that couldn't be read, and
+with 3 if the journal can't be written. It replaces the journal whole, so it needs to write in the
+journal's folder, and room there for a second copy. A kill or a full disk leaves the old one.
+Recordings take turns, and a survey needn't wait for them.
+
+Both commands exit with 2 if the journal is inside a folder that you name, isn't a journal or is
+damaged, and so does a survey if it's missing. With 300,000 saves, each takes about a second and
+300 MB, and the journal is 20 MB or more, depending on the paths.
+
+Two sightings are one save if they have the same date and size, and are of the same file or at the
+same path in the same project. The first stands, with its project, names and time of change. A save
+that the disk no longer has under that name is marked "(from the journal)". A project is known by its
+folder's real path. One that you don't name plays no part, but is listed under "In the journal, but
+not surveyed" if it has a save in the period.
+
+A journal has its limits:
+- Saves that are overwritten between recordings are lost.
+- A file that a program rewrites unevenly counts as your work. So can a download or a copy that a
+  recording catches half written.
+- Renaming a project's folder leaves its history under the old path.
+
 ## What counts
 A save earns its project the minutes since the save before it, in any project. After a pause longer
-than `--gap`, it earns just `--lead`. These files earn nothing:
+than `--gap`, it earns just `--lead`. Each save in a journal is judged as a file is, here and below.
+These files earn nothing:
 
 - Those dated in the future, or given a date that was in the future then.
 - Those written in a burst, or unpacked or copied in one with their old dates.
@@ -73,6 +108,7 @@ than `--gap`, it earns just `--lead`. These files earn nothing:
 - Copies, which have the same date and size as a file that changed before them. If they're in
   several projects and even the first has an old date, none of them counts, whatever the options.
 - Autosaves, backups, locks and hidden files, and numbered series that were saved on a timer.
+- Five or more saves of one path that were made on a timer, as a program's log is.
 
 NOTES.md has the details.
 
@@ -87,26 +123,38 @@ File times can't always tell your work from someone else's, or an original from 
   minute of the save, however much later the original is renamed.
 
 ## What's proved
-These hold for any files that the scan finds, and any options, unless the program is stopped first.
+These hold for any files that the scan finds, any journal and any options, unless the program is
+stopped first.
 
 **What's surveyed**
 - The scan is given every folder that you name. The period is the one that the options choose, or
   else the month before today's.
 
+**The journal**
+- The bytes that a recording makes read back as every save that was there, unaltered and in order,
+  and then the first sighting of each that was missing. Getting them onto the disk is only tested.
+- A survey's evidence is the first sighting of each save, among those taken from the journal and
+  those on the disk, and has no save twice. It's the same just after those folders are recorded, so
+  long as they have different real paths.
+- The journal is opened or written only after a check has found it outside the named folders, and is
+  written only with `--record`. That the check is right is only tested.
+
 **Which files count**
 - No file behind a sitting is dated after now, has a date that's over a minute later than its time
   of change, or is dated in a burst. Without `--trust-dates`, none has its time of change in one.
-  A burst here is `--burst` such times within ten seconds, as the disk has them now. So a file that
-  a machine left can still count, if it came in a smaller batch or has been renamed since.
+  A burst here is `--burst` such times within ten seconds, as they were first recorded or else as
+  the disk has them now. So a file that a machine left can still count, if it came in a smaller
+  batch or was renamed before it was seen.
 - Without `--trust-dates`, no file behind a sitting is one of three that arrived together with old
   dates.
 - When copies in several projects all have old dates, none is behind a sitting.
 - No copy counts, and nor does a file with an automatic name. Every other file does count, unless
-  it's in a numbered series of five or more. So outside such a series, the two rules about old dates
-  take no file that doesn't have one. Which names are automatic, and which of those series count,
-  is only tested.
-- The evidence holds each file once, with all of its hard-linked names, and a file is behind a
-  day's sittings only once. A file here is a device and an inode, and reading those is only tested.
+  it's in a series of five or more, numbered or at one path. So outside such a series, the two rules
+  about old dates take no file that doesn't have one. Which names are automatic, and which of those
+  series count, is only tested.
+- The scan keeps each file once, with all of its hard-linked names. A file is behind a day's sittings
+  only once, or with a journal, once for each save. A file here is a device and an inode, and reading
+  those is only tested.
 
 **Which minutes they earn**
 - No minute is in two sittings, so none is credited to two projects or two days.
@@ -124,26 +172,30 @@ These hold for any files that the scan finds, and any options, unless the progra
 - A client's figure for the period is the sum of its entries. The period's total is the sum of the
   days' totals, and also of the clients' figures.
 - A figure such as 1h05 reads back as its minutes.
-- Once the folders are read, the program prints that diary, or exits with 3. It ends with the warning.
-  It never exits with 0 if the scan has reported something that it couldn't read.
+- Once the folders and any journal are read, a survey prints that diary, or exits with 3. It ends
+  with the warning. Neither command exits with 0 if the scan has reported something that it couldn't
+  read.
 
 The compiler checks that the only file calls are those that list folders and read metadata or the
-time zone.
+time zone, and those that read and replace the journal.
 
 ## What's checked as it runs
-- The runtime denies any write to a file.
+- The runtime denies any write to a file but the journal.
 - An index or a sum that's out of range would stop the program. That none can be isn't proved.
 
 ## What's only tested
 - Walking the folders and reading the times from the disk, and which name a hard-linked file goes by.
-- Reading today's date and the zone, the options' defaults, and that a right command gets as far as
-  the scan.
+- Reading today's date and the zone, and that a right command gets as far as the scan.
 - Recognizing automatic names and timers. These, like the rules for bursts and copies, are guesses
   from names and times, and can be wrong either way.
 - The names, dates and clock times that are printed beside the figures, and the printed lists of
   what was set aside, with the reasons, or couldn't be read.
-- That the kernel sees no file opened or changed.
+- That a journal survives a kill, a power cut, a failing disk and another run at the same time, and
+  that a damaged one is refused. Its checksum is checked whenever it's read.
+- Which recorded saves belong to the folders that you name, the list of the other folders, and the
+  printed "(from the journal)".
+- That the kernel sees no file in a project opened or changed.
 
 The survey and its printed diary are also compared with a slow model, src/model.tests. Its scenes mix
 bursts, small archives, hard links, copies and timed series, in zones whose clocks change around
-midnight.
+midnight. Another, in src/journal.tests, follows histories of saves, links, removals and recordings.
