@@ -64,17 +64,7 @@ fn Journal.missing_entries(self, folders: [Text], on_disk: [File]) -> List<Entry
   }
 
   proof sightings.each_save_once(@sightings_in(folders), on_disk)
-  saves = sightings.new_saves(@sightings_in(folders), on_disk)
-  var missing = List<Entry>()
-  for at, save in saves {
-    invariant if is_scan_of(on_disk, folders) {
-      missing.filter_map(entry => file_of(entry, folders)) == saves[..at]
-    }
-
-    missing.push(entry_of(save, folders))
-  }
-
-  missing
+  sightings.new_saves(@sightings_in(folders), on_disk).map(save => entry_of(save, folders))
 }
 
 spec fn full_path(name: Name, folders: [Text]) -> [u8] {

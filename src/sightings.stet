@@ -92,13 +92,7 @@ proof fn splits(earlier: [File], front: [File], back: [File]) {
   claim first_sightings(earlier, front + back)
     == first_sightings(earlier, front) + first_sightings(earlier + front, back)
 
-  if back.last() is some(last) {
-    before = back[..back.size - 1]
-    splits(earlier, front, before)
-    prove (front + back)[..front.size + back.size - 1] == front + before
-    prove holds(front + before, last) == (holds(front, last) or holds(before, last))
-    prove holds(earlier + front, last) == (holds(earlier, last) or holds(front, last))
-  }
+  if back.size > 0 { splits(earlier, front, back[..back.size - 1]) }
 }
 
 proof fn all_are_new(earlier: [File], later: [File]) {
@@ -124,6 +118,8 @@ pub proof fn seen_again(earlier: [File], later: [File]) {
   each_save_once(earlier, later)
   all_are_new(earlier, added)
   none_is_new(earlier, added, later)
+
+  // Both sides come to the first sightings in `earlier`, and then `added`.
   splits([], earlier, later)
   splits([], earlier, added)
   splits([], earlier + added, later)
