@@ -1,7 +1,10 @@
 # Notes
 
 ## Open questions
-None.
+- Should a file that `--ignore` leaves out still speak against the others? The ticket doesn't say.
+  Rules 3, 8 and 9 need it to, for bursts, small archives and copies in several projects. It does
+  for timers and other copies too, which is the choice that bills less. The cost is that her own
+  file stays set aside if it's taken for a copy of one that she has left out.
 
 ## Rules that must always hold
 1. No minute is credited to two projects.
@@ -18,6 +21,8 @@ None.
 11. Once a save is recorded, no later recording loses or alters it, even one that fails.
 12. A save is one piece of evidence however often it's seen, so recording a survey's folders, in its
     order, just before it never changes its diary.
+13. A save that I've left out never earns a minute.
+14. Without `--ignore`, no save is left out, and the diary doesn't mention the option.
 
 ## Other rules
 - Each folder on the command line is one project and one client.
@@ -86,3 +91,13 @@ None.
 - A journal that can't be read ends a recording with 3, and a survey with 2.
 - A recording keeps the permissions of a journal that's there already.
 - `--record` refuses another option even if it's given its default, as in `--gap 30`.
+
+### With `--ignore`
+- A save that's left out still helps to make a burst, a small archive or a timer, and can still be
+  the original of a copy. So the option never makes a save count that was set aside without it.
+- N counts a save once, however many names or patterns match, and even if it would have been set
+  aside. It goes by the save's local date, and not by the minutes that the save would have earned.
+- A hard-linked file's names in folders that aren't named play no part, even if they were recorded.
+- The patterns don't alter the list under "In the journal, but not surveyed", and N has none of
+  those folders' saves.
+- The argument after `--ignore` is the pattern, even if it begins with a dash.
