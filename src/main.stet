@@ -225,7 +225,7 @@ fn print_diary(options: Options) -> u8 {
   }
 
   pace = Pace { gap: options.gap else default_pace.gap, lead: options.lead else default_pace.lead }
-  settings = Settings { period, local, pace, rules }
+  settings = Settings { period, local, pace, rules, ignored: [] }
   outcome = survey.conduct(findings.files, settings)
   text = report.render(findings, settings, outcome, lists_all: options.all)
   io.with_stdout(add => add(text)) catch e {

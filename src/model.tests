@@ -105,6 +105,7 @@ pub type Verdict =
   | rewritten
   | disputed
   | duplicate
+  | left_out
 
 fn is_in_burst(time: Int, times: [Int], burst: BurstSize) -> Bool {
   times.any(start => {
@@ -223,7 +224,8 @@ pub table Period | first: Int | last: Int {
 
 type Pause = Int where 0 <= it <= 40
 
-// The survey runs at `stopped`, or else two hours into the scene.
+// The survey runs at `stopped`, or else two hours into the scene. It leaves out the names of the
+// kinds in `ignored`.
 pub data Scene {
   events: List<Event>,
   clocks: Clocks,
@@ -233,6 +235,7 @@ pub data Scene {
   lead: Pause,
   burst: BurstSize,
   trusts_dates: Bool,
+  ignored: List<Kind> = [],
 }
 
 pub fn Scene.now(self) -> Int { @stopped?.seconds() else 7200 }
@@ -241,10 +244,24 @@ pub fn Scene.files(self) -> List<File> { files_after(@events) }
 
 pub fn Scene.verdicts(self) -> List<Verdict> {
   files = @files()
-  List.filled_by(files.size, index => verdict(index, files, @now(), @burst, @trusts_dates))
+  List.filled_by(files.size, index => if files[index].names.all(name => @ignored.has(name.kind)) {
+    Verdict.left_out
+  } else {
+    verdict(index, files, @now(), @burst, @trusts_dates)
+  })
 }
 
 pub fn Scene.has_day(self, day: Int) -> Bool { @period.first <= day <= @period.last }
+
+pub fn Scene.left_out(self) -> Int {
+  files = @files()
+  var count = 0
+  for index, found in @verdicts() {
+    if found is :left_out and @has_day(@clocks.shown(files[index].minute()) / 1440) { count += 1 }
+  }
+
+  count
+}
 
 pub data Credit { minute: Int, day: Int, file: Size, project: Int }
 

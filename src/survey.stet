@@ -6,6 +6,7 @@ import zone
 import ./credit { Pace, Save }
 import ./diary { Day }
 import ./evidence { File }
+import ./ignore { Pattern, is_left_out }
 import ./sift { Reason, Rules }
 
 // Local dates, including both ends.
@@ -23,7 +24,13 @@ fn Period.until(self) -> time.Date {
   @last.plus_days(1) else @last
 }
 
-pub data Settings { period: Period, local: zone.Zone, pace: Pace, rules: Rules }
+pub data Settings {
+  period: Period,
+  local: zone.Zone,
+  pace: Pace,
+  rules: Rules,
+  ignored: List<Pattern>,
+}
 
 pub fn Settings.date_of(self, moment: Moment) -> time.Date { @local.to_local(moment).date }
 
@@ -33,14 +40,14 @@ pub fn Settings.is_in_period(self, moment: Moment) -> Bool {
 
 pub data SetAside { file: Size, reason: Reason }
 
-// `set_aside` is in order of time.
-pub data Survey { days: List<Day>, set_aside: List<SetAside> }
+// `set_aside` is in order of time. `left_out` counts the period's saves that she chose to ignore.
+pub data Survey { days: List<Day>, set_aside: List<SetAside>, left_out: Size }
 
 // This keeps saves from outside the period, since a sitting can cross either end of it.
-fn saves_by_hand(files: [File], verdicts: [Reason?]) -> List<Save> {
+fn saves_by_hand(files: [File], verdicts: [Reason?], ignored: [Pattern]) -> List<Save> {
   claim credit.are_in_order(result)
   claim every index in 0..files.size {
-    if verdicts.get(index) is some(none) {
+    if verdicts.get(index) is some(none) and not is_left_out(files[index], ignored) {
       any save in result { save.file == index }
     }
   }
@@ -49,6 +56,7 @@ fn saves_by_hand(files: [File], verdicts: [Reason?]) -> List<Save> {
   claim every save in result {
     save.file < files.size
       and verdicts.get(save.file) is some(none)
+      and not is_left_out(files[save.file], ignored)
       and save.at == files[save.file].facts.modified
       and save.project == files[save.file].name.project
   }
@@ -59,7 +67,7 @@ fn saves_by_hand(files: [File], verdicts: [Reason?]) -> List<Save> {
       every i in 0..j { saves[i].file < saves[j].file }
     }
 
-    if verdicts[index] is none {
+    if verdicts[index] is none and not is_left_out(file, ignored) {
       saves.push(Save { at: file.facts.modified, project: file.name.project, file: index })
     }
   }
@@ -75,6 +83,7 @@ fn set_aside_in_period(files: [File], verdicts: [Reason?], settings: Settings) -
   var listed = List<SetAside>()
   for index, file in files {
     reason = verdicts[index] else continue
+    if is_left_out(file, settings.ignored) { continue }
     if file.facts.modified > settings.rules.now or settings.is_in_period(file.facts.modified) {
       listed.push(SetAside { file: index, reason })
     }
@@ -119,7 +128,7 @@ pub fn conduct(files: [File], settings: Settings) -> Survey {
 
   // The sittings hold just what the saves by hand have earned.
   spec reasons = sift.verdicts(files, settings.rules)
-  spec saves = saves_by_hand(files, reasons)
+  spec saves = saves_by_hand(files, reasons, settings.ignored)
   claim every day in result.days {
     every sitting in day.sittings { is_earned(sitting, day, saves, settings.pace) }
   }
@@ -141,10 +150,15 @@ pub fn conduct(files: [File], settings: Settings) -> Survey {
 
   claim lists_set_aside(result.set_aside, files, reasons, settings)
 
+  // The files that she leaves out are judged too. Otherwise, leaving out part of a burst or one of
+  // two copies would turn the rest into work.
   verdicts = sift.verdicts(files, settings.rules)
-  stretches = credit.stretches(saves_by_hand(files, verdicts), settings.pace)
+  stretches = credit.stretches(saves_by_hand(files, verdicts, settings.ignored), settings.pace)
   Survey {
     days: diary.days(stretches, settings.period.first, settings.period.until(), settings.local),
     set_aside: set_aside_in_period(files, verdicts, settings),
+    left_out: files.count(
+      file => is_left_out(file, settings.ignored) and settings.is_in_period(file.facts.modified)
+    ),
   }
 }

@@ -12,6 +12,14 @@ fn moment(scene: Scene, seconds: Int) -> Moment {
   at("2026-12-01 23:00:00") - 15m * scene.clocks.offset + 1s * seconds
 }
 
+// Each matches all that `name_of` gives for its kind, and nothing else.
+table pattern_for(kind: model.Kind) -> Str {
+  :plain  => "*a"
+  :backup => "*.bak"
+  :bid    => "bid-*"
+  :scan   => "scan"
+}
+
 fn settings_of(scene: Scene) -> Settings {
   before = zone.Offset { seconds: scene.clocks.offset * 900, name: "before" }
   after = zone.Offset { seconds: before.seconds + scene.clocks.jump.minutes * 60, name: "after" }
@@ -24,6 +32,7 @@ fn settings_of(scene: Scene) -> Settings {
       burst: bursts.Threshold { files: scene.burst.files, window: 10s },
       trusts_dates: scene.trusts_dates,
     },
+    ignored: scene.ignored.map(kind => Pattern(pattern_for(kind))),
   }
 }
 
@@ -101,12 +110,13 @@ fn check_minutes(scene: Scene) {
   expect credits == expected
 }
 
-// No file goes unmentioned or is behind a day twice, and each that's set aside has the right
-// reason.
+// No file goes unmentioned unless it's left out, or is behind a day twice, and each that's set
+// aside has the right reason.
 fn check_files(scene: Scene) {
   outcome = survey_of(scene)
   credits = scene.credits()
   verdicts = scene.verdicts()
+  expect outcome.left_out == scene.left_out()
   for index, file in scene.files() {
     for day, date_of_day in days {
       // A save that earns nothing is shown with the minute before it.
@@ -120,7 +130,8 @@ fn check_files(scene: Scene) {
     }
 
     is_listed = verdicts[index] is :future
-      or (verdicts[index] is not :work and scene.has_day(scene.clocks.shown(file.minute()) / 1440))
+      or (verdicts[index] is not :work | :left_out
+        and scene.has_day(scene.clocks.shown(file.minute()) / 1440))
     listed = outcome.set_aside.filter(each => each.file == index)
     expect listed.size == Int(is_listed)
     expect listed.all(each => verdict_of(each.reason) == verdicts[index])
@@ -192,11 +203,20 @@ fn check(scene: Scene) {
   check_report(scene)
 }
 
-test "every minute goes where the model says" (scene: Scene) { check_minutes(scene) }
+// A scene's patterns often leave out most of its files, so it's tried without them too.
+fn with_and_without_patterns(scene: Scene) -> [Scene; 2] { [scene, Scene { ..scene, ignored: [] }] }
 
-test "every file is shown where the model says" (scene: Scene) { check_files(scene) }
+test "every minute goes where the model says" (scene: Scene) {
+  for tried in with_and_without_patterns(scene) { check_minutes(tried) }
+}
 
-test "the printed diary says what the model does" (scene: Scene) { check_report(scene) }
+test "every file is shown where the model says" (scene: Scene) {
+  for tried in with_and_without_patterns(scene) { check_files(tried) }
+}
+
+test "the printed diary says what the model does" (scene: Scene) {
+  for tried in with_and_without_patterns(scene) { check_report(tried) }
+}
 
 // She changes clients at every save, so each is a sitting. The pauses divide every clock change.
 test "no two of a day's sittings are printed with the same start" (clocks: model.Clocks) {

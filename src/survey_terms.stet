@@ -51,7 +51,8 @@ spec fn is_credited(days: [Day], minute: Int, file: Size) -> Bool {
   }
 }
 
-// The list has only files that don't count, and all of those that are dated in the period or ahead.
+// The list has only files that don't count, and all of those that are dated in the period or ahead,
+// but none that she has left out.
 spec fn lists_set_aside(
   listed: [SetAside],
   files: [File],
@@ -59,10 +60,14 @@ spec fn lists_set_aside(
   settings: Settings,
 ) -> Bool {
   (every each in listed {
-    verdicts.get(each.file) is some(some(reason)) and reason == each.reason
+    verdicts.get(each.file) is some(some(reason))
+      and reason == each.reason
+      and files.get(each.file) is some(file)
+      and not is_left_out(file, settings.ignored)
   })
     and every index, file in files {
       if verdicts.get(index) is some(some(_))
+          and not is_left_out(file, settings.ignored)
           and (file.facts.modified > settings.rules.now
             or settings.period.first
               <= settings.date_of(file.facts.modified)
