@@ -13,6 +13,7 @@ import zone
 import ./bursts { FileCount }
 import ./credit { Minutes, Pace }
 import ./evidence
+import ./ignore { Pattern }
 import ./journal
 import ./journal_file
 import ./report
@@ -35,6 +36,7 @@ claim never uses files except [
 ]
 
 type Folders = List<cli.File> where it.size > 0
+type Patterns = List<cli.AnyText>
 
 // Rebuilds a timesheet from the file times in project folders, without opening any file.
 data Options {
@@ -47,6 +49,7 @@ data Options {
   burst: FileCount?,       // how many files within ten seconds make a machine burst (10 by default)
   trust_dates: Bool,       // count old dates on files that arrived together, as after a restore
   all: Bool,               // list every file that's set aside, and not just a few of each kind
+  ignore: Patterns,        // leave out the files and folders with this name, where * is any text
   journal: cli.File?,      // the journal of saves that have been recorded
   record: Bool,            // add the saves on the disk to the journal, and print no diary
 }
@@ -56,7 +59,11 @@ data Options {
     not record
       or ((month, from, gap, lead, burst) is (none, none, none, none, none)
         and not trust_dates
-        and not all), "--record takes no option but --journal"
+        and not all
+        and ignore.is_empty()), "--record takes no option but --journal",
+    ignore.all(typed => not typed.text().is_empty()), "--ignore can't be given an empty pattern",
+    ignore.all(typed => not typed.text().has('/')),
+    "--ignore matches one name, so it can't have a /"
 
 Options is cli.Cli {
   folders as "FOLDER",
@@ -66,6 +73,7 @@ Options is cli.Cli {
   gap as "--gap MINUTES",
   lead as "--lead MINUTES",
   burst as "--burst FILES",
+  ignore as "--ignore PATTERN",
   journal as "--journal FILE"
 }
 
@@ -225,7 +233,8 @@ fn print_diary(options: Options) -> u8 {
   }
 
   pace = Pace { gap: options.gap else default_pace.gap, lead: options.lead else default_pace.lead }
-  settings = Settings { period, local, pace, rules, ignored: [] }
+  ignored = options.ignore.map(typed => Pattern(typed.text()))
+  settings = Settings { period, local, pace, rules, ignored }
   outcome = survey.conduct(findings.files, settings)
   text = report.render(findings, settings, outcome, lists_all: options.all)
   io.with_stdout(add => add(text)) catch e {

@@ -598,7 +598,7 @@ test "--record needs a journal and its folders, and takes no other option" with 
     expect is_refused("{recording} typo", "no such file or folder")
     expect is_refused("{recording} --to 2026-12-01", "--to needs --from")
     others = "--month=2026-12 --from=2026-12-01 --gap=30 --lead=10 --burst=10 --trust-dates --all"
-    for other in others.words() {
+    for other in "{others} --ignore=*.log".words() {
       expect is_refused("{recording} {other}", "--record takes no option but --journal")
     }
 
@@ -842,5 +842,131 @@ test "a survey works during a recording" with scenarios {
   with_unrecorded_saves(() => {
     (paused, other) = each((recording, surveying), (surveying, recording))
     scenarios.check_concurrent(paused, other)
+  })
+}
+
+fn left_out(count: Int) -> Text { "\n\nSaves left out by --ignore: {count}" }
+
+const all_time = "--from 1970-01-01 --to 2099-12-31"
+
+// What's printed for `all_time` when Acme has nothing left, as far as its total.
+const nothing_left = """
+  Work diary, 1970-01-01 to 2099-12-31
+
+  No saves by hand were found in this period.
+
+  Whole period  total 0h00
+    Acme  0h00
+  """
+
+test "--ignore leaves out the files that match, in every project" with scenarios {
+  with_tool(() => {
+    write_file("Acme/sync.log", "a")
+    write_file("Acme/bids/upload.log", "bb")
+    write_file("Birch/.log", "ccc")
+    expect diary("{all_time} --ignore '*.log' Acme Birch")
+      == "{nothing_left}\n  Birch  0h00{left_out(3)}"
+  })
+}
+
+test "a save that's left out is counted once, and not even --all lists it" with scenarios {
+  with_tool(() => {
+    write_file("Acme/2026/Private/tax/return.odt", "a")
+    write_file("Acme/Private/invoice-may.ods", "bb")
+    write_file("Acme/inv-.ods", "ccc")
+    write_file("Acme/Private/notes.bak", "dddd")
+    expect diary("{all_time} --all --ignore Private --ignore 'inv*-*.ods' Acme")
+      == "{nothing_left}{left_out(4)}"
+  })
+}
+
+test "an empty pattern, one with a slash, or any in a recording is refused" with scenarios {
+  with_tool(() => {
+    write_file("Acme/logs/sync.log", "a")
+    for wrong in ["'logs/*.log'", "logs/", "''", "a --ignore ''"] {
+      expect is_refused("--ignore {wrong} Acme", "--ignore")
+    }
+
+    expect is_refused("--record --journal journal --ignore '*.log' Acme", "--record")
+  })
+}
+
+// Saves a file on 1 December.
+fn save_at(clock: Str, path: Path, size: Size) {
+  when = "2026-12-01 {clock}:00"
+  place(path, "x".repeat(size), when, when)
+}
+
+test "a log that's left out takes no minutes from another client" with scenarios {
+  with_clients(() => {
+    for number, clock in ["09:00", "09:07", "09:10", "09:25", "09:35", "09:41", "10:02"] {
+      is_hers = clock == "09:10" or clock == "09:35"
+      save_at(clock, if is_hers { "Birch/letter.odt" } else { "Acme/sync.log" }, number + 1)
+      record()
+    }
+
+    expect with_journal().ends_with(totals("1h12", "0h59", "0h13"))
+    expect with_journal("--ignore '*.log' Acme Birch") == """
+      Work diary, 2026-12-01 to 2026-12-31
+
+      Tue 2026-12-01  total 0h35
+        Birch  0h35
+          09:00-09:35  0h35
+            09:10  letter.odt (from the journal)
+            09:35  letter.odt
+
+      {totals("0h35", "0h00", "0h35")}{left_out(5)}
+      """
+  })
+}
+
+test "a save that's left out doesn't hold a sitting together" with scenarios {
+  with_clients(() => {
+    save_at("09:10", "Acme/a.odt", 1)
+    save_at("09:35", "Acme/sync.log", 2)
+    save_at("10:00", "Acme/b.odt", 3)
+    expect december("--ignore sync.log Acme Birch").ends_with("""
+        Acme  0h20
+          09:00-09:10  0h10
+            09:10  a.odt
+          09:50-10:00  0h10
+            10:00  b.odt
+
+      {totals("0h20", "0h20")}{left_out(1)}
+      """)
+    whole = december("Acme Birch")
+    expect whole.ends_with(totals("1h00", "1h00"))
+    for typo in ["*.LOG", "sync", "sync.lo?", "Acme", "-sync.log"] {
+      expect december("--ignore '{typo}' Acme Birch") == whole + left_out(0)
+    }
+
+    expect diary("--month 2026-11 --ignore sync.log Acme Birch").ends_with(left_out(0))
+  })
+}
+
+test "a hard-linked file is left out only if all of its names match" with scenarios {
+  with_clients(() => {
+    save_at("09:10", "Acme/bid.odt", 1)
+    change_at("2026-12-01 09:10:00", () => main_host().run_function(() => {
+      io.make_folders("Acme/old")
+      file_details.make_hard_link("Acme/bid.odt", "Acme/old/first.odt")
+    }))
+
+    whole = december("Acme Birch")
+    expect whole.ends_with("bid.odt (also named Acme/old/first.odt)\n\n{totals("0h10", "0h10")}")
+    expect december("--ignore {each("old", "bid.odt")} Acme Birch") == whole + left_out(0)
+    expect december("--ignore old --ignore bid.odt Acme Birch")
+      .ends_with(totals("0h00", "0h00") + left_out(1))
+  })
+}
+
+test "a recorded save is left out by the name that it was recorded under" with scenarios {
+  with_clients(() => {
+    save_at("09:10", "Acme/draft.log", 1)
+    record()
+    rename_at(arrival, "Acme/draft.log", "Acme/draft.odt")
+    arguments = "--ignore '*.log' Acme Birch"
+    expect with_journal(arguments).ends_with(totals("0h00", "0h00") + left_out(1))
+    expect december(arguments).ends_with(totals("0h10", "0h10") + left_out(0))
   })
 }

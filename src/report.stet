@@ -210,6 +210,12 @@ fn Page.heading(edit self, line: Str) {
   @line(line)
 }
 
+// The line is there even for none, so that she notices a mistyped pattern.
+fn Page.add_left_out(edit self, count: Size) {
+  if @labels.settings.ignored.is_empty() { return }
+  @text.add("\nSaves left out by --ignore: {count}\n")
+}
+
 fn Page.add_unsurveyed(edit self) {
   claim (old @text.bytes).is_prefix_of(@text.bytes)
 
@@ -276,6 +282,7 @@ pub fn render(findings: Findings, settings: Settings, outcome: Survey, lists_all
 
   labels = Labels { findings, settings }
   var page = Page { labels, text: diary_text(labels, outcome.days) }
+  page.add_left_out(outcome.left_out)
   page.add_unsurveyed()
   page.add_set_aside(outcome.set_aside, lists_all)
   page.add_unreadable()

@@ -193,6 +193,10 @@ fn check_report(scene: Scene) {
     expected.push("  {name}  {hours(credits.count(each => each.project == project))}")
   }
 
+  if not scene.ignored.is_empty() {
+    expected.push("Saves left out by --ignore: {scene.left_out()}")
+  }
+
   lines = report_of(scene).lines().filter(line => not line.is_empty())
   for number, line in expected { expect without_remarks(lines[number + 1]) == line }
 }
