@@ -970,3 +970,58 @@ test "a recorded save is left out by the name that it was recorded under" with s
     expect december(arguments).ends_with(totals("0h10", "0h10") + left_out(0))
   })
 }
+
+test "leaving out part of a burst or of a small archive doesn't make the rest count"
+    with scenarios {
+  with_clients(() => {
+    for n in 0..9 { save("Acme/logs/{n}", "2026-12-05 09:25:0{n}") }
+    save("Acme/rfp.pdf", "2026-12-05 09:25:09")
+    unpack_two_files()
+    place("Acme/logs/c.pdf", "ccc", "2026-12-03 09:10:00", arrival)
+    expect december("--ignore logs Acme Birch").contains("""
+      {totals("0h00", "0h00")}{left_out(10)}
+
+      Set aside, and not counted
+        2 files unpacked, copied or moved in a machine burst within 1 s, at 2026-12-20 15:00
+          2026-12-01 09:10  Acme/a.pdf
+          2026-12-02 09:10  Acme/b.pdf
+        1 file written in a machine burst within 10 s, at 2026-12-05 09:25
+          2026-12-05 09:25  Acme/rfp.pdf
+      """)
+  })
+}
+
+test "nor does leaving out an original, or one of a timer's files" with scenarios {
+  with_clients(() => {
+    copy_bios("Birch/bios.odt", renamed: each("2026-12-01 09:10:00", "2026-12-20 16:00:00"))
+    for n in 1..=5 { save("Acme/bid-{n}.odt", "2026-12-02 09:{n}0:00") }
+    expect december("--ignore bios-final.odt --ignore bid-3.odt Acme Birch")
+      .contains(totals("0h00", "0h00") + left_out(2))
+  })
+}
+
+test "the count goes by each save's local date, and a future one isn't listed" with scenarios {
+  with_clients(() => {
+    save("Acme/late.log", "2027-01-01 00:04:00")
+    save("Acme/wrong-clock.log", "2031-05-05 12:00:00")
+    arguments = "--ignore '*.log' Acme Birch"
+    nothing = totals("0h00", "0h00")
+    expect december(arguments).ends_with(nothing + left_out(0))
+    expect diary("TZ=EST5 --month 2026-12 {arguments}").ends_with(nothing + left_out(1))
+    expect diary("{all_time} {arguments}").ends_with(nothing + left_out(2))
+  })
+}
+
+test "the folders that weren't surveyed or read are still reported, after the count"
+    with scenarios {
+  with_clients(() => {
+    save_at("09:10", "Birch/logs/a", 1)
+    record()
+    save_at("09:20", "Acme/logs/b", 2)
+    main_host().run_function(() => file_details.chmod("Acme/logs", 0))
+    run = run_command("--month 2026-12 --journal journal --ignore logs Acme")
+    expect run.exit_code == 1
+    expect run.stdout.contains("  Acme  0h00{left_out(0)}\n\nIn the journal, but not surveyed\n")
+    expect run.stdout.contains("couldn't be read\n  Acme/logs: access is denied\n")
+  })
+}

@@ -41,5 +41,10 @@ for day in days:
 assert total == sum(durations(r"  client-\d+", whole))
 assert total == sum(durations(r"\S.* total", "\n".join(days))) > 0
 
+# One file in ten ends in a 7.
+rest = survey("--trust-dates", "--ignore", "*.log", "--ignore", "*7.odt")
+assert f"\n\nSaves left out by --ignore: {FILES // 10}\n\n" in rest
+assert "7.odt" not in rest and len(set(re.findall(r"\d+\.odt", rest))) == FILES - FILES // 10
+
 # They were all made just now, so without that option they're one burst.
 assert "Whole period  total 0h00" in survey()

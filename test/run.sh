@@ -74,6 +74,11 @@ expect_text out "  $(pwd -P)/elm"
 [ "$(grep -c 'from the journal' out)" = 1 ]
 expect_exit 3 "$PROGRAM" --record --journal missing/journal elm
 
+# A pattern needn't be UTF-8 either.
+expect_exit 0 "$PROGRAM" --month 2020-03 --journal journal --ignore "$gum.*" "$gum"
+expect_text out 'Whole period  total 0h00'
+expect_text out 'Saves left out by --ignore: 2'
+
 expect_exit 2 "$PROGRAM" missing
 expect_text err 'no such file or folder'
 
