@@ -19,6 +19,8 @@ fn is_matched(name: Name, patterns: [Pattern]) -> Bool {
 }
 
 pub fn is_left_out(file: File, patterns: [Pattern]) -> Bool {
+  claim never panics
+  claim terminates
   claim if patterns.is_empty() { not result }
 
   is_matched(file.name, patterns) and file.other_names.all(name => is_matched(name, patterns))

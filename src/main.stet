@@ -179,6 +179,8 @@ fn print_diary(options: Options) -> u8 {
       and settings.rules.trusts_dates == options.trust_dates
       and settings.pace.gap == (options.gap else 30)
       and settings.pace.lead == (options.lead else 10)
+      and settings.ignored.size == options.ignore.size
+      and (every i, typed in options.ignore { settings.ignored[i] == Pattern(typed.text()) })
       and any Options.period(given, _) returned period {
         identical(given, options) and settings.period == period
       }

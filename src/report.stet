@@ -212,6 +212,8 @@ fn Page.heading(edit self, line: Str) {
 
 // The line is there even for none, so that she notices a mistyped pattern.
 fn Page.add_left_out(edit self, count: Size) {
+  claim @text.bytes == old @text.bytes + left_out_lines(@labels.settings, count)
+
   if @labels.settings.ignored.is_empty() { return }
   @text.add("\nSaves left out by --ignore: {count}\n")
 }
@@ -276,7 +278,10 @@ fn diary_text(labels: Labels, days: [Day]) -> Text {
 }
 
 pub fn render(findings: Findings, settings: Settings, outcome: Survey, lists_all: Bool) -> Text {
-  claim diary_lines(Labels { findings, settings }, outcome.days).is_prefix_of(result.bytes)
+  claim (
+    diary_lines(Labels { findings, settings }, outcome.days)
+      + left_out_lines(settings, outcome.left_out)
+  ).is_prefix_of(result.bytes)
   claim projects_add_up(outcome.days, findings.projects.size)
   claim result.ends_with("\n{if findings.has_journal { journal_warning } else { warning }}\n")
 

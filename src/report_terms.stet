@@ -80,6 +80,11 @@ spec fn diary_lines(labels: Labels, days: [Day]) -> [u8] {
   labels.title().bytes + "\n".bytes + body + period_lines(labels, days)
 }
 
+spec fn left_out_lines(settings: Settings, count: Int) -> [u8] {
+  if settings.ignored.size == 0 { return [] }
+  "\nSaves left out by --ignore: ".bytes + signed_decimal(count) + "\n".bytes
+}
+
 proof fn total_is_sum_of_entries(day: Day) {
   claim day.total == day_minutes(day)
 

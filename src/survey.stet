@@ -114,6 +114,15 @@ pub fn conduct(files: [File], settings: Settings) -> Survey {
     }
   }
 
+  // A save that she has left out is behind no sitting, so by the next claim it earns no minute.
+  claim every day in result.days {
+    every sitting in day.sittings {
+      every file in sitting.files {
+        file < files.size and not is_left_out(files[file], settings.ignored)
+      }
+    }
+  }
+
   // She never bills a minute that's still to come, or one that none of the files shown bears out.
   claim every day in result.days {
     every sitting in day.sittings {
@@ -149,13 +158,43 @@ pub fn conduct(files: [File], settings: Settings) -> Survey {
   }
 
   claim lists_set_aside(result.set_aside, files, reasons, settings)
+  claim result.left_out == files.count(
+    file => is_left_out(file, settings.ignored)
+      and settings.period.first <= settings.date_of(file.facts.modified) <= settings.period.last
+  )
 
   // The files that she leaves out are judged too. Otherwise, leaving out part of a burst or one of
   // two copies would turn the rest into work.
   verdicts = sift.verdicts(files, settings.rules)
-  stretches = credit.stretches(saves_by_hand(files, verdicts, settings.ignored), settings.pace)
+  by_hand = saves_by_hand(files, verdicts, settings.ignored)
+  stretches = credit.stretches(by_hand, settings.pace)
+  days = diary.days(stretches, settings.period.first, settings.period.until(), settings.local)
+  prove every stretch in stretches {
+    stretch.file < files.size
+      and stretch.end == credit.minute_of(files[stretch.file].facts.modified)
+      and stretch.end <= credit.minute_of(settings.rules.now)
+  }
+
+  prove every day in days {
+    every sitting in day.sittings {
+      every file in sitting.files {
+        file < files.size and any save in by_hand { save.file == file }
+      }
+    }
+  }
+
+  prove every day in days {
+    every sitting in day.sittings { is_earned(sitting, day, by_hand, settings.pace) }
+  }
+
+  prove every day in days {
+    if evidence.are_distinct_files(files) { lists_each_file_once(day, files) }
+  } by {
+    distinct_files_are_listed_once(day, files)
+  }
+
   Survey {
-    days: diary.days(stretches, settings.period.first, settings.period.until(), settings.local),
+    days,
     set_aside: set_aside_in_period(files, verdicts, settings),
     left_out: files.count(
       file => is_left_out(file, settings.ignored) and settings.is_in_period(file.facts.modified)

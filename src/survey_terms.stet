@@ -14,6 +14,14 @@ spec fn lists_each_file_once(day: Day, files: [File]) -> Bool {
   }
 }
 
+proof fn distinct_files_are_listed_once(day: Day, files: [File]) {
+  require every sitting in day.sittings {
+    every file in sitting.files { file < files.size }
+  }
+
+  claim if evidence.are_distinct_files(files) { lists_each_file_once(day, files) }
+}
+
 // Each of the sitting's minutes was earned by one of its files. Each of those was saved during it,
 // or else earned its last minute before midnight.
 spec fn is_earned(sitting: diary.Sitting, day: Day, saves: [Save], pace: Pace) -> Bool {
