@@ -15,8 +15,6 @@ pub proof fn figure_reads_back(minutes: Size) {
     and text[text.size - 2..].parse_digits(10) is some(rest)
     and rest < 60
     and whole * 60 + rest == minutes
-
-  number_reads_back(minutes % 60, 2)
 }
 
 spec fn sittings_of(day: Day, project: Int) -> [Sitting] {

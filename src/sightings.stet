@@ -122,5 +122,5 @@ pub proof fn seen_again(earlier: [File], later: [File]) {
   // Both sides come to the first sightings in `earlier`, and then `added`.
   splits([], earlier, later)
   splits([], earlier, added)
-  splits([], earlier + added, later)
+  splits([], earlier + added, later)  // The second look at `later` adds nothing.
 }
