@@ -22,6 +22,7 @@ folder for each client:
 | `--burst 10` | How many files within ten seconds make a machine burst |
 | `--trust-dates` | Counts old dates on files that arrived together. Use it if the folders were restored, moved to another disk or given new permissions |
 | `--all` | Lists every file that's set aside |
+| `--ignore '*.log'` | Leaves out the files that match, and can be given several times. See "Leaving files out" |
 | `--journal FILE` | Also uses the saves that were recorded in that journal |
 
 Times are local, and `TZ` chooses another zone. It exits with 0 for a whole diary, 1 if something
@@ -90,9 +91,24 @@ not surveyed" if it has a save in the period.
 
 A journal has its limits:
 - Saves that are overwritten between recordings are lost.
-- A file that a program rewrites unevenly counts as your work. So can a download or a copy that a
-  recording catches half written.
+- A file that a program rewrites unevenly counts as your work, unless you leave it out with
+  `--ignore`, as below. A download or a copy that a recording catches half written can count too.
 - Renaming a project's folder leaves its history under the old path.
+
+## Leaving files out
+Name the files that aren't your work with `--ignore`, in quotes so that the shell leaves `*` alone:
+
+    sittings --ignore '*.log' --ignore Private ~/Clients/*/
+
+A pattern has to match the whole of the file's own name, or of a folder's between the project's
+folder and the file. `*` stands for any run of characters, or none. Every other character stands for
+itself, and case matters. An empty pattern, or one with a `/`, is refused. A file with several names
+is left out only if they all match, and a recorded save goes by the names that it was recorded under.
+
+A save that's left out earns nothing, doesn't hold a sitting together, and isn't listed even with
+`--all`. After the period's totals, `Saves left out by --ignore: N` counts those that are dated in
+the period, so a 0 may mean a mistyped pattern. Such a save still helps to show that others are a
+burst, an archive, a timer's or copies. A recording keeps every save, so you can change your mind.
 
 ## What counts
 A save earns its project the minutes since the save before it, in any project. After a pause longer
@@ -109,6 +125,7 @@ These files earn nothing:
   several projects and even the first has an old date, none of them counts, whatever the options.
 - Autosaves, backups, locks and hidden files, and numbered series that were saved on a timer.
 - Five or more saves of one path that were made on a timer, as a program's log is.
+- Those that you leave out with `--ignore`.
 
 NOTES.md has the details.
 
@@ -149,9 +166,12 @@ stopped first.
   dates.
 - When copies in several projects all have old dates, none is behind a sitting.
 - No copy counts, and nor does a file with an automatic name. Every other file does count, unless
-  it's in a series of five or more, numbered or at one path. So outside such a series, the two rules
-  about old dates take no file that doesn't have one. Which names are automatic, and which of those
-  series count, is only tested.
+  it's left out, or is in a series of five or more, numbered or at one path. So outside such a
+  series, the two rules about old dates take no file that doesn't have one. Which names are
+  automatic, and which of those series count, is only tested.
+- A save that's left out is behind no sitting, so it earns no minute. The survey gets every pattern
+  that you give, and with none, it leaves nothing out. The rules above still look at all the files.
+  Which files a pattern matches is only tested.
 - The scan keeps each file once, with all of its hard-linked names. A file is behind a day's sittings
   only once, or with a journal, once for each save. A file here is a device and an inode, and reading
   those is only tested.
@@ -171,6 +191,8 @@ stopped first.
   figure is the sum of its sittings', and a day's total is the sum of its entries.
 - A client's figure for the period is the sum of its entries. The period's total is the sum of the
   days' totals, and also of the clients' figures.
+- With `--ignore`, the totals are followed by the number of saves that are left out and dated in the
+  period.
 - A figure such as 1h05 reads back as its minutes.
 - Once the folders and any journal are read, a survey prints that diary, or exits with 3. It ends
   with the warning. Neither command exits with 0 if the scan has reported something that it couldn't
@@ -188,6 +210,7 @@ time zone, and those that read and replace the journal.
 - Reading today's date and the zone, and that a right command gets as far as the scan.
 - Recognizing automatic names and timers. These, like the rules for bursts and copies, are guesses
   from names and times, and can be wrong either way.
+- Matching names against `--ignore`'s patterns, and refusing a wrong pattern.
 - The names, dates and clock times that are printed beside the figures, and the printed lists of
   what was set aside, with the reasons, or couldn't be read.
 - That a journal survives a kill, a power cut, a failing disk and another run at the same time, and
@@ -197,5 +220,6 @@ time zone, and those that read and replace the journal.
 - That the kernel sees no file in a project opened or changed.
 
 The survey and its printed diary are also compared with a slow model, src/model.tests. Its scenes mix
-bursts, small archives, hard links, copies and timed series, in zones whose clocks change around
-midnight. Another, in src/journal.tests, follows histories of saves, links, removals and recordings.
+bursts, small archives, hard links, copies, timed series and files that are left out, in zones whose
+clocks change around midnight. Another, in src/journal.tests, follows histories of saves, links,
+removals and recordings.
