@@ -148,41 +148,48 @@ stopped first.
   else the month before today's.
 
 **The journal**
-- The bytes that a recording makes read back as every save that was there, unaltered and in order,
-  and then the first sighting of each that was missing. Getting them onto the disk is only tested.
-- A survey's evidence is the first sighting of each save, among those taken from the journal and
-  those on the disk, and has no save twice. It's the same just after those folders are recorded, so
-  long as they have different real paths.
+- A recording keeps every save that was in the journal, unaltered and in order, and adds the first
+  sighting of each that was missing. That's proved of the bytes that it makes. Getting them onto the
+  disk is only tested.
+- A survey uses each save once, as it was first seen, whether in the journal or on the disk.
+  Recording its folders just before it doesn't change which saves it uses.
 - The journal is opened or written only after a check has found it outside the named folders, and is
   written only with `--record`. That the check is right is only tested.
 
 **Which files count**
-- No file behind a sitting is dated after now, has a date that's over a minute later than its time
-  of change, or is dated in a burst. Without `--trust-dates`, none has its time of change in one.
-  A burst here is `--burst` such times within ten seconds, as they were first recorded or else as
-  the disk has them now. So a file that a machine left can still count, if it came in a smaller
-  batch or was renamed before it was seen.
-- Without `--trust-dates`, no file behind a sitting is one of three that arrived together with old
-  dates.
-- When copies in several projects all have old dates, none is behind a sitting.
-- No copy counts, and nor does a file with an automatic name. Every other file does count, unless
-  it's left out, or is in a series of five or more, numbered or at one path. So outside such a
-  series, the two rules about old dates take no file that doesn't have one. Which names are
-  automatic, and which of those series count, is only tested.
-- A save that's left out is behind no sitting, so it earns no minute. The survey gets every pattern
-  that you give, and with none, it leaves nothing out. The rules above still look at all the files.
-  Which files a pattern matches is only tested.
-- The scan keeps each file once, with all of its hard-linked names. A file is behind a day's sittings
-  only once, or with a journal, once for each save. A file here is a device and an inode, and reading
-  those is only tested.
+
+With a journal, these rules see only the times that each save had when it was first seen. So if an
+archive is unpacked over an earlier edition that was recorded, its unchanged files don't help to make
+a burst, and one or two new files in it can count as your work (bug 1 in REVIEWS.md).
+
+- No file counts if it's dated after now, or over a minute later than its time of change.
+- No file counts if it's in a burst: `--burst` files whose dates are within ten seconds or, without
+  `--trust-dates`, whose times of change are. A file that a machine left can still count, if it came
+  in a smaller batch or was renamed before it was seen.
+- Without `--trust-dates`, no file counts if it's one of three that arrived together with old dates.
+- No copy counts. A copy here has the same date and size as a file that changed before it, so one
+  that got a new date, as plain `cp` gives it, can count. When copies in several projects all have
+  old dates, not even the first counts. Empty files and those with automatic names aren't compared.
+- No file with an automatic name counts. Which names are automatic is only tested.
+- A save that's left out earns no minute, and isn't listed in a sitting. The survey gets every
+  pattern that you give, and with none, it leaves nothing out. The rules above still look at all the
+  files. Which files a pattern matches is only tested.
+- Every other file counts, unless it's in a series of five or more: numbered files, or the recorded
+  saves of one path. Which of those count is only tested, and with a journal, that includes any
+  document that you save often. Outside such a series, the rules about old dates take no file that
+  doesn't have one.
+- The scan keeps a file once, with each name that it finds for it. A day lists a file only once, or
+  with a journal, once for each save. That the names really are one file's is only tested, and can be
+  wrong if files are saved during the scan (bug 2 in REVIEWS.md).
 
 **Which minutes they earn**
 - No minute is in two sittings, so none is credited to two projects or two days.
 - Every sitting lists files of its own project. Each was saved during it, or else earned the day's
   last minute and was saved after midnight.
-- The sittings hold exactly the minutes that the saves earn in the period, by the rule above, each
-  with the file that earned it. None is after now, or longer before that file's save than `--gap`
-  or `--lead`, whichever is more. A save that earns nothing is still listed.
+- The sittings hold exactly the minutes that the saves earn in the period, by the rule under "What
+  counts", each with the file that earned it. No minute is after now, or longer before that file's
+  save than `--gap` or `--lead`, whichever is more.
+- A save that counts is listed even if it earns no minute, as when it's the second in one minute.
 - Each day is a date in the period, comes once and in order, and has only minutes that are between
   its local midnights. The midnights are taken from Stet's zone library, to the minute.
 
@@ -206,7 +213,8 @@ time zone, and those that read and replace the journal.
 - An index or a sum that's out of range would stop the program. That none can be isn't proved.
 
 ## What's only tested
-- Walking the folders and reading the times from the disk, and which name a hard-linked file goes by.
+- Walking the folders and reading the times from the disk, which names are hard links to one file,
+  and which of them it goes by.
 - Reading today's date and the zone, and that a right command gets as far as the scan.
 - Recognizing automatic names and timers. These, like the rules for bursts and copies, are guesses
   from names and times, and can be wrong either way.
