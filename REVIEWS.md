@@ -87,3 +87,77 @@ Also:
 8. **A recorded hard link is left out or not by which folders are named.** Acme/sync.log is also
    Birch/letter.odt, and both are recorded. With `--ignore '*.log'`, Acme has 0h10 if Birch is named,
    and 0h00 if not. The ticket says that a recorded save goes by the names it was recorded under.
+
+## 2027-01-08, again, at f332052
+The code is the same as in the review above, so I looked where that didn't, and my numbers go on from
+its own. I ran the built program on real files, in UTC unless I say otherwise. One more bug turned up.
+
+These held:
+- Errors that `strace` injected into the scan's calls, as from a folder that can't be read. No file
+  was ever missed with exit 0. Errors in a recording always left the old journal or the new one.
+- A journal named through `..`, /proc or /dev/fd, or by a link inside a project; closed standard
+  streams; folders whose names differ only in a byte that isn't UTF-8; 3,000 projects with a limit of
+  64 open files.
+- Each day's figures around the clock changes of one year, in each of 598 zones, against Python's.
+- 300,000 files in 30,000 bursts or in dense timed series, and one file with 60,000 names. Each run
+  took under 3 s.
+
+I didn't try a wrong system clock, or a FAT disk or a network share.
+
+### Bug 3. A copy that's made through zip or tar takes her time, and bills it to the other client
+She writes a document for Acme, and later reuses it for Birch by way of an archive.
+
+    mkdir Acme Birch
+    echo 'staff bios' > Acme/bios.odt
+    sleep 65
+    zip -qj bios.zip Acme/bios.odt; unzip -q bios.zip -d Birch
+    sittings --from $(date +%F) Acme Birch
+
+**Right:** Acme has 0h10 and Birch 0h00, with Birch's file set aside as a copy, as when it's made by
+`cp -p`. The two have the same size, and the same date to the second, which is all that these
+archives keep. She did nothing for Birch. The original is untouched and the copy came over a minute
+later, so this is none of the cases in which README.md says that a copy can get the time. README.md
+does allow a lone file with an old date to count, but not that it takes its original's minutes.
+
+**Seen:** Birch has 0h10 and Acme 0h00, and nothing is set aside.
+
+      Birch  0h10
+        14:00-14:10  0h10
+          14:10  bios.odt (perhaps moved or copied on 2027-01-08)
+      Acme  0h00
+        14:10-14:10  0h00
+          14:10  bios.odt
+
+It's the same with `tar cf - -C Acme bios.odt | tar xf - -C Birch`, with `--trust-dates`, and with a
+journal that recorded the original before the copy was made. If she then renames the original, both
+have old dates, so by rule 9 of NOTES.md neither client should get the time. Birch still has 0h10.
+
+### For the owner to decide
+The documents allow these or don't speak of them, but each can alter a bill. I saw them all.
+
+Work that's lost, and listed as set aside:
+
+9. **An editor that saves as she types looks like a timer,** since each recording finds a save from
+   just before it. I made up 80 hours on one document, saved every 2 s while she types, with pauses
+   to think for about half the time, and recorded every ten minutes. The diary gave 70h15, with 93
+   saves "rewritten on a timer". With no pauses it gave 0h00. No option brings them back. Saving at
+   random, from every few seconds to every five minutes, lost at most 12 minutes of the 80 hours.
+10. **Committing her save to git can make it a burst.** She saves Acme/bid/a.md, and runs `git add`
+    and `git commit` four seconds later. Git's nine files and hers make ten, and Acme has 0h00.
+
+Work that's lost or moved, with no word of it in the diary:
+
+11. **A folder that's renamed during a scan can be missed,** and the survey still exits with 0, which
+    README.md gives for a whole diary. With 300,000 files in Acme/m, I renamed Acme/rfp to Acme/sent a
+    quarter of a second in. Its save was missing three times out of three. Another survey finds it.
+12. **Of two `--journal` options, the first is dropped.** A save that's only in `old` earns 0h10 with
+    `--journal old`, and 0h00 with `--journal old --journal new`. The exit code is 0.
+13. **A recorded project can't be split later.** Acme is recorded, and then she surveys
+    `Acme/Bid Acme`. Without the journal, Bid has 0h10 for its own file, as NOTES.md says of a named
+    folder inside another. With it, Bid has 0h00 and Acme 0h10, since the first sighting stands.
+
+Also:
+
+14. **One client's folder that can't be opened stops the recording for all of them.** It exits with 2
+    and records nothing, whereas an unreadable folder one level down costs only its own files. Under
+    README.md's crontab line, that goes on until she notices cron's mail.
