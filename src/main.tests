@@ -1025,3 +1025,68 @@ test "the folders that weren't surveyed or read are still reported, after the co
     expect run.stdout.contains("couldn't be read\n  Acme/logs: access is denied\n")
   })
 }
+
+// Unpacks the client's package, whose files have different sizes.
+fn unpack_package(when: Str) {
+  change_at(when, () => {
+    for n in 1..=300 {
+      unpack("Acme/rfp/p{n}.pdf", "2026-11-02 03:00:00", "x".repeat(n))
+    }
+  })
+}
+
+test "an archive that's unpacked over its recorded edition isn't billed" with scenarios {
+  with_clients(() => {
+    unpack_package("2026-11-05 12:00:00")
+    record()
+    unpack_package(arrival)
+    place("Acme/rfp/p7.pdf", "x".repeat(301), "2026-12-04 03:12:00", arrival)
+    place("Acme/rfp/addendum.pdf", "x".repeat(302), "2026-12-03 03:11:00", arrival)
+    before = with_journal()
+    expect before.contains("""
+      {totals("0h00", "0h00")}
+
+      Set aside, and not counted
+        2 files unpacked, copied or moved in a machine burst within 1 s, at 2026-12-20 15:00
+          2026-12-03 03:11  Acme/rfp/addendum.pdf
+          2026-12-04 03:12  Acme/rfp/p7.pdf
+      """)
+
+    record()
+    expect with_journal() == before
+    for n in 1..=300 {
+      if n != 7 { scenarios.remove_file("Acme/rfp/p{n}.pdf") }
+    }
+
+    expect with_journal() == before
+    expect with_journal("Acme Birch --trust-dates").ends_with(totals("0h20", "0h20"))
+  })
+}
+
+// She saves three files on 1, 2 and 3 December, and they're recorded.
+fn record_three_saves() {
+  for day, name in ["a", "b", "c"] {
+    when = "2026-12-0{day + 1} 09:10:00"
+    place("Acme/{name}.odt", "x".repeat(day + 1), when, when)
+  }
+
+  record()
+}
+
+test "of three files that are copied in again, only the revision is set aside" with scenarios {
+  with_clients(() => {
+    record_three_saves()
+    place("Acme/a.odt", "x", "2026-12-01 09:10:00", arrival)
+    place("Acme/b.odt", "xx", "2026-12-02 09:10:00", arrival)
+    place("Acme/c.odt", "revised", "2026-12-10 11:00:00", arrival)
+    if each(false, true) { record() }
+    expect with_journal().contains("""
+      {totals("0h30", "0h30")}
+
+      Set aside, and not counted
+        1 file unpacked, copied or moved in a machine burst within 1 s, at 2026-12-20 15:00
+          2026-12-10 11:00  Acme/c.odt
+      """)
+    expect with_journal("Acme Birch --trust-dates").ends_with(totals("0h40", "0h40"))
+  })
+}
