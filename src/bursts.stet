@@ -2,8 +2,11 @@
 
 pub type FileCount = Int where 2 <= it <= 1 << 48, "must be at least 2"
 
-// A burst is at least `files` files within `window`.
-pub data Threshold { files: FileCount, window: Duration }
+// A burst is at least `files` different saves within `window`.
+pub data Threshold { files: FileCount, window: Duration } where window >= 0s
+
+// A time at which a save was written or changed. All of one save's have the same number.
+pub data Touch { time: Moment, save: Size }
 
 // The first and last times of a burst. Bursts that overlap are one.
 pub data Burst { first: Moment, last: Moment }
@@ -12,233 +15,319 @@ spec fn is_in_window(time: Moment, start: Moment, threshold: Threshold) -> Bool 
   start <= time and time - start <= threshold.window
 }
 
-// Whether some window holds both `time` and enough of `times` to be a burst.
-pub spec fn is_crowded(times: [Moment], time: Moment, threshold: Threshold) -> Bool {
-  any start in times {
-    is_in_window(time, start, threshold)
-      and times.count(each => is_in_window(each, start, threshold)) >= threshold.files
+spec fn is_touched(touches: [Touch], save: Int, start: Moment, threshold: Threshold) -> Bool {
+  any touch in touches {
+    touch.save == save and is_in_window(touch.time, start, threshold)
   }
 }
 
-spec fn are_apart(bursts: [Burst]) -> Bool {
+// Whether these are enough different saves to be a burst, and the window has them all.
+spec fn is_crowd(saves: [Int], touches: [Touch], start: Moment, threshold: Threshold) -> Bool {
+  saves.size >= threshold.files
+    and saves.all_distinct(save => save)
+    and every save in saves { is_touched(touches, save, start, threshold) }
+}
+
+// Whether some window holds both `time` and a burst.
+pub spec fn is_crowded(touches: [Touch], time: Moment, threshold: Threshold) -> Bool {
+  any start: Moment {
+    any saves: [Int] {
+      is_in_window(time, start, threshold) and is_crowd(saves, touches, start, threshold)
+    }
+  }
+}
+
+pub spec fn are_apart(bursts: [Burst]) -> Bool {
   (every burst in bursts { burst.first <= burst.last }) and every j in 0..bursts.size {
     every i in 0..j { bursts[i].last < bursts[j].first }
   }
 }
 
-// Whether the times from position `from` on come fast enough to be a burst.
-spec fn starts_run(sorted: [Moment], from: Int, threshold: Threshold) -> Bool {
-  0 <= from
-    and from + threshold.files <= sorted.size
-    and sorted[from + threshold.files - 1] - sorted[from] <= threshold.window
+pub spec fn covers(bursts: [Burst], time: Moment) -> Bool {
+  any burst in bursts { burst.first <= time <= burst.last }
 }
 
-spec fn covers(bursts: [Burst], first: Moment, last: Moment) -> Bool {
-  any burst in bursts { burst.first <= first and last <= burst.last }
+// The touches in a window that slides, by how many each save has there.
+type Tally { touches_of: List<Int>, saves: Int = 0 }
+  claim @saves == @touches_of.count(count => count > 0)
+
+spec fn Tally.holds(self, touches: [Touch]) -> Bool {
+  every save, count in @touches_of { count == touches.count(touch => touch.save == save) }
 }
 
-// Every run that starts before position `until` is inside a burst.
-spec fn covers_runs(bursts: [Burst], sorted: [Moment], until: Int, threshold: Threshold) -> Bool {
-  every from in 0..until {
-    if starts_run(sorted, from, threshold) {
-      covers(bursts, sorted[from], sorted[from + threshold.files - 1])
-    }
+fn Tally.add(edit self, save: Size, change: Int) {
+  claim save < @touches_of.size
+    and @touches_of == (old @touches_of).with_item_at(save, (old @touches_of)[save] + change)
+
+  was = @touches_of[save]
+  @touches_of[save] = was + change
+  @saves += Int(was + change > 0) - Int(was > 0)
+}
+
+spec fn is_in_order(touches: [Touch]) -> Bool {
+  every j in 0..touches.size {
+    every i in 0..j { touches[i].time <= touches[j].time }
   }
 }
 
-spec fn is_in_run(sorted: [Moment], time: Moment, threshold: Threshold) -> Bool {
-  any from in 0..sorted.size {
-    starts_run(sorted, from, threshold)
-      and sorted[from] <= time <= sorted[from + threshold.files - 1]
-  }
-}
-
-// The bursts hold no moment that's outside every run.
-spec fn covers_only_runs(bursts: [Burst], sorted: [Moment], threshold: Threshold) -> Bool {
-  every burst in bursts {
-    every time: Moment {
-      if burst.first <= time <= burst.last { is_in_run(sorted, time, threshold) }
-    }
-  }
-}
-
-fn find(sorted: [Moment], threshold: Threshold) -> List<Burst> {
-  proved require sorted.sorted((a, b) => a < b)
+// Returns the bursts, in order.
+pub fn find(take touches: List<Touch>, threshold: Threshold) -> List<Burst> {
   claim are_apart(result)
-  claim covers_runs(result, sorted, sorted.size, threshold)
-  claim covers_only_runs(result, sorted, threshold)
+  claim every touch in old touches {
+    covers(result, touch.time) == is_crowded(old touches, touch.time, threshold)
+  }
 
-  var found = List<Burst>()
-  for from in 0..sorted.size - threshold.files + 1 {
-    first = sorted[from]
-    last = sorted[from + threshold.files - 1]
-    if last - first > threshold.window { continue }
-    if edit found.last() is some(previous) and first <= previous.last {
-      previous.last = last
-    } else {
-      found.push(Burst { first, last })
+  touches.sort_by_int(touch => touch.time.micros())
+  proof same_crowds(touches, old touches, threshold)
+  find_in_sorted(touches, threshold)
+}
+
+proof fn same_crowds(one: [Touch], other: [Touch], threshold: Threshold) {
+  require every touch in one { other.has(touch) }
+  require every touch in other { one.has(touch) }
+  claim every time: Moment {
+    is_crowded(one, time, threshold) == is_crowded(other, time, threshold)
+  }
+}
+
+// The bursts cover each window with a crowd whose first touch is before position `until`.
+spec fn covers_crowds(bursts: [Burst], sorted: [Touch], until: Int, threshold: Threshold) -> Bool {
+  every start: Moment {
+    every saves: [Int] {
+      every touch in sorted {
+        if is_crowd(saves, sorted, start, threshold)
+            and is_in_window(touch.time, start, threshold)
+            and (any at in 0..min(until, sorted.size) { start <= sorted[at].time }) {
+          covers(bursts, touch.time)
+        }
+      }
     }
+  }
+}
+
+fn find_in_sorted(sorted: [Touch], threshold: Threshold) -> List<Burst> {
+  proved require is_in_order(sorted)
+  claim are_apart(result)
+  claim every touch in sorted {
+    covers(result, touch.time) == is_crowded(sorted, touch.time, threshold)
+  }
+
+  highest = sorted.max_by(touch => touch.save) else return []
+  var found = List<Burst>(), end = 0
+  var tally = Tally { touches_of: List.filled(highest.save + 1, 0) }
+  for from, first in sorted {
+    invariant from <= end <= sorted.size
+      and tally.holds(sorted[from..end])
+      and tally.touches_of.size == highest.save + 1
+    invariant if from < end { sorted[end - 1].time - sorted[from].time <= threshold.window }
+    invariant are_apart(found)
+    invariant if found.last() is some(burst) {
+      from > 0 and burst.first <= sorted[from - 1].time and burst.last <= sorted[end - 1].time
+    }
+
+    invariant every time: Moment {
+      if covers(found, time) { is_crowded(sorted, time, threshold) }
+    }
+
+    invariant covers_crowds(found, sorted, from, threshold)
+
+    spec end_was = end
+    while end < sorted.size and sorted[end].time - first.time <= threshold.window {
+      invariant end_was <= end <= sorted.size
+        and tally.holds(sorted[from..end])
+        and tally.touches_of.size == highest.save + 1
+      invariant if from < end { sorted[end - 1].time - first.time <= threshold.window }
+
+      tally.add(sorted[end].save, 1)
+      end += 1
+    }
+
+    proof tally_finds_crowd(tally, sorted, from, end, threshold)
+    spec found_was = found
+    if tally.saves >= threshold.files {
+      add_burst(edit found, Burst { first: first.time, last: sorted[end - 1].time })
+    }
+
+    proof one_more_window(tally, found_was, found, sorted, from, end, threshold)
+    tally.add(first.save, -1)
   }
 
   found
 }
 
-fn containing(bursts: [Burst], time: Moment) -> Burst? {
+spec fn present(counts: [Int]) -> [Int] {
+  claim result.size == counts.count(count => count > 0)
+  claim result.all_distinct(save => save)
+  claim every save in result { 0 <= save < counts.size and counts[save] > 0 }
+  claim every save, count in counts {
+    if count > 0 { result.has(save) }
+  }
+
+  last = counts.last() else return []
+  present(counts[..counts.size - 1]) + (if last > 0 { [counts.size - 1] } else { [] })
+}
+
+// Whether the tally is of the touches from `from` on that are in the window that starts there.
+spec fn Tally.is_window(self, sorted: [Touch], from: Int, end: Int, threshold: Threshold) -> Bool {
+  0 <= from < end <= sorted.size
+    and is_in_order(sorted)
+    and (every touch in sorted { touch.save < @touches_of.size })
+    and @holds(sorted[from..end])
+    and sorted[end - 1].time - sorted[from].time <= threshold.window
+    and (end == sorted.size or sorted[end].time - sorted[from].time > threshold.window)
+}
+
+proof fn tally_finds_crowd(
+  tally: Tally,
+  sorted: [Touch],
+  from: Int,
+  end: Int,
+  threshold: Threshold,
+) {
+  require tally.is_window(sorted, from, end, threshold)
+  claim if tally.saves >= threshold.files {
+    every time: Moment {
+      if sorted[from].time <= time <= sorted[end - 1].time { is_crowded(sorted, time, threshold) }
+    }
+  }
+
+  prove if tally.saves >= threshold.files {
+    is_crowd(present(tally.touches_of), sorted, sorted[from].time, threshold)
+  }
+}
+
+proof fn crowd_is_tallied(
+  tally: Tally,
+  sorted: [Touch],
+  from: Int,
+  end: Int,
+  threshold: Threshold,
+  start: Moment,
+  saves: [Int],
+) {
+  require tally.is_window(sorted, from, end, threshold)
+  claim if is_crowd(saves, sorted, start, threshold) and begins_at(sorted, from, start) {
+    tally.saves >= threshold.files
+  }
+
+  if is_crowd(saves, sorted, start, threshold) and begins_at(sorted, from, start) {
+    prove every save in saves {
+      any touch in sorted[from..end] { touch.save == save }
+    }
+
+    pigeonhole(saves, save => save, present(tally.touches_of))
+  }
+}
+
+proof fn one_more_window(
+  tally: Tally,
+  was: [Burst],
+  now: [Burst],
+  sorted: [Touch],
+  from: Int,
+  end: Int,
+  threshold: Threshold,
+) {
+  require tally.is_window(sorted, from, end, threshold), covers_crowds(was, sorted, from, threshold)
+  require every time: Moment {
+    covers(now, time)
+      == (covers(was, time)
+        or (tally.saves >= threshold.files and sorted[from].time <= time <= sorted[end - 1].time))
+  }
+
+  claim covers_crowds(now, sorted, from + 1, threshold)
+
+  prove every start: Moment {
+    every saves: [Int] {
+      if is_crowd(saves, sorted, start, threshold) and begins_at(sorted, from, start) {
+        tally.saves >= threshold.files
+      }
+    }
+  } by {
+    crowd_is_tallied(tally, sorted, from, end, threshold, start, saves)
+  }
+}
+
+// Whether the touch at `from` is the first at or after `start`.
+spec fn begins_at(sorted: [Touch], from: Int, start: Moment) -> Bool {
+  0 <= from < sorted.size
+    and start <= sorted[from].time
+    and (from == 0 or sorted[from - 1].time < start)
+}
+
+fn add_burst(edit found: List<Burst>, burst: Burst) {
+  proved require are_apart(found), burst.first <= burst.last
+  proved require if found.last() is some(last) {
+    last.first <= burst.first and last.last <= burst.last
+  }
+
+  claim are_apart(found)
+  claim found.last() is some(last) and last.first <= burst.first and last.last == burst.last
+  claim every time: Moment {
+    covers(found, time) == (covers(old found, time) or burst.first <= time <= burst.last)
+  }
+
+  if edit found.last() is some(previous) and burst.first <= previous.last {
+    previous.last = burst.last
+  } else {
+    found.push(burst)
+  }
+}
+
+pub fn containing(bursts: [Burst], time: Moment) -> Burst? {
   proved require are_apart(bursts)
-  claim (result is not none) == covers(bursts, time, time)
+  claim (result is not none) == covers(bursts, time)
 
   burst = try bursts.get(bursts.partition_point(each => each.last < time))
   if burst.first <= time { burst } else { none }
 }
 
-// The times in a window are neighbors once they're sorted, so each of them is in a run.
-proof fn window_is_covered(
-  bursts: [Burst],
-  sorted: [Moment],
-  start: Moment,
-  time: Moment,
-  threshold: Threshold,
-) {
-  require sorted.sorted((a, b) => a < b), covers_runs(bursts, sorted, sorted.size, threshold)
-  require sorted.has(time), is_in_window(time, start, threshold)
-  require sorted.count(each => is_in_window(each, start, threshold)) >= threshold.files
-  claim covers(bursts, time, time)
-
-  low = sorted.find_where(each => each >= start) else sorted.size
-  high = sorted.find_where(each => each - start > threshold.window) else sorted.size
-  position = sorted.find(time) else 0
-  prove low <= position < high
-  prove sorted[..low].count(each => is_in_window(each, start, threshold)) == 0
-  prove sorted == sorted[..low] + sorted[low..high] + sorted[high..]
-
-  // This run is inside the window, and has `time` in it.
-  prove starts_run(sorted, min(position, high - threshold.files), threshold)
+spec fn are_near(one: Touch, other: Touch, window: Duration) -> Bool {
+  one.save != other.save and one.time - other.time <= window and other.time - one.time <= window
 }
 
-proof fn crowd_is_covered(
-  bursts: [Burst],
-  times: [Moment],
-  sorted: [Moment],
-  time: Moment,
-  threshold: Threshold,
-) {
-  require is_permutation(sorted, times), times.has(time)
-  require sorted.sorted((a, b) => a < b), covers_runs(bursts, sorted, sorted.size, threshold)
-  claim if is_crowded(times, time, threshold) { covers(bursts, time, time) }
-
-  prove every start in times {
-    if is_in_window(time, start, threshold)
-        and times.count(each => is_in_window(each, start, threshold)) >= threshold.files {
-      covers(bursts, time, time)
-    }
-  } by {
-    if is_in_window(time, start, threshold)
-        and times.count(each => is_in_window(each, start, threshold)) >= threshold.files {
-      window_is_covered(bursts, sorted, start, time, threshold)
-    }
-  }
-}
-
-// The window that starts with a run holds all of it.
-proof fn run_fills_window(sorted: [Moment], from: Int, threshold: Threshold) {
-  require sorted.sorted((a, b) => a < b), starts_run(sorted, from, threshold)
-  claim sorted.count(each => is_in_window(each, sorted[from], threshold)) >= threshold.files
-}
-
-proof fn run_is_crowded(times: [Moment], sorted: [Moment], time: Moment, threshold: Threshold) {
-  require is_permutation(sorted, times), sorted.sorted((a, b) => a < b)
-  claim if is_in_run(sorted, time, threshold) { is_crowded(times, time, threshold) }
-
-  prove every from in 0..sorted.size {
-    if starts_run(sorted, from, threshold)
-        and sorted[from] <= time <= sorted[from + threshold.files - 1] {
-      is_crowded(times, time, threshold)
-    }
-  } by {
-    run_fills_window(sorted, from, threshold)
-  }
-}
-
-// Returns the burst that each time is part of, if any.
-pub fn of_each(times: [Moment], threshold: Threshold) -> List<Burst?> {
-  claim result.size == times.size
-  claim every index, time in times {
-    (result[index] is not none) == is_crowded(times, time, threshold)
-  }
-
-  sorted = times.sorted()
-  found = find(sorted, threshold)
-  prove every time in times {
-    is_crowded(times, time, threshold) == covers(found, time, time)
-  } by {
-    crowd_is_covered(found, times, sorted, time, threshold)
-    run_is_crowded(times, sorted, time, threshold)
-  }
-
-  times.map(time => containing(found, time))
-}
-
-pub spec fn are_near(times: [Moment], one: Int, other: Int, window: Duration) -> Bool {
-  if not (0 <= one < times.size and 0 <= other < times.size) { return false }
-  one != other and times[one] - times[other] <= window and times[other] - times[one] <= window
-}
-
-pub spec fn is_one_of_three(times: [Moment], at: Int, window: Duration) -> Bool {
-  any second in 0..times.size {
-    any third in 0..times.size {
-      are_near(times, at, second, window)
-        and are_near(times, at, third, window)
-        and are_near(times, second, third, window)
-    }
-  }
-}
-
-// The window that starts with the earliest of three near times holds them all.
-proof fn three_fill_window(
-  times: [Moment],
-  at: Int,
-  second: Int,
-  third: Int,
-  threshold: Threshold,
-) {
-  require threshold.files == 3, are_near(times, at, second, threshold.window)
-  require are_near(times, at, third, threshold.window),
-    are_near(times, second, third, threshold.window)
-  claim is_crowded(times, times[at], threshold)
-
-  start = min(times[at], min(times[second], times[third]))
-  first = min(at, min(second, third))
-  last = max(at, max(second, third))
-  middle = at + second + third - first - last
-  prove times[..middle].count(each => is_in_window(each, start, threshold)) >= 1
-  prove times[middle + 1..].count(each => is_in_window(each, start, threshold)) >= 1
+spec fn are_three(first: Touch, second: Touch, third: Touch, window: Duration) -> Bool {
+  are_near(first, second, window)
+    and are_near(first, third, window)
+    and are_near(second, third, window)
 }
 
 // Says what a burst of three is without counting.
-pub proof fn crowd_of_three(times: [Moment], at: Int, threshold: Threshold) {
-  require threshold.files == 3, 0 <= at < times.size
-  claim is_crowded(times, times[at], threshold) == is_one_of_three(times, at, threshold.window)
+pub proof fn crowd_of_three(touches: [Touch], first: Touch, threshold: Threshold) {
+  require threshold.files == 3, touches.has(first)
+  claim is_crowded(touches, first.time, threshold) == any second in touches {
+    any third in touches { are_three(first, second, third, threshold.window) }
+  }
 
-  prove every start in times {
-    if is_in_window(times[at], start, threshold)
-        and times.count(each => is_in_window(each, start, threshold)) >= 3 {
-      is_one_of_three(times, at, threshold.window)
+  prove every second in touches {
+    every third in touches {
+      if are_three(first, second, third, threshold.window) {
+        start = min(first.time, min(second.time, third.time))
+        is_in_window(first.time, start, threshold)
+          and is_crowd(
+            [Int(first.save), Int(second.save), Int(third.save)],
+            touches,
+            start,
+            threshold,
+          )
+      }
     }
   }
 
-  prove every second in 0..times.size {
-    every third in 0..times.size {
-      if are_near(times, at, second, threshold.window)
-          and are_near(times, at, third, threshold.window)
-          and are_near(times, second, third, threshold.window) {
-        is_crowded(times, times[at], threshold)
+  prove every start: Moment {
+    every saves: [Int] {
+      if is_in_window(first.time, start, threshold) and is_crowd(saves, touches, start, threshold) {
+        any second in touches {
+          any third in touches { are_three(first, second, third, threshold.window) }
+        }
       }
     }
   } by {
-    if are_near(times, at, second, threshold.window)
-        and are_near(times, at, third, threshold.window)
-        and are_near(times, second, third, threshold.window) {
-      three_fill_window(times, at, second, third, threshold)
+    if is_crowd(saves, touches, start, threshold) {
+      prove is_touched(touches, saves[0], start, threshold)
+        and is_touched(touches, saves[1], start, threshold)
+        and is_touched(touches, saves[2], start, threshold)
+      prove saves[0] != saves[1] and saves[0] != saves[2] and saves[1] != saves[2]
     }
   }
 }

@@ -23,6 +23,10 @@ pub data File {
   is_from_journal: Bool = false,  // the disk no longer has this save under `name`
 }
 
+// A time of change that a save was seen with. `save` is its position among a survey's files, or a
+// higher number if it was recorded for a folder that isn't surveyed.
+pub data Change { save: Size, modified: Moment, changed: Moment }
+
 pub spec fn are_distinct_files(files: [File]) -> Bool {
   every j in 0..files.size {
     every i in 0..j { files[i].facts.id != files[j].facts.id }

@@ -110,7 +110,7 @@ fn History.record(edit self, named: Named) {
 
 fn History.survey(self, named: Named, rules: sift.Rules) -> (List<File>, List<sift.Reason?>) {
   saves = journal.decode(@contents).all_saves(named.folders, @scan(named))
-  (saves, sift.verdicts(saves, rules))
+  (saves, sift.verdicts(saves, [], rules))
 }
 
 fn History.check_survey(self, named: Named, burst: BurstSize, trusts_dates: Bool) {

@@ -4,7 +4,7 @@ import file_trees
 import io
 import system
 import unix
-import ./evidence { Evidence, Facts, File, FileId, Name }
+import ./evidence { Change, Evidence, Facts, File, FileId, Name }
 
 // A folder from the command line, and the text that named it.
 pub data Operand { path: Path, text: Text }
@@ -15,6 +15,7 @@ pub data Findings {
   files: List<File>,
   unreadable: List<io.Error>,  // what's missing from the evidence
   has_journal: Bool = false,
+  later_changes: List<Change> = [],  // those that a save has had since it was first seen
   // the journal's other folders, and their saves' dates
   unsurveyed: Map<Text, List<Moment>> = Map(),
 }

@@ -1,7 +1,7 @@
 // Tells saves by hand from the times that a machine left.
 import ./automatic
-import ./bursts { Burst, Threshold }
-import ./evidence { Facts, File }
+import ./bursts { Burst, Threshold, Touch }
+import ./evidence { Change, Facts, File }
 
 // How far a save's two times may differ, as they do on a FAT disk or a network share.
 const clock_slack = 1m
@@ -35,35 +35,47 @@ spec fn was_set_ahead(facts: Facts) -> Bool { facts.modified - facts.changed > 1
 // Whether the file has an old date. This minute isn't `clock_slack` either.
 spec fn is_old(file: File) -> Bool { file.facts.changed - file.facts.modified > 1m }
 
-// Whether these are two files with old dates, whose times of change are within two seconds.
-spec fn are_close(files: [File], one: Int, other: Int) -> Bool {
-  if not (0 <= one < files.size and 0 <= other < files.size) { return false }
-  one != other
-    and is_old(files[one])
-    and is_old(files[other])
-    and -2s <= files[one].facts.changed - files[other].facts.changed <= 2s
+// Every time of change that was seen: each file's first, and the later ones.
+spec fn changes_seen(files: [File], later: [Change]) -> [Change] {
+  range_list(0, files.size).map(save => Change {
+    save,
+    modified: files[save].facts.modified,
+    changed: files[save].facts.changed,
+  }) + later
 }
 
-// Whether the file is one of three that arrived together with old dates.
-spec fn arrived_together(files: [File], index: Int) -> Bool {
-  any second in 0..files.size {
-    any third in 0..files.size {
-      are_close(files, index, second)
-        and are_close(files, index, third)
-        and are_close(files, second, third)
+// Whether these are of two saves with old dates, and within two seconds.
+spec fn are_close(one: Change, other: Change) -> Bool {
+  one.save != other.save
+    and one.changed - one.modified > 1m
+    and other.changed - other.modified > 1m
+    and -2s <= one.changed - other.changed <= 2s
+}
+
+spec fn is_one_of_three(first: Change, changes: [Change]) -> Bool {
+  any second in changes {
+    any third in changes {
+      are_close(first, second) and are_close(first, third) and are_close(second, third)
     }
   }
 }
 
+// Whether the file was first seen as one of three saves that arrived together with old dates.
+spec fn arrived_together(files: [File], later: [Change], index: Int) -> Bool {
+  changes = changes_seen(files, later)
+  changes.get(index) is some(first) and is_one_of_three(first, changes)
+}
+
 // Whether the file's times are neither in the future nor in a burst.
-spec fn has_plausible_times(files: [File], index: Int, rules: Rules) -> Bool {
+spec fn has_plausible_times(files: [File], later: [Change], index: Int, rules: Rules) -> Bool {
   if index < 0 or index >= files.size { return false }
   facts = files[index].facts
+  writes = changes_seen(files, []).map(each => Touch { time: each.modified, save: each.save })
+  arrivals = changes_seen(files, later).map(each => Touch { time: each.changed, save: each.save })
   facts.modified <= rules.now
     and not was_set_ahead(facts)
-    and not bursts.is_crowded(files.map(file => file.facts.modified), facts.modified, rules.burst)
-    and (rules.trusts_dates
-      or not bursts.is_crowded(files.map(file => file.facts.changed), facts.changed, rules.burst))
+    and not bursts.is_crowded(writes, facts.modified, rules.burst)
+    and (rules.trusts_dates or not bursts.is_crowded(arrivals, facts.changed, rules.burst))
 }
 
 spec fn is_comparable(file: File) -> Bool {
@@ -102,15 +114,15 @@ spec fn is_disputed(files: [File], index: Int) -> Bool {
 
 // The harm that `verdicts` rules out: counting a future date, a burst or an archive as work, or
 // billing one client for what may be another's.
-pub spec fn may_count(files: [File], index: Int, rules: Rules) -> Bool {
-  has_plausible_times(files, index, rules)
-    and (rules.trusts_dates or not arrived_together(files, index))
+pub spec fn may_count(files: [File], later: [Change], index: Int, rules: Rules) -> Bool {
+  has_plausible_times(files, later, index, rules)
+    and (rules.trusts_dates or not arrived_together(files, later, index))
     and not is_disputed(files, index)
 }
 
 // Whether nothing but a timer could speak against the file.
-spec fn looks_like_hers(files: [File], index: Int, rules: Rules) -> Bool {
-  may_count(files, index, rules)
+spec fn looks_like_hers(files: [File], later: [Change], index: Int, rules: Rules) -> Bool {
+  may_count(files, later, index, rules)
     and not automatic.is_automatic_name(files[index].name.path)
     and not is_copy(files, index)
 }
@@ -123,59 +135,36 @@ pub fn is_touched_since_save(facts: Facts, rules: Rules) -> Bool {
   not rules.trusts_dates and has_old_date(facts)
 }
 
-// Gives each file that arrived in no burst the small archive that it came in, if any.
-fn add_small_archives(edit arrived_in: List<Burst?>, files: [File]) {
-  require arrived_in.size == files.size
-  claim arrived_in.size == files.size
-  claim every index, burst in old arrived_in {
-    (arrived_in[index] is not none) == (burst is not none or arrived_together(files, index))
-  }
+fn first_changes(files: [File]) -> List<Change> {
+  claim result == changes_seen(files, [])
 
-  backdated = with_old_dates(files)
-  times = backdated.map(index => files[index].facts.changed)
-  archives = bursts.of_each(times, small_archive)
-  prove every at, index in backdated {
-    (archives[at] is not none) == arrived_together(files, index)
-  } by {
-    bursts.crowd_of_three(times, at, small_archive)
-    three_times_are_three_files(files, backdated, times, at)
-  }
-
-  for at, index in backdated {
-    invariant every i, burst in old arrived_in {
-      (arrived_in[i] is not none)
-        == (burst is not none or (backdated[..at].has(i) and arrived_together(files, i)))
-    }
-
-    if arrived_in[index] is none { arrived_in[index] = archives[at] }
-  }
-}
-
-spec fn lists_old_dates(listed: [Size], files: [File]) -> Bool {
-  (every j in 0..listed.size {
-    every i in 0..j { listed[i] < listed[j] }
+  List.filled_by(files.size, save => Change {
+    save,
+    modified: files[save].facts.modified,
+    changed: files[save].facts.changed,
   })
-    and (every index in listed { index < files.size and is_old(files[index]) })
-    and every index, file in files {
-      if is_old(file) { listed.has(index) }
-    }
 }
 
-fn with_old_dates(files: [File]) -> List<Size> {
-  claim lists_old_dates(result, files)
+fn write_of(change: Change) -> Touch { Touch { time: change.modified, save: change.save } }
 
-  var listed = List<Size>()
-  for index, file in files {
-    if has_old_date(file.facts) { listed.push(index) }
+fn arrival_of(change: Change) -> Touch { Touch { time: change.changed, save: change.save } }
+
+fn find_small_archives(changes: [Change]) -> List<Burst> {
+  claim bursts.are_apart(result)
+  claim every change in changes {
+    is_one_of_three(change, changes)
+      == (change.changed - change.modified > 1m and bursts.covers(result, change.changed))
   }
 
-  listed
-}
+  backdated = changes.filter(each => each.changed - each.modified > clock_slack)
+  arrivals = backdated.map(arrival_of)
+  prove every change in backdated {
+    is_one_of_three(change, changes) == bursts.is_crowded(arrivals, change.changed, small_archive)
+  } by {
+    bursts.crowd_of_three(arrivals, arrival_of(change), small_archive)
+  }
 
-proof fn three_times_are_three_files(files: [File], listed: [Size], times: [Moment], at: Int) {
-  require lists_old_dates(listed, files), times.size == listed.size, 0 <= at < listed.size
-  require every i, index in listed { times[i] == files[index].facts.changed }
-  claim bursts.is_one_of_three(times, at, 2s) == arrived_together(files, listed[at])
+  bursts.find(arrivals, small_archive)
 }
 
 fn date_and_size(file: File) -> (Moment, Int) { (file.facts.modified, file.facts.size) }
@@ -304,41 +293,47 @@ fn verdict(file: File, signs: Signs, rules: Rules) -> Reason? {
 }
 
 // Returns the reason to set each file aside, or none if it was saved by hand. Every file of every
-// project helps to make a burst, even one that's set aside for another reason.
-pub fn verdicts(files: [File], rules: Rules) -> List<Reason?> {
+// project helps to make a burst, even one that's set aside for another reason. So do the `later`
+// times of change, though each save is judged by the one that it was first seen with.
+pub fn verdicts(files: [File], later: [Change], rules: Rules) -> List<Reason?> {
   claim result.size == files.size
   claim every index, reason in result {
-    if reason is none { may_count(files, index, rules) }
+    if reason is none { may_count(files, later, index, rules) }
   }
 
   // Nor does a copy or an automatic name count. Every other file does, unless it's in a series.
   claim every index, reason in result {
     if reason is none {
-      looks_like_hers(files, index, rules)
+      looks_like_hers(files, later, index, rules)
     } else {
-      not looks_like_hers(files, index, rules) or automatic.is_in_long_series(files, index)
+      not looks_like_hers(files, later, index, rules) or automatic.is_in_long_series(files, index)
     }
   }
 
   // No rule about old dates takes a file that doesn't have one.
   claim every index, file in files {
     if not is_old(file)
-        and has_plausible_times(files, index, rules)
+        and has_plausible_times(files, later, index, rules)
         and not automatic.is_automatic_name(file.name.path)
         and not is_copy(files, index) {
       result[index] is none or automatic.is_in_long_series(files, index)
     }
   }
 
-  written_in = bursts.of_each(files.map(file => file.facts.modified), rules.burst)
-  var arrived_in = bursts.of_each(files.map(file => file.facts.changed), rules.burst)
-  if not rules.trusts_dates { add_small_archives(edit arrived_in, files) }
+  var changes = first_changes(files)
+  writes = bursts.find(changes.map(write_of), rules.burst)
+  changes.extend(later)
+  prove changes == changes_seen(files, later)
+  arrivals = bursts.find(changes.map(arrival_of), rules.burst)
+  archives = find_small_archives(changes)
   is_timed = automatic.find_timed(files)
   copies = find_copies(files)
   List.filled_by(files.size, index => {
+    facts = files[index].facts
     signs = Signs {
-      written_in: written_in[index],
-      arrived_in: arrived_in[index],
+      written_in: bursts.containing(writes, facts.modified),
+      arrived_in: bursts.containing(arrivals, facts.changed)
+        else (if has_old_date(facts) { bursts.containing(archives, facts.changed) } else { none }),
       is_timed: is_timed[index],
       is_disputed: copies.disputed.has(date_and_size(files[index])),
       is_duplicate: copies.is_duplicate[index],

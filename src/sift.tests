@@ -22,7 +22,11 @@ fn file(
 }
 
 fn judged(files: [File], trusts_dates: Bool = false, burst: bursts.FileCount = 3) -> Text {
-  verdicts(files, Rules { ..rules, burst: Threshold { ..rules.burst, files: burst }, trusts_dates })
+  verdicts(files, [], Rules {
+    ..rules,
+    burst: Threshold { ..rules.burst, files: burst },
+    trusts_dates,
+  })
     .map(found => match found {
       none => "work"
       some(:written_in(_)) => "written"
@@ -61,7 +65,7 @@ test "a file is in a small archive only if two others are within the same two se
 test "a small archive inside a burst is listed with that burst" {
   files = [file(100, 9000), file(700, 9000), file(1500, 9000), file(9008)]
   whole = Burst { first: Moment.from_seconds(9000), last: Moment.from_seconds(9008) }
-  expect verdicts(files, rules).all(reason => reason == :arrived_in(whole))
+  expect verdicts(files, [], rules).all(reason => reason == :arrived_in(whole))
 }
 
 test "files that were written at once aren't work, even when dates are trusted" {

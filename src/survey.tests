@@ -82,7 +82,7 @@ table verdict_of(reason: Reason) -> Verdict {
   :duplicate      => :duplicate
 }
 
-fn survey_of(scene: Scene) -> Survey { conduct(evidence_of(scene), settings_of(scene)) }
+fn survey_of(scene: Scene) -> Survey { conduct(evidence_of(scene), [], settings_of(scene)) }
 
 fn report_of(scene: Scene) -> Text {
   findings = scan.Findings { projects: names, files: evidence_of(scene), unreadable: [] }
