@@ -9,7 +9,7 @@
 ## Rules that must always hold
 1. No minute is credited to two projects.
 2. Each day's entries add up to its total.
-3. A machine burst never counts as work.
+3. A machine burst never counts as work, with a journal or without.
 4. A future date never counts as work.
 5. A file with several hard-linked names is one piece of evidence.
 6. No file in my project folders is opened or changed.
@@ -77,6 +77,11 @@
 - `--gap` and `--lead` are from 0 to 1,440 minutes, and `--burst` is at least 2.
 
 ### With a journal
+- A save is in a burst or a small archive if its first time of change is. The other saves in it may
+  be there by any time of change that a recording or the survey saw, but each only once.
+- Whether a save has an old date, as one of those others, goes by the time of change that's in it.
+- A later time of change plays a part only if the folder that it was seen in is named, whichever
+  project its save was recorded for.
 - The saves of a path with digits are a series by themselves, as well as part of their numbered
   series. Either way they're listed as a numbered series.
 - A file with several names is at the same path as another sighting if any of their names agree.

@@ -89,10 +89,16 @@ that the disk no longer has under that name is marked "(from the journal)". A pr
 folder's real path. One that you don't name plays no part, but is listed under "In the journal, but
 not surveyed" if it has a save in the period.
 
+A recording also keeps each new time of change that it finds on a recorded save. So if an archive is
+unpacked over its earlier edition, its new files are still seen to have come in a burst, even after
+the others are gone. The saves that were recorded before are judged as they were first seen.
+
 A journal has its limits:
 - Saves that are overwritten between recordings are lost.
 - A file that a program rewrites unevenly counts as your work, unless you leave it out with
   `--ignore`, as below. A download or a copy that a recording catches half written can count too.
+- Each new time of change takes as much room as a save. A backup that hard-links your files, or
+  anything else that touches them all, makes the journal grow each time.
 - Renaming a project's folder leaves its history under the old path.
 
 ## Leaving files out
@@ -149,18 +155,19 @@ stopped first.
 
 **The journal**
 - A recording keeps every save that was in the journal, unaltered and in order, and adds the first
-  sighting of each that was missing. That's proved of the bytes that it makes. Getting them onto the
-  disk is only tested.
+  sighting of each that was missing. It keeps and adds later times of change in the same way. That's
+  proved of the bytes that it makes. Getting them onto the disk is only tested.
 - A survey uses each save once, as it was first seen, whether in the journal or on the disk.
-  Recording its folders just before it doesn't change which saves it uses.
+  Recording its folders just before it doesn't change which saves it uses, or which later
+  sightings of them.
 - The journal is opened or written only after a check has found it outside the named folders, and is
   written only with `--record`. That the check is right is only tested.
 
 **Which files count**
 
-With a journal, these rules see only the times that each save had when it was first seen. So if an
-archive is unpacked over an earlier edition that was recorded, its unchanged files don't help to make
-a burst, and one or two new files in it can count as your work (bug 1 in REVIEWS.md).
+With a journal, each save is judged by the time of change that it had when it was first seen. Every
+time of change that a save has been seen with helps to make a burst or a three, but no save is in
+one twice. That's only tested for a save that was recorded under a folder that you don't name.
 
 - No file counts if it's dated after now, or over a minute later than its time of change.
 - No file counts if it's in a burst: `--burst` files whose dates are within ten seconds or, without
@@ -230,4 +237,4 @@ time zone, and those that read and replace the journal.
 The survey and its printed diary are also compared with a slow model, src/model.tests. Its scenes mix
 bursts, small archives, hard links, copies, timed series and files that are left out, in zones whose
 clocks change around midnight. Another, in src/journal.tests, follows histories of saves, links,
-removals and recordings.
+removals and recordings, and src/history.tests follows bursts through them.

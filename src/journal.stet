@@ -1,17 +1,22 @@
 // The saves that have been recorded, and the bytes that keep them.
 import bytes { Bytes }
 import crc
-import ./evidence { Facts, File, Name }
+import ./evidence { Change, Facts, File, Name }
 import ./sightings
 
 // A name that outlasts one run. `folder` is the real path of the project's folder.
 pub data Place { folder: Text, path: Text }
 
-// A save, as it was first seen.
+// A sighting of a save.
 pub data Entry { facts: Facts, place: Place, other_places: List<Place> }
 
-// The entries are in the order that they were recorded.
-pub data Journal { entries: List<Entry> = [] }
+// Both lists are in the order that they were recorded.
+pub data Journal {
+  entries: List<Entry> = [],  // each save, as it was first seen
+  // Those saves, as they were seen again with new times of change. These only show what else was
+  // arriving then, and are never saves themselves.
+  repeats: List<Entry> = [],
+}
 
 Journal is Bytes { is_saved = true }
 
@@ -65,6 +70,21 @@ fn Journal.missing_entries(self, folders: [Text], on_disk: [File]) -> List<Entry
 
   proof sightings.each_save_once(@sightings_in(folders), on_disk)
   sightings.new_saves(@sightings_in(folders), on_disk).map(save => entry_of(save, folders))
+}
+
+fn Journal.repeats_in(self, folders: [Text]) -> List<File> {
+  @repeats.filter_map(entry => file_of(entry, folders))
+}
+
+// Returns an entry for each file on the disk whose times aren't yet recorded for these folders.
+fn Journal.missing_repeats(self, folders: [Text], on_disk: [File]) -> List<Entry> {
+  claim if is_scan_of(on_disk, folders) {
+    result.filter_map(entry => file_of(entry, folders))
+      == sightings.unheld(@sightings_in(folders) + @repeats_in(folders), on_disk)
+  }
+
+  recorded = @sightings_in(folders) + @repeats_in(folders)
+  sightings.new_changes(recorded, on_disk).map(repeat => entry_of(repeat, folders))
 }
 
 spec fn full_path(name: Name, folders: [Text]) -> [u8] {
@@ -141,6 +161,24 @@ pub fn Journal.all_saves(self, folders: [Text], on_disk: [File]) -> List<File> {
   mark_from_journal(saves, folders, on_disk)
 }
 
+fn Journal.all_repeats(self, folders: [Text], on_disk: [File], saves: [File]) -> List<File> {
+  claim result
+    == sightings.repeats_among(saves, @sightings_in(folders) + @repeats_in(folders), on_disk)
+
+  recorded = @sightings_in(folders) + @repeats_in(folders)
+  sightings.new_changes(saves, recorded + sightings.new_changes(recorded, on_disk))
+}
+
+// Returns the other times of change that those saves have been seen with, here or on the disk.
+pub fn Journal.later_changes(
+  self,
+  folders: [Text],
+  on_disk: [File],
+  saves: [File],
+) -> List<Change> {
+  sightings.changes_of(saves, @all_repeats(folders, on_disk, saves))
+}
+
 // Returns the dates of the saves in each folder that isn't one of these.
 pub fn Journal.dates_outside(self, folders: [Text]) -> Map<Text, List<Moment>> {
   var dates = Map<Text, List<Moment>>()
@@ -164,7 +202,10 @@ pub table Refusal | message: LogLine {
 }
 
 spec fn spells(contents: [u8], journal: Journal) -> Bool {
-  if contents.size == 0 { return journal.entries.size == 0 }
+  if contents.size == 0 {
+    return journal.entries.size == 0 and journal.repeats.size == 0
+  }
+
   end = contents.size - checksum_size
   header.size <= end
     and contents[..header.size] == header.bytes
@@ -193,19 +234,25 @@ pub fn decode(contents: [u8]) -> Journal {
 
 // Returns what a journal's file holds once the saves on the disk have been recorded in it.
 pub fn after_recording(contents: [u8], folders: [Text], on_disk: [File]) -> List<u8> {
-  // Every save that was recorded reads back as it was, and the missing ones follow.
+  // All that was recorded reads back as it was, and what was missing follows.
+  // It says `decode` too, since an earlier version spelled its journals in another way.
   claim every was: Journal {
-    if spells(contents, was) {
+    if spells(contents, was) or (decode(contents) returns found and found == was) {
       succeeds and any now: Journal {
-        spells(result, now) and now.entries == was.entries + was.missing_entries(folders, on_disk)
+        (spells(result, now) or (result == contents and now == was))
+          and now.entries == was.entries + was.missing_entries(folders, on_disk)
+          and now.repeats
+            == was.repeats
+              + Journal { ..was, entries: now.entries }.missing_repeats(folders, on_disk)
       }
     }
   }
 
   var journal = decode(contents)
-  missing = journal.missing_entries(folders, on_disk)
-  if missing.is_empty() { return copy contents }
-  journal.entries.append(missing)
+  held = journal.entries.size + journal.repeats.size
+  journal.entries.append(journal.missing_entries(folders, on_disk))
+  journal.repeats.append(journal.missing_repeats(folders, on_disk))
+  if journal.entries.size + journal.repeats.size == held { return copy contents }
   encode(journal)
 }
 
@@ -225,4 +272,27 @@ pub proof fn recording_changes_no_survey(
   }
 
   sightings.seen_again(was.sightings_in(folders), on_disk)
+}
+
+// Nor does it change the repeats that give the survey its later times of change.
+pub proof fn recording_changes_no_repeat(
+  was: Journal,
+  now: Journal,
+  folders: [Text],
+  on_disk: [File],
+) {
+  require is_scan_of(on_disk, folders)
+  claim if was.missing_entries(folders, on_disk) returns missing
+      and now.entries == was.entries + missing
+      and Journal { ..was, entries: now.entries }.missing_repeats(folders, on_disk) returns repeats
+      and now.repeats == was.repeats + repeats
+      and was.all_saves(folders, on_disk) returns saves
+      and was.all_repeats(folders, on_disk, saves) returns before
+      and now.all_repeats(folders, on_disk, saves) returns after {
+    before == after
+  }
+
+  if was.all_saves(folders, on_disk) returns saves {
+    sightings.repeated_again(saves, was.sightings_in(folders), was.repeats_in(folders), on_disk)
+  }
 }

@@ -58,17 +58,20 @@ pub fn consult(path: Path, take findings: Findings) -> Findings {
   }
 
   claim if succeeds {
-    any journal.Journal.all_saves(recorded, _, on_disk) returned saves {
+    any journal.Journal.all_saves(recorded, named, on_disk) returned saves {
       (any journal.decode returned decoded { decoded == recorded })
         and on_disk == old findings.files
         and result.files == saves
+        and result.later_changes == recorded.later_changes(named, on_disk, saves)
     }
   }
 
   check(path, findings)
   folders = real_paths(findings)
   recorded = journal.decode(io.read(path))
-  findings.files = recorded.all_saves(folders, findings.files)
+  saves = recorded.all_saves(folders, findings.files)
+  findings.later_changes = recorded.later_changes(folders, findings.files, saves)
+  findings.files = saves
   findings.has_journal = true
   findings.unsurveyed = recorded.dates_outside(folders)
   findings

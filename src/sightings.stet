@@ -1,5 +1,5 @@
 // Tells the saves apart among all the times that files were seen, in the journal or on the disk.
-import ./evidence { File, FileId, Name }
+import ./evidence { Change, Facts, File, FileId, Name }
 
 spec fn has_name(file: File, name: Name) -> Bool { file.name == name or file.other_names.has(name) }
 
@@ -123,4 +123,238 @@ pub proof fn seen_again(earlier: [File], later: [File]) {
   splits([], earlier, later)
   splits([], earlier, added)
   splits([], earlier + added, later)  // The second look at `later` adds nothing.
+}
+
+// Whether the file's save has been seen with this time of change.
+spec fn holds_change(sightings: [File], file: File) -> Bool {
+  any sighting in sightings {
+    is_same_save(sighting, file) and sighting.facts.changed == file.facts.changed
+  }
+}
+
+pub spec fn unheld(earlier: [File], later: [File]) -> [File] {
+  later.filter(file => not holds_change(earlier, file))
+}
+
+// The sightings, recorded or on the disk, whose time of change isn't their save's first.
+pub spec fn repeats_among(saves: [File], recorded: [File], on_disk: [File]) -> [File] {
+  unheld(saves, recorded + unheld(recorded, on_disk))
+}
+
+// Returns the sightings in `later` that have a save or a time of change that `earlier` doesn't.
+pub fn new_changes(earlier: [File], later: [File]) -> List<File> {
+  claim result == unheld(earlier, later)
+
+  // Most files haven't been touched, so only the rest are looked up by name.
+  known = Set.of(earlier.map(file => file.facts))
+  touched = later.filter(file => not known.has(file.facts))
+  var by_change = Map.of(touched, file => (file.facts.changed, Seen {}))
+  for at, file in earlier {
+    invariant every other in touched {
+      by_change.get(other.facts.changed) is some(seen)
+        and seen.has(other) == holds_change(earlier[..at], other)
+    }
+
+    if edit by_change.get(file.facts.changed) is some(seen) { seen.add(file) }
+  }
+
+  prove every file in later {
+    if known.has(file.facts) { holds_change(earlier, file) }
+  }
+
+  found = touched.filter(file => not by_change[file.facts.changed].has(file))
+  prove found == unheld(earlier, touched)
+  proof skips_only_held(earlier, later, known)
+  found
+}
+
+proof fn skips_only_held(earlier: [File], later: [File], known: Set<Facts>) {
+  require every file in later {
+    if known.has(file.facts) { holds_change(earlier, file) }
+  }
+
+  claim unheld(earlier, later.filter(file => not known.has(file.facts))) == unheld(earlier, later)
+
+  if later.size > 0 { skips_only_held(earlier, later[..later.size - 1], known) }
+}
+
+proof fn unheld_splits(earlier: [File], front: [File], back: [File]) {
+  claim unheld(earlier, front + back) == unheld(earlier, front) + unheld(earlier, back)
+}
+
+proof fn same_unheld(saves: [File], one: [File], other: [File], later: [File]) {
+  require every file in later {
+    holds_change(saves, file) or holds_change(one, file) == holds_change(other, file)
+  }
+
+  claim unheld(saves, unheld(one, later)) == unheld(saves, unheld(other, later))
+
+  if later.size > 0 { same_unheld(saves, one, other, later[..later.size - 1]) }
+}
+
+// Recording what's on the disk, as new saves and as repeats, leaves a survey the same repeats.
+pub proof fn repeated_again(saves: [File], firsts: [File], others: [File], on_disk: [File]) {
+  spec seen = first_sightings([], firsts + on_disk)
+
+  require saves.size == seen.size, every at, save in seen { is_marked(saves[at], save) }
+
+  spec added = first_sightings(firsts, on_disk)
+  spec recorded = firsts + added + others
+  claim repeats_among(saves, recorded + unheld(recorded, on_disk), on_disk)
+    == repeats_among(saves, firsts + others, on_disk)
+
+  splits([], firsts, on_disk)
+  prove every save in added {
+    any kept in saves { is_marked(kept, save) }
+  }
+
+  prove every file: File {
+    if holds_change(added, file) { holds_change(saves, file) }
+  }
+
+  prove every save in added { holds_change(added, save) }
+  prove unheld(saves, added).size == 0
+  prove every file in on_disk { holds_change(recorded + unheld(recorded, on_disk), file) }
+  prove unheld(recorded + unheld(recorded, on_disk), on_disk).size == 0
+  same_unheld(saves, recorded, firsts + others, on_disk)
+  unheld_splits(saves, firsts, added)
+  unheld_splits(saves, firsts + added, others)
+  unheld_splits(saves, firsts, others)
+  prove unheld(saves, recorded) == unheld(saves, firsts + others)
+  unheld_splits(saves, recorded, unheld(recorded, on_disk))
+  unheld_splits(saves, firsts + others, unheld(firsts + others, on_disk))
+  prove repeats_among(saves, recorded + unheld(recorded, on_disk), on_disk)
+    == unheld(saves, recorded + unheld(recorded, on_disk))
+}
+
+pub spec fn is_marked(kept: File, save: File) -> Bool {
+  kept.facts == save.facts and kept.name == save.name and kept.other_names == save.other_names
+}
+
+// The saves' positions, by date and size.
+data Positions {
+  by_id: Map<(Moment, Int, FileId), Size> = Map(),
+  by_name: Map<(Moment, Int, Name), Size> = Map(),
+}
+
+fn Positions.add(edit self, save: File, position: Size) {
+  claim every key: (Moment, Int, FileId) {
+    @by_id.get(key)
+      == if key == (save.facts.modified, save.facts.size, save.facts.id) {
+        some(position)
+      } else {
+        (old @by_id).get(key)
+      }
+  }
+
+  claim every key: (Moment, Int, Name) {
+    @by_name.get(key)
+      == if key.0 == save.facts.modified and key.1 == save.facts.size and has_name(save, key.2) {
+        some(position)
+      } else {
+        (old @by_name).get(key)
+      }
+  }
+
+  (date, size) = (save.facts.modified, save.facts.size)
+  @by_id[(date, size, save.facts.id)] = position
+  @by_name[(date, size, save.name)] = position
+  for at, name in save.other_names {
+    invariant every key: (Moment, Int, Name) {
+      @by_name.get(key)
+        == if key.0 == date
+            and key.1 == size
+            and (key.2 == save.name or save.other_names[..at].has(key.2)) {
+              some(position)
+            } else {
+              (old @by_name).get(key)
+            }
+    }
+
+    @by_name[(date, size, name)] = position
+  }
+}
+
+spec fn Positions.are_of(self, saves: [File]) -> Bool {
+  (every key, position in @by_id {
+    saves.get(position) is some(save)
+      and key == (save.facts.modified, save.facts.size, save.facts.id)
+  })
+    and (every key, position in @by_name {
+      saves.get(position) is some(save)
+        and key.0 == save.facts.modified
+        and key.1 == save.facts.size
+        and has_name(save, key.2)
+    })
+    and every save in saves {
+      @by_id.has((save.facts.modified, save.facts.size, save.facts.id)) and every name: Name {
+        if has_name(save, name) { @by_name.has((save.facts.modified, save.facts.size, name)) }
+      }
+    }
+}
+
+fn positions_of(saves: [File]) -> Positions {
+  claim result.are_of(saves)
+
+  var positions = Positions {}
+  for position, save in saves {
+    invariant positions.are_of(saves[..position])
+
+    positions.add(save, position)
+  }
+
+  positions
+}
+
+// A path comes first, since files that are unpacked again may be given each other's inodes.
+fn Positions.find(self, file: File) -> Size? {
+  claim every saves: [File] {
+    if @are_of(saves) {
+      if result is some(position) {
+        saves.get(position) is some(save) and is_same_save(save, file)
+      } else {
+        not holds(saves, file)
+      }
+    }
+  }
+
+  (date, size) = (file.facts.modified, file.facts.size)
+  if @by_name.get((date, size, file.name)) is some(position) { return position }
+  for name in file.other_names {
+    if @by_name.get((date, size, name)) is some(position) { return position }
+  }
+
+  @by_id.get((date, size, file.facts.id))
+}
+
+// Whether `change` has the repeat's times, and the number of its save if that's among `saves`.
+spec fn is_change_of(change: Change, repeat: File, saves: [File]) -> Bool {
+  change.modified == repeat.facts.modified
+    and change.changed == repeat.facts.changed
+    and (if saves.get(change.save) is some(save) {
+      is_same_save(save, repeat)
+    } else {
+      not holds(saves, repeat)
+    })
+}
+
+// Returns each repeat's time of change, with the number of the save that it's a sighting of.
+pub fn changes_of(saves: [File], repeats: [File]) -> List<Change> {
+  claim result.size == repeats.size
+  claim every at, change in result { is_change_of(change, repeats[at], saves) }
+
+  if repeats.is_empty() { return [] }
+  positions = positions_of(saves)
+  var unsurveyed = Map<(Moment, Int, FileId), Size>(), changes = List<Change>()
+  for done, repeat in repeats {
+    invariant changes.size == done
+      and every at, change in changes { is_change_of(change, repeats[at], saves) }
+
+    Facts { id, size, modified, changed } = repeat.facts
+    save = positions.find(repeat)
+      else saves.size + unsurveyed.get_or_insert((modified, size, id), unsurveyed.size)
+    changes.push(Change { save, modified, changed })
+  }
+
+  changes
 }
