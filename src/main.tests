@@ -1090,3 +1090,37 @@ test "of three files that are copied in again, only the revision is set aside" w
     expect with_journal("Acme Birch --trust-dates").ends_with(totals("0h40", "0h40"))
   })
 }
+
+// She saves the bios and they're recorded. An archive later gives Birch a copy with that date.
+fn zip_bios(copy_date: Str) {
+  saved = "2026-12-01 09:10:21.7"
+  place("Acme/bios.odt", "bios", saved, saved)
+  record()
+  place("Birch/bios.odt", "bios", "2026-12-01 {copy_date}", arrival)
+}
+
+test "a copy whose date an archive rounded down doesn't take her time" with scenarios {
+  with_clients(() => {
+    zip_bios(each("09:10:21", "09:10:20"))
+    for options in ["", "--trust-dates", "--journal journal"] {
+      expect december("{options} Acme Birch").ends_with("""
+        {totals("0h10", "0h10")}
+
+        Set aside, and not counted
+          1 file copied from another, with the same date and size
+            2026-12-01 09:10  Birch/bios.odt
+        """)
+    }
+
+    rename_at("2026-12-20 16:00:00", "Acme/bios.odt", "Acme/final.odt")
+    expect december("Acme Birch").contains(totals("0h00", "0h00"))
+    expect with_journal().contains(totals("0h10", "0h10"))
+  })
+}
+
+test "a file that's dated before that even second isn't a copy" with scenarios {
+  with_clients(() => {
+    zip_bios("09:10:19")
+    expect december("Acme Birch").ends_with(totals("0h10", "0h00", "0h10"))
+  })
+}
