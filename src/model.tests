@@ -29,10 +29,11 @@ pub data Member { name: Name, saved: Time, size: ByteCount, late: Nudge }
 
 // `of` chooses among the files that are there already. A series' third file is `late` by seconds,
 // and so is each member of an archive. A log is a series at one path, which only the journal has.
+// A duplicate's date is `earlier` than its original's by seconds, as an archive may make it.
 pub type Event =
   | save(Sample)
   | link(of: u8, name: Name)
-  | duplicate(of: u8, name: Name, arrived: Time)
+  | duplicate(of: u8, name: Name, arrived: Time, earlier: Nudge)
   | series(first: Sample, length: SeriesLength, rhythm: Rhythm, late: Nudge)
   | log(first: Sample, length: SeriesLength, rhythm: Rhythm, late: Nudge)
   | archive(members: [Member; 3], arrived: Time)
@@ -59,10 +60,12 @@ fn files_after(events: [Event]) -> List<File> {
     match event {
       :save(sample) => files.push(sample.file(0))
       :link(of, name) => if not files.is_empty() { files[of % files.size].names.push(name) }
-      :duplicate(of, name, arrived) => if not files.is_empty() {
+      :duplicate(of, name, arrived, earlier) => if not files.is_empty() {
+        original = files[of % files.size]
         files.push(File {
-          ..files[of % files.size],
+          ..original,
           names: [name],
+          saved: max(original.saved - earlier, 0),
           changed: arrived.seconds(),
           log: none,
         })
@@ -149,7 +152,7 @@ fn is_timed(file: File, files: [File]) -> Bool {
 fn are_copies(file: File, other: File) -> Bool {
   file.size > 0
     and other.size == file.size
-    and other.saved == file.saved
+    and other.saved / 2 == file.saved / 2
     and other.name().kind != :backup
 }
 

@@ -82,11 +82,17 @@ spec fn is_comparable(file: File) -> Bool {
   file.facts.size != 0 and not automatic.is_automatic_name(file.name.path)
 }
 
+// Archives keep a date only to the second, or to the even second.
+spec fn have_same_date(one: File, other: File) -> Bool {
+  one.facts.modified.micros().floor_div(2_000_000)
+    == other.facts.modified.micros().floor_div(2_000_000)
+}
+
 spec fn are_alike(one: File, other: File) -> Bool {
   is_comparable(one)
     and is_comparable(other)
     and other.facts.size == one.facts.size
-    and other.facts.modified == one.facts.modified
+    and have_same_date(one, other)
 }
 
 // Whether the file at `other` has the same size and date as the one at `index`, and changed first.
@@ -101,14 +107,14 @@ spec fn is_copy(files: [File], index: Int) -> Bool {
   any other in 0..files.size { is_copy_of(files, index, other) }
 }
 
-// Whether the file is among copies in several projects that all have old dates.
+// Whether the file is among copies in several projects, and even the first has an old date.
 spec fn is_disputed(files: [File], index: Int) -> Bool {
   file = files.get(index) else return false
   (any other in files {
     are_alike(file, other) and other.name.project != file.name.project
   })
-    and every other in files {
-      if are_alike(file, other) { is_old(other) }
+    and every at, other in files {
+      if are_alike(file, other) { is_old(other) or is_copy(files, at) }
     }
 }
 

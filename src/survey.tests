@@ -300,9 +300,9 @@ test "a timer's series meets a hard link and a copy" {
     check(Scene {
       events: [
         :series(first, 5, :slow, 2),
-        :duplicate(of, other, arrived),
+        :duplicate(of, other, arrived, 0),
         :link(of, other),
-        :duplicate(2, other, arrived),
+        :duplicate(2, other, arrived, 0),
       ],
       clocks: model.Clocks { offset: 23, jump: :hour_back, jumps_after: 6 },
       period: :all_days,
