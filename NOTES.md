@@ -42,8 +42,9 @@
 - A date is "set ahead" if it's over a minute later than the file's time of change. It never
   counts, even with `--trust-dates`. If such a file is renamed, linked or given a new mode after its
   date has passed, nothing shows that it was set ahead.
-- Files with the same size and date are copies. Empty files are never taken for copies, and a backup
-  is never the original.
+- Files with the same size are copies if their dates agree when rounded down to an even second.
+  Bursts, timers and the journal's sightings go by exact dates. Empty files are never taken for
+  copies, and a backup is never the original.
 - The original is the copy with the earliest time of change. If that has an old date and the copies
   are in several projects, there's no original. They're listed as "in several projects with the same
   date and size, so whose they are is unknown", but for any that has another reason to be set aside.

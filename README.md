@@ -127,8 +127,10 @@ These files earn nothing:
   date* if its time of change is over a minute later than its date, and files *arrived together* if
   their times of change are within two seconds, first to last. `--trust-dates` turns this rule off,
   and `--burst` doesn't alter it.
-- Copies, which have the same date and size as a file that changed before them. If they're in
-  several projects and even the first has an old date, none of them counts, whatever the options.
+- Copies, which have the same date and size as a file that changed before them. Here alone, dates
+  are the same if they agree when rounded down to an even second, since zip and tar keep no more. If
+  copies are in several projects and even the first has an old date, none of them counts, whatever
+  the options.
 - Autosaves, backups, locks and hidden files, and numbered series that were saved on a timer.
 - Five or more saves of one path that were made on a timer, as a program's log is.
 - Those that you leave out with `--ignore`.
@@ -144,6 +146,7 @@ File times can't always tell your work from someone else's, or an original from 
 - A copy can get the time, even in another client's folder, if its original is gone, was saved
   again, or was renamed within a minute of the save. So can a copy that was itself made within a
   minute of the save, however much later the original is renamed.
+- A copy whose date was rounded up or shifted may be missed, and can then get the time.
 
 ## What's proved
 These hold for any files that the scan finds, any journal and any options, unless the program is
@@ -174,9 +177,10 @@ one twice. That's only tested for a save that was recorded under a folder that y
   `--trust-dates`, whose times of change are. A file that a machine left can still count, if it came
   in a smaller batch or was renamed before it was seen.
 - Without `--trust-dates`, no file counts if it's one of three that arrived together with old dates.
-- No copy counts. A copy here has the same date and size as a file that changed before it, so one
-  that got a new date, as plain `cp` gives it, can count. When copies in several projects all have
-  old dates, not even the first counts. Empty files and those with automatic names aren't compared.
+- No copy counts. A copy here has the same size as a file that changed before it, and the same date
+  when both are rounded down to an even second. So one that got a new date, as plain `cp` gives it,
+  can count. When copies are in several projects and even the first has an old date, none of them
+  counts. Empty files and those with automatic names aren't compared.
 - No file with an automatic name counts. Which names are automatic is only tested.
 - A save that's left out earns no minute, and isn't listed in a sitting. The survey gets every
   pattern that you give, and with none, it leaves nothing out. The rules above still look at all the

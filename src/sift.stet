@@ -173,12 +173,15 @@ fn find_small_archives(changes: [Change]) -> List<Burst> {
   bursts.find(arrivals, small_archive)
 }
 
-fn date_and_size(file: File) -> (Moment, Int) { (file.facts.modified, file.facts.size) }
+// What copies have in common. The date is rounded down, as zip and tar round it.
+fn date_and_size(file: File) -> (Moment, Int) {
+  (file.facts.modified.round_down(2s), file.facts.size)
+}
 
 // `disputed` has the date and size of each set of copies that has no original.
 data Copies { is_duplicate: List<Bool>, disputed: Set<(Moment, Int)> }
 
-// Files with the same size and the very same date are copies of the one that changed first. An
+// Files with the same size and rounded date are copies of the one that changed first. An
 // empty file's size says nothing, and an automatic backup is never the original.
 fn find_copies(files: [File]) -> Copies {
   claim result.is_duplicate.size == files.size
@@ -218,11 +221,16 @@ fn find_copies(files: [File]) -> Copies {
   Copies { is_duplicate, disputed }
 }
 
-// Whether the file at `first` is like the one at `index`, and none that's like it changed earlier.
+// Whether the file at `first` is like the one at `index`, and isn't a copy of another.
 spec fn is_first_of(files: [File], index: Int, first: Int) -> Bool {
   if not (0 <= index < files.size and 0 <= first < files.size) { return false }
-  are_alike(files[index], files[first]) and every other in files {
-    if are_alike(files[index], other) { files[first].facts.changed <= other.facts.changed }
+  are_alike(files[index], files[first]) and not is_copy(files, first)
+}
+
+proof fn one_original(files: [File], index: Int, first: Int) {
+  require is_first_of(files, index, first)
+  claim every at, other in files {
+    if are_alike(files[index], other) and at != first { is_copy_of(files, at, first) }
   }
 }
 
@@ -267,6 +275,7 @@ fn find_disputed(
     if not is_duplicate[index] { continue }
     first = files[originals[date_and_size(file)]]
     if first.name.project != file.name.project and has_old_date(first.facts) {
+      proof one_original(files, index, originals[date_and_size(file)])
       prove is_disputed(files, index)
       _ = disputed.add(date_and_size(file))
     }

@@ -82,6 +82,13 @@ test "a copy that kept its date isn't more work" {
   expect judged([file(100, size: 0), file(100, 9000, size: 0)]) == "work work"
 }
 
+test "a copy's date is the same to the even second, before 1970 too" {
+  even = each(100, -100)
+  original = file(even + 1, size: 7)
+  expect judged([original, file(even, 9000, size: 7)]) == "work duplicate"
+  expect judged([original, file(even + each(-1, 2), 9000, size: 7)]) == "work work"
+}
+
 test "a file that's copied out of an archive isn't work either" {
   files = [file(100, 9000, 7), file(700, 9000), file(1500, 9000), file(100, 9500, 7)]
   expect judged(files) == "arrived arrived arrived duplicate"

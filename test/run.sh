@@ -59,6 +59,13 @@ expect_exit 0 "$PROGRAM" --month 2020-03 fir elm
 expect_text out 'Whole period  total 0h00'
 expect_text out '2 files in several projects with the same date and size'
 
+# tar drops the fraction of a second from a copy's date.
+mkdir ash bay
+echo bios > ash/bios.odt
+tar -C ash -cf - bios.odt | tar -C bay -xf -
+expect_exit 0 "$PROGRAM" --from 2020-03-01 bay ash
+expect_text out '1 file copied from another'
+
 # The journal knows a project from any working folder, and keeps names that aren't UTF-8.
 gum=$(printf 'gum\351')
 mkdir "$gum"
