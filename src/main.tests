@@ -1124,3 +1124,26 @@ test "a file that's dated before that even second isn't a copy" with scenarios {
     expect december("Acme Birch").ends_with(totals("0h10", "0h00", "0h10"))
   })
 }
+
+test "a folder that's missing doesn't stop the recording of the others" with scenarios {
+  with_tool(() => {
+    write_file("Acme/sync.log", "a")
+    expect run_command("--record --journal journal Gone Acme") == CommandResult {
+      exit_code: 1,
+      stderr: "sittings: couldn't read \"Gone\": no such file or folder\n",
+    }
+
+    expect recorded_paths() == ["sync.log"]
+    expect diary("{all_time} --journal journal --ignore '*.log' Acme")
+      == "{nothing_left}{left_out(1)}"
+  })
+}
+
+test "a journal inside a project is still refused when another folder is missing" with scenarios {
+  with_tool(() => {
+    write_file("Acme/bid.odt", "a")
+    before = disk_listing()
+    expect is_refused("--record --journal Acme/journal Gone Acme", "inside")
+    expect disk_listing() == before
+  })
+}
