@@ -1,5 +1,6 @@
 // These tests run the real main on a simulated machine, whose date is 1 March 2027.
 import file_details
+import sim
 import unix
 import server/scenarios { CommandResult, main_host, run_command, start_command, write_file }
 import ./helpers { at }
@@ -1145,5 +1146,92 @@ test "a journal inside a project is still refused when another folder is missing
     before = disk_listing()
     expect is_refused("--record --journal Acme/journal Gone Acme", "inside")
     expect disk_listing() == before
+  })
+}
+
+// Only the first of these can be opened.
+table Folder | path: Str {
+  sound      | "sound"
+  missing    | "missing"
+  file       | "file"
+  in_file    | "in_file/client"
+  looped     | "looped"
+  locked     | "locked"
+  unlisted   | "unlisted"
+  in_locked  | "in_locked/client"
+}
+
+fn make_odd_folders() {
+  for name in "sound/a locked/b unlisted/c in_locked/client/d file in_file Birch/letter".words() {
+    write_file(name, name)
+  }
+
+  main_host().run_function(() => file_details.make_symlink("looped", "looped"))
+}
+
+// Runs a command while some of those folders have lost their permissions.
+fn run_locked_out(arguments: Str) -> CommandResult {
+  main_host().run_function(() => {
+    file_details.chmod("locked", 0)
+    file_details.chmod("unlisted", 0o300)
+    file_details.chmod("in_locked", 0)
+  })
+
+  run = run_command(arguments)
+  main_host().run_function(() => {
+    for name in ["locked", "unlisted", "in_locked"] { file_details.chmod("./{name}", 0o700) }
+  })
+
+  run
+}
+
+test "a recording has every folder that can be opened, and names the others" with scenarios {
+  with_tool(() => {
+    make_odd_folders()
+    before = disk_listing()
+    named = [each(Folder.all), each(Folder.all)]
+    operands = named.map(folder => folder.path).join(" ")
+    expect run_locked_out(operands).exit_code == (if named.all(it => it is :sound) { 0 } else { 2 })
+
+    run = run_locked_out("--record --journal journal {operands}")
+    for folder in named {
+      expect run.stderr.contains(folder.path) == (folder is not :sound)
+    }
+
+    if named.has(:sound) {
+      expect run.exit_code == Int(named[0] != named[1]) and recorded_paths() == ["a"]
+    } else {
+      expect run.exit_code == 2 and disk_listing() == before
+    }
+  })
+}
+
+test "a journal is refused inside a named folder, even one that can't be opened" with scenarios {
+  with_tool(() => {
+    make_odd_folders()
+    before = disk_listing()
+    folder = each(Folder.all).path
+    journal = "{folder}{each("", "/journal", "/old/journal")}"
+    run = run_locked_out("--record --journal {journal} Birch {folder}")
+    expect run.exit_code == 2 and run.stderr.contains("is inside a project's folder")
+    expect disk_listing() == before
+  })
+}
+
+test "a folder that goes during a recording doesn't take the others' saves" with scenarios {
+  with_clients(() => {
+    save("Acme/a", "2026-12-01 09:00:00")
+    save("Birch/b", "2026-12-01 09:10:00")
+    operation = each(1..=80)
+    (run, removal) = sim.pause_at_file_operation(
+      operation,
+      1m,
+      () => run_command(recording),
+      _ => main_host().run_function(() => io.rename("Acme", "Gone")),
+    )
+
+    if operation == 80 { expect removal is none }  // So no operation was left out.
+    expect recorded_paths() == (if run.exit_code == 0 { ["a", "b"] } else { ["b"] })
+    expect run.exit_code == Int(run.stderr.contains("Acme"))
   })
 }
