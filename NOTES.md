@@ -93,6 +93,9 @@
   be set aside is enough to list one.
 - A journal that has a hard link in a named folder lies inside that folder, and is refused. One
   that only has a symbolic link to it there doesn't.
+- A recording treats a folder that it can't open as one that wasn't named. So a new save that's
+  hard-linked into it is recorded for another project that has a name for it.
+- If the journal's path or such a folder's can't be followed, they're compared as they were typed.
 - A folder, a pipe or a device isn't a journal. A journal that's been cut short or added to is damaged.
 - A journal that can't be read ends a recording with 3, and a survey with 2.
 - A recording keeps the permissions of a journal that's there already.

@@ -74,10 +74,12 @@ Then name the journal when you survey:
     sittings --journal ~/.sittings-journal ~/Clients/*/
 
 A recording takes no other option, and prints nothing if all goes well. It creates a missing journal,
-readable only by you. It exits with 1 if it recorded all but something that couldn't be read, and
-with 3 if the journal can't be written. It replaces the journal whole, so it needs to write in the
-journal's folder, and room there for a second copy. A kill or a full disk leaves the old one.
-Recordings take turns, and a survey needn't wait for them.
+readable only by you. If a folder that you name is missing, isn't a folder or can't be opened, or
+something inside one can't be read, it names that on standard error, records the rest and exits
+with 1. If no folder can be opened, it exits with 2 and changes nothing. It exits with 3 if the
+journal can't be written. It replaces the journal whole, so it needs to write in the journal's
+folder, and room there for a second copy. A kill or a full disk leaves the old one. Recordings take
+turns, and a survey needn't wait for them.
 
 Both commands exit with 2 if the journal is inside a folder that you name, isn't a journal or is
 damaged, and so does a survey if it's missing. With 300,000 saves, each takes about a second and
@@ -227,6 +229,7 @@ time zone, and those that read and replace the journal.
 - Walking the folders and reading the times from the disk, which names are hard links to one file,
   and which of them it goes by.
 - Reading today's date and the zone, and that a right command gets as far as the scan.
+- That a recording goes on without a folder that can't be opened, and that a survey refuses one.
 - Recognizing automatic names and timers. These, like the rules for bursts and copies, are guesses
   from names and times, and can be wrong either way.
 - Matching names against `--ignore`'s patterns, and refusing a wrong pattern.

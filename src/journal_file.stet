@@ -29,10 +29,21 @@ fn check(path: Path, findings: Findings) {
   if not journal.header.bytes.starts_with(start) { fail Refusal.not_a_journal }
 }
 
+// Whatever kept the folder from opening may keep its path from being followed. That mustn't stop
+// the recording, so the two are then compared as they were typed.
+fn lies_in_unopened(path: Path, folder: Path) -> Bool {
+  io.is_within(file_details.resolve_link(path), folder) catch _ {
+    typed = folder.display().trim_end_chars("/")
+    "{path}/".starts_with("{typed}/")
+  }
+}
+
 fn lies_inside(path: Path, findings: Findings) -> Bool {
+  if findings.unopened.any(folder => lies_in_unopened(path, folder)) { return true }
+
   // `is_within` doesn't follow a link to a file that's still to be made, but a recording would.
   target = file_details.resolve_link(path)
-  if findings.folders.any(folder => io.is_within(target, folder)) { return true }
+  if findings.opened.any(folder => io.is_within(target, folder)) { return true }
 
   // A hard link in a project makes it one of her files too. The inode alone doesn't show that,
   // since another recording may have been given that of a file that was removed after the scan.
@@ -40,13 +51,9 @@ fn lies_inside(path: Path, findings: Findings) -> Bool {
   metadata.links > 1 and findings.files.any(file => file.facts.id == scan.id_of(metadata))
 }
 
-fn real_paths(findings: Findings) -> List<Text> {
-  findings.folders.map(folder => io.real_path(folder))
-}
-
 // Returns what the scan found, with the recorded saves among its files.
 pub fn consult(path: Path, take findings: Findings) -> Findings {
-  claim never uses files except [check, io.real_path, io.read]
+  claim never uses files except [check, io.read]
   claim before io.read(opened, _) {
     any check(tested, found) returned _ {
       identical(tested, opened) and identical(found, old findings)
@@ -67,20 +74,19 @@ pub fn consult(path: Path, take findings: Findings) -> Findings {
   }
 
   check(path, findings)
-  folders = real_paths(findings)
   recorded = journal.decode(io.read(path))
-  saves = recorded.all_saves(folders, findings.files)
-  findings.later_changes = recorded.later_changes(folders, findings.files, saves)
+  saves = recorded.all_saves(findings.folders, findings.files)
+  findings.later_changes = recorded.later_changes(findings.folders, findings.files, saves)
   findings.files = saves
   findings.has_journal = true
-  findings.unsurveyed = recorded.dates_outside(folders)
+  findings.unsurveyed = recorded.dates_outside(findings.folders)
   findings
 }
 
 // Adds the saves that were found. Recordings take turns, and each replaces the file whole, so a
 // survey or a crash meets either the old journal or the new one.
 pub fn record(path: Path, findings: Findings) {
-  claim never uses files except [check, io.real_path, io.update]
+  claim never uses files except [check, io.update]
   claim before io.update(changed, _, _, _) {
     any check(tested, found) returned _ {
       identical(tested, changed) and identical(found, findings)
@@ -90,7 +96,9 @@ pub fn record(path: Path, findings: Findings) {
   claim if succeeds { io.update returned _ }
 
   check(path, findings)
-  folders = real_paths(findings)
   system.private_file_modes()
-  io.update(path, contents => journal.after_recording(contents else [], folders, findings.files))
+  io.update(
+    path,
+    contents => journal.after_recording(contents else [], findings.folders, findings.files),
+  )
 }

@@ -124,6 +124,11 @@ fn refuse_journal(path: Path, refusal: journal.Refusal) -> u8 {
   io.report(exit_refused, "sittings: {path} {refusal.message}")
 }
 
+fn refuse_folders(unopened: scan.Unopened) -> u8 {
+  for failure in unopened.failures { Log.line("sittings: {failure}") }
+  exit_refused
+}
+
 fn record_saves(options: Options, path: Path) -> u8 {
   // What's recorded is what was found.
   claim before journal_file.record(to, findings) {
@@ -136,10 +141,7 @@ fn record_saves(options: Options, path: Path) -> u8 {
     result == (if findings.unreadable.is_empty() { 0 } else { 1 })
   }
 
-  findings = scan.read_folders(options.operands()) catch e {
-    return io.report(exit_refused, "sittings: {e}")
-  }
-
+  findings = scan.read_folders(options.operands(), :go_on) catch e { return refuse_folders(e) }
   for failure in findings.unreadable { Log.line("sittings: couldn't read {failure}") }
   journal_file.record(path, findings) catch e {
     return match e {
@@ -215,10 +217,7 @@ fn print_diary(options: Options) -> u8 {
 
   local = zone.local(system.time_zone()) catch e { return io.report(exit_refused, "sittings: {e}") }
   period = options.period(local.to_local(Clock.now()).date) catch e { return cli.report(e) }
-  var findings = scan.read_folders(options.operands()) catch e {
-    return io.report(exit_refused, "sittings: {e}")
-  }
-
+  var findings = scan.read_folders(options.operands(), :stop) catch e { return refuse_folders(e) }
   if options.journal is some(file) {
     findings = journal_file.consult(file.path(), findings) catch e {
       return match e {
@@ -250,7 +249,7 @@ fn print_diary(options: Options) -> u8 {
 
 fn main() -> u8 {
   // Every folder that she names is scanned, in her order.
-  claim before scan.read_folders(operands) {
+  claim before scan.read_folders(operands, _) {
     any cli.read<Options>(_, _, _, _, _) returned options {
       operands.size == options.folders.size
         and every i, operand in operands { identical(operand.path, options.folders[i].path()) }

@@ -596,7 +596,7 @@ test "--record needs a journal and its folders, and takes no other option" with 
   with_clients(() => {
     before = disk_listing()
     expect is_refused("--record Acme Birch", "--record needs --journal")
-    expect is_refused("{recording} typo", "no such file or folder")
+    expect is_refused("--record --journal journal typo", "no such file or folder")
     expect is_refused("{recording} --to 2026-12-01", "--to needs --from")
     others = "--month=2026-12 --from=2026-12-01 --gap=30 --lead=10 --burst=10 --trust-dates --all"
     for other in "{others} --ignore=*.log".words() {

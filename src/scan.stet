@@ -10,8 +10,10 @@ import ./evidence { Change, Evidence, Facts, File, FileId, Name }
 pub data Operand { path: Path, text: Text }
 
 pub data Findings {
-  projects: List<Text>,      // each project's name
-  folders: List<Path> = [],  // and its folder
+  projects: List<Text>,       // each project's name
+  folders: List<Text> = [],   // and its folder's real path
+  opened: List<Path> = [],    // the same folders, as they were named
+  unopened: List<Path> = [],  // and those that were named but couldn't be opened
   files: List<File>,
   unreadable: List<io.Error>,  // what's missing from the evidence
   has_journal: Bool = false,
@@ -23,7 +25,13 @@ pub data Findings {
 // What a scan has found so far.
 data Scan { projects: List<Text>, evidence: Evidence, unreadable: List<io.Error> = [] }
 
-data Root { operand: Operand, name: Text, id: FileId }
+data Root { operand: Operand, name: Text, id: FileId, real_path: Text }
+
+// What a scan does about a named folder that it can't open.
+pub type IfUnopened = stop | go_on
+
+// The folders that stopped a scan. One that goes on is stopped only if it can open none.
+pub data Unopened { failures: List<io.Error> }
 
 pub fn id_of(metadata: unix.Metadata) -> FileId {
   FileId { device: metadata.device, inode: metadata.inode }
@@ -39,24 +47,35 @@ fn facts_of(metadata: unix.Metadata) -> Facts {
 }
 
 // Returns the last name in the operand, or the folder's real name for one such as "." or "..".
-fn folder_name(operand: Operand) -> Text {
-  typed = last_name(operand.text)
-  if typed == "." or typed == ".." { last_name(io.real_path(operand.path)) } else { typed }
+fn folder_name(operand: Str, real_path: Str) -> Text {
+  typed = last_name(operand)
+  if typed == "." or typed == ".." { last_name(real_path) } else { typed }
 }
 
 fn last_name(path: Str) -> Text {
   path.split('/').filter(name => not name.is_empty()).last() else "/"
 }
 
-// Fails if an operand isn't a folder that can be read. One that's named twice is kept once.
-fn find_roots(operands: [Operand]) -> List<Root> {
-  var roots = List<Root>(), seen = Set<FileId>()
+fn root_of(operand: Operand) -> Root {
+  id = id_of(file_details.metadata_of(io.Folder.open_to_read(operand.path)))
+  real_path = io.real_path(operand.path)
+  Root { operand, name: folder_name(operand.text, real_path), id, real_path }
+}
+
+// Returns the folders that open, and the others with the reasons. A folder that's named twice is
+// one root.
+fn find_roots(operands: [Operand]) -> (List<Root>, List<(Path, io.Error)>) {
+  var roots = List<Root>(), unopened = List<(Path, io.Error)>(), seen = Set<FileId>()
   for operand in operands {
-    id = id_of(file_details.metadata_of(io.Folder.open_to_read(operand.path)))
-    if seen.add(id) { roots.push(Root { operand, name: folder_name(operand), id }) }
+    root = root_of(operand) catch e {
+      unopened.push((operand.path, e))
+      continue
+    }
+
+    if seen.add(root.id) { roots.push(root) }
   }
 
-  roots
+  (roots, unopened)
 }
 
 // Folders that share a name, such as acme/bid and birch/bid, are shown as they were typed.
@@ -99,27 +118,52 @@ fn Scan.add_unreadable(
 }
 
 // Symbolic links below a folder aren't followed, and aren't evidence.
-pub fn read_folders(operands: [Operand]) -> Findings {
-  claim if succeeds { evidence.are_distinct_files(result.files) }
+fn Scan.walk(edit self, project: Size, folder: Path, edit claimed: Set<FileId>) {
+  file_trees.walk_in(io.Folder.open_to_read(folder), entry => match entry.event {
+    :found(_) => @visit(project, entry, edit claimed) catch e {
+      @add_unreadable(project, entry, e.reason)
+      :skip
+    }
+    :failed(reason) => {
+      @add_unreadable(project, entry, reason)
+      :skip
+    }
+    :leaving(..) => :skip
+  })
+}
 
-  roots = find_roots(operands)
+pub fn read_folders(operands: [Operand], if_unopened: IfUnopened = :stop) -> Findings {
+  claim if succeeds {
+    evidence.are_distinct_files(result.files) and result.later_changes.is_empty()
+  }
+
+  (roots, unopened) = find_roots(operands)
+  var failures = unopened.map(each => each.1)
   var scan = Scan { projects: project_names(roots), evidence: Evidence.new() }
-  var claimed = Set.of(roots.map(root => root.id))
+  var claimed = Set.of(roots.map(root => root.id)), walked = 0
   for project, root in roots {
-    file_trees.walk_in(io.Folder.open_to_read(root.operand.path), entry => match entry.event {
-      :found(_) => scan.visit(project, entry, edit claimed) catch e {
-        scan.add_unreadable(project, entry, e.reason)
-        :skip
-      }
-      :failed(reason) => {
-        scan.add_unreadable(project, entry, reason)
-        :skip
-      }
-      :leaving(..) => :skip
-    })
+    if if_unopened is :stop and not failures.is_empty() { break }
+
+    // A folder may have gone since it was opened, or may open but not be listed.
+    scan.walk(project, root.operand.path, edit claimed) catch e {
+      failures.push(e)
+      continue
+    }
+
+    walked += 1
+  }
+
+  if not failures.is_empty() and (if_unopened is :stop or walked == 0) {
+    fail Unopened { failures }
   }
 
   Scan { projects, evidence: found, unreadable } = take scan
-  folders = roots.map(root => root.operand.path)
-  Findings { projects, folders, files: found.into_files(), unreadable }
+  Findings {
+    projects,
+    folders: roots.map(root => root.real_path),
+    opened: roots.map(root => root.operand.path),
+    unopened: unopened.map(each => each.0),
+    files: found.into_files(),
+    unreadable: failures + unreadable,
+  }
 }

@@ -83,6 +83,11 @@ test "what can't be read is reported, and the rest is still read" {
 
 test "an operand has to be a folder" {
   create(["acme/a"])
-  expect read_folders([operand("acme"), operand("birch")]) fails io.Error { reason: :missing, .. }
-  expect read_folders([operand("acme/a")]) fails io.Error { reason: :not_folder, .. }
+  expect read_folders([operand("acme"), operand("birch")]) fails Unopened {
+    failures: [io.Error { reason: :missing, .. }],
+  }
+
+  expect read_folders([operand("acme/a")]) fails Unopened {
+    failures: [io.Error { reason: :not_folder, .. }],
+  }
 }

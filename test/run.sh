@@ -81,6 +81,15 @@ expect_text out "  $(pwd -P)/elm"
 [ "$(grep -c 'from the journal' out)" = 1 ]
 expect_exit 3 "$PROGRAM" --record --journal missing/journal elm
 
+# Folders that can't be opened don't stop the recording of the others.
+ln -s looped looped
+expect_exit 1 "$PROGRAM" --record --journal partial missing looped out/client elm
+for folder in missing looped out/client; do expect_text err "$folder"; done
+expect_exit 0 "$PROGRAM" --month 2020-03 --journal partial fir
+expect_text out "  $(pwd -P)/elm"
+expect_exit 2 "$PROGRAM" --record --journal missing/journal missing elm
+expect_text err inside
+
 # A pattern needn't be UTF-8 either.
 expect_exit 0 "$PROGRAM" --month 2020-03 --journal journal --ignore "$gum.*" "$gum"
 expect_text out 'Whole period  total 0h00'
