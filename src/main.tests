@@ -1218,20 +1218,55 @@ test "a journal is refused inside a named folder, even one that can't be opened"
   })
 }
 
+const last_operation = 80
+
+// Runs a command, and makes a change just before its file operation with that number.
+fn run_during(
+  operation: Int,
+  arguments: Str,
+  change: concurrent fn() fails io.Error,
+) -> CommandResult {
+  (run, changed) = sim.pause_at_file_operation(
+    operation,
+    1m,
+    () => run_command(arguments),
+    _ => main_host().run_function(() => change() catch e { panic("the change failed: {e}") }),
+  )
+
+  if operation == last_operation { expect changed is none }  // So no operation was left out.
+  run
+}
+
 test "a folder that goes during a recording doesn't take the others' saves" with scenarios {
   with_clients(() => {
     save("Acme/a", "2026-12-01 09:00:00")
     save("Birch/b", "2026-12-01 09:10:00")
-    operation = each(1..=80)
-    (run, removal) = sim.pause_at_file_operation(
-      operation,
-      1m,
-      () => run_command(recording),
-      _ => main_host().run_function(() => io.rename("Acme", "Gone")),
-    )
-
-    if operation == 80 { expect removal is none }  // So no operation was left out.
+    run = run_during(each(1..=last_operation), recording, () => io.rename("Acme", "Gone"))
     expect recorded_paths() == (if run.exit_code == 0 { ["a", "b"] } else { ["b"] })
     expect run.exit_code == Int(run.stderr.contains("Acme"))
+  })
+}
+
+// The letter is given the inode that the old log had.
+fn replace_log_and_write_letter() {
+  io.save("Acme/a.log", "a new log")
+  io.save("Birch/letter.odt", "her letter")
+}
+
+test "a new file isn't recorded as a name of one that was replaced during the scan" with scenarios {
+  with_clients(() => {
+    save_at("09:10", "Acme/a.log", 1)
+    expect run_during(each(1..=last_operation), recording, replace_log_and_write_letter).exit_code
+      == 0
+    if scenarios.read_file("Birch/letter.odt") is none { return }
+    record()
+
+    // The old log has a save in the journal if the first recording saw it.
+    old_logs = recorded_paths().count(path => path == "a.log") - 1
+    expect with_journal("--ignore '*.log' Acme Birch")
+      .ends_with(totals("0h00", "0h00") + left_out(old_logs))
+    text = diary("--journal journal --from 2026-12-01 Acme Birch")
+    expect not text.contains("also named")
+    expect text.cut_text("\n  Birch  ").1 is some(birch) and birch.contains("  letter.odt\n")
   })
 }
