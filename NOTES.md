@@ -23,6 +23,7 @@
     order, just before it never changes its diary.
 13. A save that I've left out never earns a minute.
 14. Without `--ignore`, no save is left out, and the diary doesn't mention the option.
+15. Two different files are never taken for one hard-linked file.
 
 ## Other rules
 - Each folder on the command line is one project and one client.
@@ -59,6 +60,8 @@
   enough to make it hers, and the first such name decides its project and its series.
 - A file that's hard-linked into two projects goes to the one that's named first, and the diary
   shows its other names.
+- If a scan finds a file under a second name after it's been saved, linked or moved, it takes the file
+  as it is at the end of the scan, under the names that it still has.
 - A save earns the whole minutes before the one that it's in. If two projects are saved in one
   minute, the earlier save gets the time, and the other is listed with none. In an exact tie, the
   file that was found first gets it.
@@ -86,6 +89,7 @@
 - The saves of a path with digits are a series by themselves, as well as part of their numbered
   series. Either way they're listed as a numbered series.
 - A file with several names is at the same path as another sighting if any of their names agree.
+- A new file that has a recorded one's inode, date and size is taken for that save, renamed.
 - A hard-linked save is recorded for the project that it goes to. It plays no part unless that folder
   is named, and its names in folders that aren't named aren't shown.
 - "(from the journal)" goes by the name that begins the line, and not by the file's other names.

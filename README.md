@@ -101,6 +101,7 @@ A journal has its limits:
   `--ignore`, as below. A download or a copy that a recording catches half written can count too.
 - Each new time of change takes as much room as a save. A backup that hard-links your files, or
   anything else that touches them all, makes the journal grow each time.
+- A wrong "also named" that an earlier version recorded stays, since no recording alters a save.
 - Renaming a project's folder leaves its history under the old path.
 
 ## Leaving files out
@@ -149,6 +150,8 @@ File times can't always tell your work from someone else's, or an original from 
   again, or was renamed within a minute of the save. So can a copy that was itself made within a
   minute of the save, however much later the original is renamed.
 - A copy whose date was rounded up or shifted may be missed, and can then get the time.
+- A hard-linked file can count as two saves if, in the middle of one scan, it's saved and also loses
+  the names that it was found under. That looks just like a new file with a removed one's inode.
 
 ## What's proved
 These hold for any files that the scan finds, any journal and any options, unless the program is
@@ -191,9 +194,9 @@ one twice. That's only tested for a save that was recorded under a folder that y
   saves of one path. Which of those count is only tested, and with a journal, that includes any
   document that you save often. Outside such a series, the rules about old dates take no file that
   doesn't have one.
-- The scan keeps a file once, with each name that it finds for it. A day lists a file only once, or
-  with a journal, once for each save. That the names really are one file's is only tested, and can be
-  wrong if files are saved during the scan (bug 2 in REVIEWS.md).
+- No two of the files that the scan keeps, or that a day lists, have the same inode, date and size.
+  While the folders are walked, a name joins a file only if that has several names, and has the same
+  inode, size and times. Sorting out the files that changed during the scan is only tested.
 
 **Which minutes they earn**
 - No minute is in two sittings, so none is credited to two projects or two days.
@@ -227,7 +230,7 @@ time zone, and those that read and replace the journal.
 
 ## What's only tested
 - Walking the folders and reading the times from the disk, which names are hard links to one file,
-  and which of them it goes by.
+  and which of them it goes by. src/races.tests changes the files in the middle of a scan.
 - Reading today's date and the zone, and that a right command gets as far as the scan.
 - That a recording goes on without a folder that can't be opened, and that a survey refuses one.
 - Recognizing automatic names and timers. These, like the rules for bursts and copies, are guesses

@@ -28,6 +28,7 @@ claim never uses files except [
   io.Folder.open_to_read,
   io.real_path,
   file_details.metadata_of,
+  file_details.metadata_in,
   file_trees.walk_in,
   file_trees.metadata_of,
   system.time_zone,

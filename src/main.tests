@@ -1270,3 +1270,62 @@ test "a new file isn't recorded as a name of one that was replaced during the sc
     expect text.cut_text("\n  Birch  ").1 is some(birch) and birch.contains("  letter.odt\n")
   })
 }
+
+// Surveys up to today, and makes the change before each file operation in turn.
+fn survey_during(change: concurrent fn() fails io.Error) -> Text {
+  run = run_during(each(1..=last_operation), "--from 2026-12-01 --trust-dates Acme Birch", change)
+  expect run.exit_code == 0
+  run.stdout
+}
+
+fn link_bid() {
+  save_at("09:10", "Acme/bid.odt", 1)
+  main_host().run_function(() => file_details.make_hard_link("Acme/bid.odt", "Birch/shared.odt"))
+}
+
+test "a hard-linked file that's saved during the scan is still one piece of evidence"
+    with scenarios {
+  with_clients(() => {
+    link_bid()
+    text = survey_during(() => io.open_to_write("Acme/bid.odt").add("more"))
+    expect text.contains("  bid.odt (also named Birch/shared.odt)\n\n{totals("0h10", "0h10")}")
+  })
+}
+
+test "if one of its names is replaced then, it's seen as it was or as it is" with scenarios {
+  with_clients(() => {
+    link_bid()
+    text = survey_during(() => io.save("Acme/bid.odt", "a new bid"))
+    expect text.contains(
+      if text.contains("also named") {
+        totals("0h10", "0h10")
+      } else {
+        totals("0h20", "0h10", "0h10")
+      }
+    )
+  })
+}
+
+test "a file that's moved during the scan counts once" with scenarios {
+  with_clients(() => {
+    save_at("09:10", "Acme/bid.odt", 1)
+    text = survey_during(() => io.rename("Acme/bid.odt", "Birch/bid.odt"))
+    expect text.count("bid.odt") == 1 and text.contains("Whole period  total 0h10")
+  })
+}
+
+test "a new folder isn't taken for one that was removed during the scan" with scenarios {
+  with_clients(() => {
+    save_at("09:10", "Acme/old/a", 1)
+    save_at("09:20", "Acme/z", 2)
+    text = survey_during(() => {
+      io.remove_tree("Acme/old")
+      io.make_folders("Birch/new")
+      io.save("Birch/new/letter.odt", "her letter")
+      io.save("Acme/z", "saved again")
+    })
+
+    // If the scan saw that last save, it had still to reach Birch.
+    expect text.contains("new/letter.odt") or text.contains("09:20  z\n")
+  })
+}

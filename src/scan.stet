@@ -4,7 +4,7 @@ import file_trees
 import io
 import system
 import unix
-import ./evidence { Change, Evidence, Facts, File, FileId, Name }
+import ./evidence { Change, Evidence, Facts, File, FileId, Name, Reading }
 
 // A folder from the command line, and the text that named it.
 pub data Operand { path: Path, text: Text }
@@ -23,7 +23,14 @@ pub data Findings {
 }
 
 // What a scan has found so far.
-data Scan { projects: List<Text>, evidence: Evidence, unreadable: List<io.Error> = [] }
+data Scan {
+  projects: List<Text>,
+  folders: List<Path>,
+  // Every project's folder, so that one inside another keeps its own files, and those entered so
+  // far, so that a folder that's mounted twice is read once.
+  claimed: Map<FileId, Name>,
+  unreadable: List<io.Error> = [],
+}
 
 data Root { operand: Operand, name: Text, id: FileId, real_path: Text }
 
@@ -44,6 +51,10 @@ fn facts_of(metadata: unix.Metadata) -> Facts {
     modified: metadata.modified.moment(),
     changed: metadata.changed.moment(),
   }
+}
+
+fn reading_of(metadata: unix.Metadata) -> Reading {
+  Reading { facts: facts_of(metadata), has_several_names: metadata.links > 1 }
 }
 
 // Returns the last name in the operand, or the folder's real name for one such as "." or "..".
@@ -85,51 +96,64 @@ fn project_names(roots: [Root]) -> List<Text> {
   roots.map(root => if uses_of.get(root.name) == 1 { root.name } else { root.operand.text })
 }
 
-// Records the entry if it's a regular file, and says whether to enter it if it's a folder.
-// `claimed` has every project's folder, so that one inside another keeps its own files, and those
-// entered so far, so that a folder that's mounted twice is read once.
-fn Scan.visit(
-  edit self,
-  project: Size,
-  entry: file_trees.WalkEntry,
-  edit claimed: Set<FileId>,
-) -> file_trees.WalkAction {
-  metadata = file_trees.metadata_of(entry) else return :skip  // It was removed just now.
-  if metadata.kind is :folder {
-    return if claimed.add(id_of(metadata)) { :enter } else { :skip }
+// Returns what a name that was found earlier leads to now.
+fn Scan.look_again(self, name: Name) -> unix.Metadata? {
+  file_details.metadata_in(
+    io.Folder.open_to_read(@folders[name.project]),
+    name.path,
+  ) catch io.Error { reason: :missing | :not_folder | :link, .. } {
+    none
   }
-
-  if metadata.kind is :file {
-    path = system.decode_file_name(entry.relative_path)
-    @evidence.add(Name { project, path }, facts_of(metadata))
-  }
-
-  :skip
 }
 
-fn Scan.add_unreadable(
+// Whether this folder is read under another name. A new folder may have a removed one's id.
+fn Scan.is_claimed(self, id: FileId) -> Bool {
+  @claimed.get(id) is some(name) and @look_again(name) is some(now) and id_of(now) == id
+}
+
+// Adds the entry to `found` if it's a regular file, and says whether to enter it if it's a folder.
+fn Scan.visit(
   edit self,
-  project: Size,
+  name: Name,
   entry: file_trees.WalkEntry,
-  reason: system.FsError,
-) {
-  path = system.decode_file_name(entry.relative_path)
-  @unreadable.push(io.Error { path: "{@projects[project]}/{path}", reason })
+  edit found: Evidence,
+) -> file_trees.WalkAction {
+  metadata = file_trees.metadata_of(entry) else return :skip  // It was removed just now.
+  if metadata.kind is :file { found.add(name, reading_of(metadata)) }
+  if metadata.kind is not :folder or @is_claimed(id_of(metadata)) { return :skip }
+  @claimed[id_of(metadata)] = name
+  :enter
+}
+
+fn Scan.add_unreadable(edit self, name: Name, reason: system.FsError) {
+  @unreadable.push(io.Error { path: "{@projects[name.project]}/{name.path}", reason })
 }
 
 // Symbolic links below a folder aren't followed, and aren't evidence.
-fn Scan.walk(edit self, project: Size, folder: Path, edit claimed: Set<FileId>) {
-  file_trees.walk_in(io.Folder.open_to_read(folder), entry => match entry.event {
-    :found(_) => @visit(project, entry, edit claimed) catch e {
-      @add_unreadable(project, entry, e.reason)
-      :skip
+fn Scan.walk(edit self, project: Size, edit found: Evidence) {
+  file_trees.walk_in(io.Folder.open_to_read(@folders[project]), entry => {
+    name = Name { project, path: system.decode_file_name(entry.relative_path) }
+    match entry.event {
+      :found(_) => @visit(name, entry, edit found) catch e {
+        @add_unreadable(name, e.reason)
+        :skip
+      }
+      :failed(reason) => {
+        @add_unreadable(name, reason)
+        :skip
+      }
+      :leaving(..) => :skip
     }
-    :failed(reason) => {
-      @add_unreadable(project, entry, reason)
-      :skip
-    }
-    :leaving(..) => :skip
   })
+}
+
+fn Scan.file_at(edit self, name: Name) -> Reading? {
+  metadata = try (@look_again(name) catch e {
+    @add_unreadable(name, e.reason)
+    none
+  })
+
+  if metadata.kind is :file { reading_of(metadata) } else { none }
 }
 
 pub fn read_folders(operands: [Operand], if_unopened: IfUnopened = :stop) -> Findings {
@@ -139,13 +163,20 @@ pub fn read_folders(operands: [Operand], if_unopened: IfUnopened = :stop) -> Fin
 
   (roots, unopened) = find_roots(operands)
   var failures = unopened.map(each => each.1)
-  var scan = Scan { projects: project_names(roots), evidence: Evidence.new() }
-  var claimed = Set.of(roots.map(root => root.id)), walked = 0
-  for project, root in roots {
+  var found = Evidence.new(), walked = 0
+  var scan = Scan {
+    projects: project_names(roots),
+    folders: roots.map(root => root.operand.path),
+    claimed: Map.of_pairs(
+      List.filled_by(roots.size, project => (roots[project].id, Name { project, path: "" }))
+    ),
+  }
+
+  for project in 0..roots.size {
     if if_unopened is :stop and not failures.is_empty() { break }
 
     // A folder may have gone since it was opened, or may open but not be listed.
-    scan.walk(project, root.operand.path, edit claimed) catch e {
+    scan.walk(project, edit found) catch e {
       failures.push(e)
       continue
     }
@@ -157,13 +188,13 @@ pub fn read_folders(operands: [Operand], if_unopened: IfUnopened = :stop) -> Fin
     fail Unopened { failures }
   }
 
-  Scan { projects, evidence: found, unreadable } = take scan
+  files = found.into_files(name => scan.file_at(name))
   Findings {
-    projects,
+    projects: scan.projects,
     folders: roots.map(root => root.real_path),
-    opened: roots.map(root => root.operand.path),
+    opened: scan.folders,
     unopened: unopened.map(each => each.0),
-    files: found.into_files(),
-    unreadable: failures + unreadable,
+    files,
+    unreadable: failures + scan.unreadable,
   }
 }

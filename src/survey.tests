@@ -61,11 +61,14 @@ fn evidence_of(scene: Scene) -> List<File> {
         changed: moment(scene, file.changed),
       }
 
-      found.add(name_of(name, file.log else index), facts)
+      found.add(name_of(name, file.log else index), evidence.Reading {
+        facts,
+        has_several_names: file.names.size > 1,
+      })
     }
   }
 
-  var saves = found.into_files()
+  var saves = found.into_files(_ => panic("no file changes during this scan"))
   for index, file in files { saves[index].is_from_journal = file.log is not none }
   saves
 }

@@ -7,7 +7,10 @@ spec fn lists_each_file_once(day: Day, files: [File]) -> Bool {
     every j, other in day.sittings {
       every a, first in one.files {
         every b, second in other.files {
-          (i == j and a == b) or files.get(first)?.facts.id != files.get(second)?.facts.id
+          (i == j and a == b)
+            or (files.get(first) is some(file)
+              and files.get(second) is some(another)
+              and evidence.identity_of(file) != evidence.identity_of(another))
         }
       }
     }
