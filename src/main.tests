@@ -1329,3 +1329,13 @@ test "a new folder isn't taken for one that was removed during the scan" with sc
     expect text.contains("new/letter.odt") or text.contains("09:20  z\n")
   })
 }
+
+test "a second --journal is refused, and nothing changes" with scenarios {
+  with_tool(() => {
+    write_file("Acme/bid.odt", "a")
+    for name in ["old", "new"] { write_file(name, "") }
+    before = disk_listing()
+    expect is_refused("{each("", "--record")} --journal old --journal new Acme", "--journal")
+    expect disk_listing() == before
+  })
+}
