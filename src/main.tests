@@ -1339,3 +1339,25 @@ test "a second --journal is refused, and nothing changes" with scenarios {
     expect disk_listing() == before
   })
 }
+
+test "a command takes one journal and no more, however and wherever they're given" with scenarios {
+  with_tool(() => {
+    write_file("Acme/bid.odt", "a")
+    for name in ["old", "new"] { write_file(name, "") }
+    before = disk_listing()
+    options = List.filled_by(each(1..=3), _ => each("--journal old", "--journal=new"))
+    command = "{options[0]} {each("", "--record")} Acme {options[1..].join(" ")}"
+    if options.size == 1 {
+      expect run_command(command).exit_code == 0
+    } else {
+      expect is_refused(command, "--journal") and disk_listing() == before
+    }
+  })
+}
+
+test "any other option that's given twice has its last value" with scenarios {
+  with_clients(() => {
+    save_at("09:10", "Acme/bid.odt", 1)
+    expect december("--lead 5 --lead 7 Acme Birch").ends_with(totals("0h07", "0h07"))
+  })
+}
