@@ -23,7 +23,7 @@ folder for each client:
 | `--trust-dates` | Counts old dates on files that arrived together. Use it if the folders were restored, moved to another disk or given new permissions |
 | `--all` | Lists every file that's set aside |
 | `--ignore '*.log'` | Leaves out the files that match, and can be given several times. See "Leaving files out" |
-| `--journal FILE` | Also uses the saves that were recorded in that journal |
+| `--journal FILE` | Also uses the saves that were recorded in that journal. It can be given only once |
 
 Times are local, and `TZ` chooses another zone. It exits with 0 for a whole diary, 1 if something
 inside a folder couldn't be read, 2 for a wrong option or folder, 3 if the output was lost, and 141
@@ -81,9 +81,9 @@ journal can't be written. It replaces the journal whole, so it needs to write in
 folder, and room there for a second copy. A kill or a full disk leaves the old one. Recordings take
 turns, and a survey needn't wait for them.
 
-Both commands exit with 2 if the journal is inside a folder that you name, isn't a journal or is
-damaged, and so does a survey if it's missing. With 300,000 saves, each takes about a second and
-300 MB, and the journal is 20 MB or more, depending on the paths.
+Both commands exit with 2 if there's a second `--journal`, or if the journal is inside a folder that
+you name, isn't a journal or is damaged. So does a survey if it's missing. With 300,000 saves, each
+takes a second or two and 300 MB, and the journal is 20 MB or more, depending on the paths.
 
 Two sightings are one save if they have the same date and size, and are of the same file or at the
 same path in the same project. The first stands, with its project, names and time of change. A save

@@ -37,6 +37,10 @@ claim never uses files except [
 ]
 
 type Folders = List<cli.File> where it.size > 0
+
+// The command line would keep only the last of several, unless they're read as a list.
+type Journals = List<cli.File> where it.size <= 1, "can be given only once"
+
 type Patterns = List<cli.AnyText>
 
 // Rebuilds a timesheet from the file times in project folders, without opening any file.
@@ -51,12 +55,12 @@ data Options {
   trust_dates: Bool,       // count old dates on files that arrived together, as after a restore
   all: Bool,               // list every file that's set aside, and not just a few of each kind
   ignore: Patterns,        // leave out the files and folders with this name, where * is any text
-  journal: cli.File?,      // the journal of saves that have been recorded
+  journal: Journals,       // the journal of saves that have been recorded
   record: Bool,            // add the saves on the disk to the journal, and print no diary
 }
   where month is none or from is none, "give --month or --from, but not both",
     to is none or from is not none, "--to needs --from",
-    not record or journal is not none, "--record needs --journal",
+    not record or not journal.is_empty(), "--record needs --journal",
     not record
       or ((month, from, gap, lead, burst) is (none, none, none, none, none)
         and not trust_dates
@@ -157,7 +161,7 @@ fn record_saves(options: Options, path: Path) -> u8 {
 fn print_diary(options: Options) -> u8 {
   // The journal that she names adds to what was scanned.
   claim before journal_file.consult(path, findings) {
-    identical(some(path), options.journal?.path())
+    identical(some(path), options.journal.first()?.path())
       and last scan.read_folders returned scanned
       and identical(scanned, findings)
   }
@@ -165,7 +169,7 @@ fn print_diary(options: Options) -> u8 {
   // The survey has each file or save once, and is by her options, at a time read after the
   // evidence.
   claim before survey.conduct(found, _, settings) {
-    (if options.journal is none {
+    (if options.journal.is_empty() {
       evidence.are_distinct_files(found)
     } else {
       sightings.are_distinct_saves(found)
@@ -190,13 +194,13 @@ fn print_diary(options: Options) -> u8 {
   }
 
   // What's printed is the report of a survey of all that was found.
-  claim if options.journal is none {
+  claim if options.journal.is_empty() {
     after scan.read_folders returned _ { report.render returned _ }
   }
 
   claim after journal_file.consult returned _ { report.render returned _ }
   claim before report.render(findings, settings, outcome, _) {
-    (if options.journal is none {
+    (if options.journal.is_empty() {
       last scan.read_folders returned scanned and identical(scanned, findings)
     } else {
       last journal_file.consult returned merged and identical(merged, findings)
@@ -211,7 +215,7 @@ fn print_diary(options: Options) -> u8 {
 
   // A diary that's missing something never passes for a whole one.
   claim every scan.read_folders returned findings {
-    (result == 2 and options.journal is not none and journal_file.consult never returned _)
+    (result == 2 and not options.journal.is_empty() and journal_file.consult never returned _)
       or (result == 3 and io.with_stdout never returned _)
       or result == (if findings.unreadable.is_empty() { 0 } else { 1 })
   }
@@ -219,7 +223,7 @@ fn print_diary(options: Options) -> u8 {
   local = zone.local(system.time_zone()) catch e { return io.report(exit_refused, "sittings: {e}") }
   period = options.period(local.to_local(Clock.now()).date) catch e { return cli.report(e) }
   var findings = scan.read_folders(options.operands(), :stop) catch e { return refuse_folders(e) }
-  if options.journal is some(file) {
+  if options.journal.first() is some(file) {
     findings = journal_file.consult(file.path(), findings) catch e {
       return match e {
         journal.Refusal(refusal) => refuse_journal(file.path(), refusal)
@@ -246,6 +250,18 @@ fn print_diary(options: Options) -> u8 {
 
   if findings.unreadable.is_empty() { return 0 }
   io.report(exit_incomplete, "sittings: the diary is incomplete, and lists what couldn't be read")
+}
+
+// The library says that every list can be repeated.
+fn print_help(request: cli.Error) -> u8 {
+  for line in request.help {
+    text = "{line}"
+    Console.print(
+      if text.contains("--journal") { text.trim_suffix(" (can be repeated)") } else { text }
+    )
+  }
+
+  0
 }
 
 fn main() -> u8 {
@@ -275,8 +291,11 @@ fn main() -> u8 {
     any cli.read<Options>(_, _, _, _, _) returned options { options.record }
   }
 
-  options = cli.read<Options>("sittings") catch e { return cli.report(e) }
-  if options.record and options.journal is some(file) {
+  options = cli.read<Options>("sittings", prints_help: false) catch e {
+    return if e.reason is :help { print_help(e) } else { cli.report(e) }
+  }
+
+  if options.record and options.journal.first() is some(file) {
     record_saves(options, file.path())
   } else {
     print_diary(options)

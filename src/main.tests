@@ -1361,3 +1361,10 @@ test "any other option that's given twice has its last value" with scenarios {
     expect december("--lead 5 --lead 7 Acme Birch").ends_with(totals("0h07", "0h07"))
   })
 }
+
+test "the help doesn't offer to repeat --journal" with scenarios {
+  with_tool(() => {
+    help = run_command("--help")
+    expect help.exit_code == 0 and help.stdout.contains("saves that have been recorded\n")
+  })
+}
