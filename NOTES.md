@@ -1,10 +1,7 @@
 # Notes
 
 ## Open questions
-- Should a file that `--ignore` leaves out still speak against the others? The ticket doesn't say.
-  Rules 3, 8 and 9 need it to, for bursts, small archives and copies in several projects. It does
-  for timers and other copies too, which is the choice that bills less. The cost is that her own
-  file stays set aside if it's taken for a copy of one that she has left out.
+None.
 
 ## Rules that must always hold
 1. No minute is credited to two projects.
