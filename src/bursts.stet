@@ -120,7 +120,6 @@ fn find_in_sorted(sorted: [Touch], threshold: Threshold) -> List<Burst> {
       and tally.holds(sorted[from..end])
       and tally.touches_of.size == highest.save + 1
     invariant if from < end { sorted[end - 1].time - sorted[from].time <= threshold.window }
-    invariant are_apart(found)
     invariant if found.last() is some(burst) {
       from > 0 and burst.first <= sorted[from - 1].time and burst.last <= sorted[end - 1].time
     }
@@ -129,6 +128,7 @@ fn find_in_sorted(sorted: [Touch], threshold: Threshold) -> List<Burst> {
       if covers(found, time) { is_crowded(sorted, time, threshold) }
     }
 
+    // The prover can find this half by itself, but it's why no burst is missed.
     invariant covers_crowds(found, sorted, from, threshold)
 
     spec end_was = end
@@ -211,10 +211,6 @@ proof fn crowd_is_tallied(
   }
 
   if is_crowd(saves, sorted, start, threshold) and begins_at(sorted, from, start) {
-    prove every save in saves {
-      any touch in sorted[from..end] { touch.save == save }
-    }
-
     pigeonhole(saves, save => save, present(tally.touches_of))
   }
 }
@@ -311,23 +307,6 @@ pub proof fn crowd_of_three(touches: [Touch], first: Touch, threshold: Threshold
             threshold,
           )
       }
-    }
-  }
-
-  prove every start: Moment {
-    every saves: [Int] {
-      if is_in_window(first.time, start, threshold) and is_crowd(saves, touches, start, threshold) {
-        any second in touches {
-          any third in touches { are_three(first, second, third, threshold.window) }
-        }
-      }
-    }
-  } by {
-    if is_crowd(saves, touches, start, threshold) {
-      prove is_touched(touches, saves[0], start, threshold)
-        and is_touched(touches, saves[1], start, threshold)
-        and is_touched(touches, saves[2], start, threshold)
-      prove saves[0] != saves[1] and saves[0] != saves[2] and saves[1] != saves[2]
     }
   }
 }

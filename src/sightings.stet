@@ -217,14 +217,8 @@ pub proof fn repeated_again(saves: [File], firsts: [File], others: [File], on_di
   prove every file in on_disk { holds_change(recorded + unheld(recorded, on_disk), file) }
   prove unheld(recorded + unheld(recorded, on_disk), on_disk).size == 0
   same_unheld(saves, recorded, firsts + others, on_disk)
-  unheld_splits(saves, firsts, added)
   unheld_splits(saves, firsts + added, others)
   unheld_splits(saves, firsts, others)
-  prove unheld(saves, recorded) == unheld(saves, firsts + others)
-  unheld_splits(saves, recorded, unheld(recorded, on_disk))
-  unheld_splits(saves, firsts + others, unheld(firsts + others, on_disk))
-  prove repeats_among(saves, recorded + unheld(recorded, on_disk), on_disk)
-    == unheld(saves, recorded + unheld(recorded, on_disk))
 }
 
 pub spec fn is_marked(kept: File, save: File) -> Bool {
