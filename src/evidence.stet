@@ -89,6 +89,12 @@ pub fn Evidence.add(edit self, take name: Name, reading: Reading) {
     }
   }
 
+  // No name is lost, since any other is kept for a second look.
+  claim is_new
+    or (reading.has_several_names and (old @files).any(file => file.facts == reading.facts))
+    or @doubts.get(reading.facts.id)
+      == ((old @doubts).get(reading.facts.id) else []) + [File { facts: reading.facts, name }]
+
   facts = reading.facts
   if @positions.get(facts.id) is some(position) {
     if reading.has_several_names and @files[position].facts == facts {

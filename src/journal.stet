@@ -176,6 +176,11 @@ pub fn Journal.later_changes(
   on_disk: [File],
   saves: [File],
 ) -> List<Change> {
+  spec repeats =
+    sightings.repeats_among(saves, @sightings_in(folders) + @repeats_in(folders), on_disk)
+  claim result.size == repeats.size
+  claim every at, change in result { sightings.is_change_of(change, repeats[at], saves) }
+
   sightings.changes_of(saves, @all_repeats(folders, on_disk, saves))
 }
 

@@ -221,7 +221,8 @@ pub proof fn repeated_again(saves: [File], firsts: [File], others: [File], on_di
   unheld_splits(saves, firsts, others)
 }
 
-pub spec fn is_marked(kept: File, save: File) -> Bool {
+// Whether these differ only in the mark "from the journal".
+spec fn is_marked(kept: File, save: File) -> Bool {
   kept.facts == save.facts and kept.name == save.name and kept.other_names == save.other_names
 }
 
@@ -322,7 +323,7 @@ fn Positions.find(self, file: File) -> Size? {
 }
 
 // Whether `change` has the repeat's times, and the number of its save if that's among `saves`.
-spec fn is_change_of(change: Change, repeat: File, saves: [File]) -> Bool {
+pub spec fn is_change_of(change: Change, repeat: File, saves: [File]) -> Bool {
   change.modified == repeat.facts.modified
     and change.changed == repeat.facts.changed
     and (if saves.get(change.save) is some(save) {
