@@ -2,6 +2,7 @@
 """Records 300,000 saves, by several recordings at once, and surveys them. FILES sets how many
 files they're spread over."""
 import os
+import shutil
 import subprocess
 import time
 
@@ -47,3 +48,20 @@ lines = [line.strip() for line in diary.splitlines() if ".odt" in line]
 lines = [line for line in lines if "(saved on" not in line or line.startswith("00:00")]
 assert len(lines) == SAVES
 assert sum(line.endswith("(from the journal)") for line in lines) == SAVES - FILES
+
+# Every file gets a new time of change as one more arrives, and then they're all removed. The new
+# one has the only date in its month.
+for project in PROJECTS:
+    for name in os.listdir(project):
+        os.chmod(f"{project}/{name}", 0o600)
+
+with open(f"{PROJECTS[-1]}/addendum.pdf", "w"):
+    os.utime(f"{PROJECTS[-1]}/addendum.pdf", (1_583_140_000, 1_583_140_000))
+
+assert timed("recording again", [*RECORD, *PROJECTS]) == ""
+for project in PROJECTS:
+    shutil.rmtree(project)
+    os.mkdir(project)
+
+diary = timed("survey again", [*SURVEY, "--month", "2020-03", *PROJECTS])
+assert "Whole period  total 0h00" in diary and "1 file unpacked, copied or moved" in diary
