@@ -57,8 +57,9 @@ None.
   enough to make it hers, and the first such name decides its project and its series.
 - A file that's hard-linked into two projects goes to the one that's named first, and the diary
   shows its other names.
-- If a scan finds a file under a second name after it's been saved, linked or moved, it takes the file
-  as it is at the end of the scan, under the names that it still has.
+- If a scan finds a file under a second name after it's been saved, linked or moved, it takes the
+  file as it is at the end of the scan, under the names that it still has. A new file with the
+  inode, date and size of one that was removed during the scan is taken for it, moved.
 - A save earns the whole minutes before the one that it's in. If two projects are saved in one
   minute, the earlier save gets the time, and the other is listed with none. In an exact tie, the
   file that was found first gets it.
