@@ -1,53 +1,42 @@
 # Notes
 
-## Open questions
-None.
-
 ## Rules that must always hold
 1. No minute is credited to two projects.
 2. Each day's entries add up to its total.
 3. A machine burst never counts as work, with a journal or without.
 4. A future date never counts as work.
-5. A file with several hard-linked names is one piece of evidence.
-6. No file in my project folders is opened or changed.
+5. A file with several hard-linked names is one piece of evidence, and two different files are never
+   taken for one.
+6. No file in a project's folder is opened or changed.
 7. Every entry shows the files behind it, and every diary warns that later saves erase evidence.
 8. Without `--trust-dates`, three or more files that arrived together with old dates never count as
-   work.
-9. When copies in several projects all have old dates, no project gets time for them.
-10. Neither rule 8 nor rule 9 takes away a file that doesn't have an old date.
-11. Once a save is recorded, no later recording loses or alters it, even one that fails.
-12. A save is one piece of evidence however often it's seen, so recording a survey's folders, in its
+   work. When copies in several projects all have old dates, no project gets time for them, even
+   with that option. Neither rule takes away a file that doesn't have an old date.
+9. Once a save is recorded, no later recording loses or alters it, even one that fails.
+10. A save is one piece of evidence however often it's seen, so recording a survey's folders, in its
     order, just before it never changes its diary.
-13. A save that I've left out never earns a minute.
-14. Without `--ignore`, no save is left out, and the diary doesn't mention the option.
-15. Two different files are never taken for one hard-linked file.
+11. A save that's left out never earns a minute. Only `--ignore` leaves one out, and without that
+    option the diary doesn't mention it.
 
 ## Other rules
-- Each folder on the command line is one project and one client.
 - A folder that was restored or moved to a new disk is set aside unless `--trust-dates` is given.
-- A burst is judged across all the folders and all their files, hidden ones too. So a real save
-  within seconds of one is lost with it.
+- Bursts and small archives are judged across all the folders and all their files, hidden ones too,
+  and a file with several names is one. So a real save within seconds of a burst is lost with it.
 - A burst is drawn no wider than `--burst` files in ten seconds, or three with old dates in two. So
   nine files that are copied at once with new dates count, and so do a large last file that
   finishes over ten seconds after the rest, and a slow, uneven download.
 - Copies help to make a burst. So a save with nine copies that kept its date, as in daily backups
   inside a project, is set aside even with `--trust-dates`.
-- Files that arrived together are judged across all the folders and files too, and a file with
-  several names is one. Exactly two seconds is within two seconds. They're listed as a burst, with
-  the advice about `--trust-dates`. A file without an old date doesn't help to make the three.
+- Exactly two seconds is within two seconds. Files that arrived together are listed as a burst, with
+  the advice about `--trust-dates`.
 - A lone file with an old date counts, since a rename looks the same. The diary marks it "perhaps
   moved or copied", as it does one that got a new hard link or mode.
 - A date is "set ahead" if it's over a minute later than the file's time of change. It never
   counts, even with `--trust-dates`. If such a file is renamed, linked or given a new mode after its
   date has passed, nothing shows that it was set ahead.
-- Files with the same size are copies if their dates agree when rounded down to an even second.
-  Bursts, timers and the journal's sightings go by exact dates. Empty files are never taken for
-  copies, and a backup is never the original.
-- The original is the copy with the earliest time of change. If that has an old date and the copies
-  are in several projects, there's no original. They're listed as "in several projects with the same
-  date and size, so whose they are is unknown", but for any that has another reason to be set aside.
-  A hard-linked file is only in the project that it goes to, and a backup is in none.
-- Copies in several projects that also arrived together are listed as having arrived together.
+- Copies that have no original are listed as "in several projects with the same date and size, so
+  whose they are is unknown", unless there's another reason to set one aside, such as that they
+  arrived together. For that rule, a hard-linked file is only in the project that it goes to.
 - A timer is five or more files in one project whose paths differ only in digits, with pauses of at
   least ten seconds that are within two seconds of each other. Up to ten other dates of that series
   may fall in each pause. So if she saves into one series every minute or two for hours, a few of
@@ -79,20 +68,18 @@ None.
 - `--gap` and `--lead` are from 0 to 1,440 minutes, and `--burst` is at least 2.
 
 ### With a journal
-- A save is in a burst or a small archive if its first time of change is. The other saves in it may
-  be there by any time of change that a recording or the survey saw, but each only once.
-- Whether a save has an old date, as one of those others, goes by the time of change that's in it.
 - A later time of change plays a part only if the folder that it was seen in is named, whichever
-  project its save was recorded for.
+  project its save was recorded for. It helps to make a small archive if the save's date was old by
+  that time.
 - The saves of a path with digits are a series by themselves, as well as part of their numbered
   series. Either way they're listed as a numbered series.
 - A file with several names is at the same path as another sighting if any of their names agree.
 - A new file that has a recorded one's inode, date and size is taken for that save, renamed.
 - A hard-linked save is recorded for the project that it goes to. It plays no part unless that folder
-  is named, and its names in folders that aren't named aren't shown.
+  is named. Its names in folders that aren't named are neither shown nor matched by `--ignore`.
 - "(from the journal)" goes by the name that begins the line, and not by the file's other names.
 - The folders under "In the journal, but not surveyed" are in order of their paths. A save that would
-  be set aside is enough to list one.
+  be set aside or left out is enough to list one.
 - A journal that has a hard link in a named folder lies inside that folder, and is refused. One
   that only has a symbolic link to it there doesn't.
 - A recording treats a folder that it can't open as one that wasn't named. So a new save that's
@@ -104,11 +91,6 @@ None.
 - `--record` refuses another option even if it's given its default, as in `--gap 30`.
 
 ### With `--ignore`
-- A save that's left out still helps to make a burst, a small archive or a timer, and can still be
-  the original of a copy. So the option never makes a save count that was set aside without it.
-- N counts a save once, however many names or patterns match, and even if it would have been set
-  aside. It goes by the save's local date, and not by the minutes that the save would have earned.
-- A hard-linked file's names in folders that aren't named play no part, even if they were recorded.
-- The patterns don't alter the list under "In the journal, but not surveyed", and N has none of
-  those folders' saves.
+- The count of saves that are left out has each once, however many names or patterns match, and even
+  if it would have been set aside. It goes by the save's local date, and has only the named folders'.
 - The argument after `--ignore` is the pattern, even if it begins with a dash.
