@@ -7,14 +7,22 @@ import ./helpers { at }
 
 fn with_tool(scene: fn()) { scenarios.run(main, autostart: false, scene) }
 
-// Writes a file at that time, as an editor would.
-fn save(path: Path, when: Str) { place(path, "{path}", when, when) }
+// The next three write a file, and differ in its time of change. By default it holds its own path.
 
-// Writes a file now, with the date that an archive gives it.
-fn unpack(path: Path, when: Str, contents: Str? = none) {
+// As an editor would: `when` is both its date and its time of change.
+fn save_at(path: Path, when: Str, contents: Str? = none) { arrive_at(path, when, when, contents) }
+
+// As an archive, a copy or a rename would: it changes at `when`, but brings its own date.
+fn arrive_at(path: Path, when: Str, dated: Str, contents: Str? = none) {
+  change_at(when, () => arrive_now(path, dated, contents))
+  expect time_of_change(path) == at(when)
+}
+
+// The same, at whatever time the machine's clock shows.
+fn arrive_now(path: Path, dated: Str, contents: Str? = none) {
   write_file("{path}", contents else "{path}")
-  saved = system.FileTime.of(at(when))
-  main_host().run_function(() => file_details.set_times(path, saved, saved))
+  date = system.FileTime.of(at(dated))
+  main_host().run_function(() => file_details.set_times(path, date, date))
 }
 
 fn time_of_change(path: Path) -> Moment {
@@ -31,11 +39,6 @@ fn change_at(when: Str, change: fn()) {
   scenarios.move_clock(-shift)
 }
 
-fn place(path: Path, contents: Str, dated: Str, changed: Str) {
-  change_at(changed, () => unpack(path, dated, contents))
-  expect time_of_change(path) == at(changed)
-}
-
 // Returns what a successful run prints before the warning, which has to be there.
 fn diary(arguments: Str) -> Text {
   run = run_command(arguments)
@@ -47,12 +50,12 @@ fn diary(arguments: Str) -> Text {
 
 test "last month's diary, by day and client" with scenarios {
   with_tool(() => {
-    save("acme/outline.odt", "2027-02-01 09:10:00")
-    save("acme/costs/budget.ods", "2027-02-01 09:35:40")
-    save("birch/letter.odt", "2027-02-01 09:50:00")
-    save("acme/summary.odt", "2027-02-02 00:04:00")
-    save("acme/january.odt", "2027-01-15 12:00:00")
-    save("birch/wrong-clock.odt", "2031-05-05 12:00:00")
+    save_at("acme/outline.odt", "2027-02-01 09:10:00")
+    save_at("acme/costs/budget.ods", "2027-02-01 09:35:40")
+    save_at("birch/letter.odt", "2027-02-01 09:50:00")
+    save_at("acme/summary.odt", "2027-02-02 00:04:00")
+    save_at("acme/january.odt", "2027-01-15 12:00:00")
+    save_at("birch/wrong-clock.odt", "2031-05-05 12:00:00")
     main_host()
       .run_function(() => file_details.make_hard_link("acme/outline.odt", "birch/shared.odt"))
     expect diary("acme birch") == """
@@ -87,8 +90,8 @@ test "last month's diary, by day and client" with scenarios {
 
 test "the options choose the period, the pace and the zone" with scenarios {
   with_tool(() => {
-    save("acme/a", "2027-01-15 22:00:00")
-    save("acme/b", "2027-01-15 22:45:00")
+    save_at("acme/a", "2027-01-15 22:00:00")
+    save_at("acme/b", "2027-01-15 22:45:00")
     expect diary("acme").contains("No saves by hand were found")
     expect diary("acme --month 2027-01").contains("Fri 2027-01-15  total 0h20")
     expect diary("acme --from 2027-01-15 --gap 45 --lead 0").contains("2027-01-15  total 0h45")
@@ -103,7 +106,7 @@ test "the options choose the period, the pace and the zone" with scenarios {
 
 test "a day that the clocks skip isn't in the diary" with scenarios {
   with_tool(() => {
-    save("acme/a", "2027-02-10 10:04:00")
+    save_at("acme/a", "2027-02-10 10:04:00")
     text = diary("TZ=AAA10BBB-14,J41/0,J300 acme")
     expect text.contains("Tue 2027-02-09  total 0h06")
       and text.contains("Thu 2027-02-11  total 0h04")
@@ -113,8 +116,8 @@ test "a day that the clocks skip isn't in the diary" with scenarios {
 
 test "the hour that the clocks repeat isn't shown for two clients" with scenarios {
   with_tool(() => {
-    save("acme/a", "2026-10-25 00:30:00")
-    save("birch/b", "2026-10-25 01:30:00")
+    save_at("acme/a", "2026-10-25 00:30:00")
+    save_at("birch/b", "2026-10-25 01:30:00")
     expect diary("TZ=CET-1CEST,M3.5.0,M10.5.0/3 acme birch --month 2026-10").contains("""
       Sun 2026-10-25  total 0h20
         acme  0h10
@@ -129,23 +132,23 @@ test "the hour that the clocks repeat isn't shown for two clients" with scenario
 
 test "the weekday is the date's, even if midnight isn't on a whole minute" with scenarios {
   with_tool(() => {
-    save("acme/a", "2027-02-01 09:00:00")
+    save_at("acme/a", "2027-02-01 09:00:00")
     expect diary("TZ=MMT0:44:30 acme").contains("Mon 2027-02-01  total 0h10")
   })
 }
 
 test "a sitting with no minutes at midnight ends the day before" with scenarios {
   with_tool(() => {
-    save("acme/a", "2027-02-02 00:00:00")
+    save_at("acme/a", "2027-02-02 00:00:00")
     expect diary("acme --lead 0").contains("2027-02-01  total 0h00\n  acme  0h00\n    24:00-24:00")
   })
 }
 
 test "a burst is set aside, and doesn't join the sittings around it" with scenarios {
   with_tool(() => {
-    save("acme/before", "2027-02-01 09:00:00")
-    for n in 0..10 { save("acme/rfp/{n}", "2027-02-01 09:25:0{n / 4}") }
-    save("acme/after", "2027-02-01 09:50:00")
+    save_at("acme/before", "2027-02-01 09:00:00")
+    for n in 0..10 { save_at("acme/rfp/{n}", "2027-02-01 09:25:0{n / 4}") }
+    save_at("acme/after", "2027-02-01 09:50:00")
     expect diary("acme").contains("2027-02-01  total 0h20")
     expect diary("acme").ends_with("""
       Set aside, and not counted
@@ -162,20 +165,20 @@ test "a burst is set aside, and doesn't join the sittings around it" with scenar
 
 test "by default, a burst is ten files within ten seconds, in any folders" with scenarios {
   with_tool(() => {
-    for n in 0..8 { save("acme/{n}", "2027-02-01 09:25:0{n}") }
-    save("birch/.hidden", "2027-02-01 09:25:08")
-    save("birch/last", "2027-02-01 09:25:10.001")
+    for n in 0..8 { save_at("acme/{n}", "2027-02-01 09:25:0{n}") }
+    save_at("birch/.hidden", "2027-02-01 09:25:08")
+    save_at("birch/last", "2027-02-01 09:25:10.001")
     expect diary("acme birch").contains("Whole period  total 0h10")
-    save("birch/last", "2027-02-01 09:25:10")
+    save_at("birch/last", "2027-02-01 09:25:10")
     expect diary("acme birch").contains("Whole period  total 0h00")
   })
 }
 
 test "by default, a pause of half an hour is within a sitting" with scenarios {
   with_tool(() => {
-    save("acme/a", "2027-02-01 09:00:00")
-    save("acme/b", "2027-02-01 09:30:00")
-    save("acme/c", "2027-02-01 10:01:00")
+    save_at("acme/a", "2027-02-01 09:00:00")
+    save_at("acme/b", "2027-02-01 09:30:00")
+    save_at("acme/c", "2027-02-01 10:01:00")
     expect diary("acme").contains("08:50-09:30  0h40")
       and diary("acme").contains("09:51-10:01  0h10")
   })
@@ -183,7 +186,10 @@ test "by default, a pause of half an hour is within a sitting" with scenarios {
 
 test "an archive's dates count only if she says that they're hers" with scenarios {
   with_tool(() => {
-    for n in 0..10 { unpack("acme/rfp/{n}", "2027-02-01 1{n}:0{n * n % 7}:00") }
+    for n in 0..10 {
+      arrive_now("acme/rfp/{n}", dated: "2027-02-01 1{n}:0{n * n % 7}:00")
+    }
+
     expect diary("acme").contains("No saves by hand")
     expect diary("acme")
       .contains("10 files unpacked, copied or moved in a machine burst within 1 s, at 2027-03-01")
@@ -200,7 +206,12 @@ fn december(arguments: Str) -> Text { diary("--month 2026-12 {arguments}") }
 test "a client's small archive isn't her work, whatever --burst is" with scenarios {
   with_tool(() => {
     for day in 1..=9 {
-      place("Acme/{"a".repeat(day)}.pdf", "x".repeat(day), "2026-12-0{day} 03:1{day}:00", arrival)
+      arrive_at(
+        "Acme/{"a".repeat(day)}.pdf",
+        arrival,
+        dated: "2026-12-0{day} 03:1{day}:00",
+        contents: "x".repeat(day),
+      )
     }
 
     expect december("Acme").ends_with("""
@@ -223,18 +234,18 @@ test "a client's small archive isn't her work, whatever --burst is" with scenari
 }
 
 fn unpack_two_files() {
-  place("Acme/a.pdf", "a", "2026-12-01 09:10:00", arrival)
-  place("Acme/b.pdf", "bb", "2026-12-02 09:10:00", arrival)
+  arrive_at("Acme/a.pdf", arrival, dated: "2026-12-01 09:10:00", contents: "a")
+  arrive_at("Acme/b.pdf", arrival, dated: "2026-12-02 09:10:00", contents: "bb")
 }
 
 test "three old dates arrive together within two seconds, in any folders" with scenarios {
   with_tool(() => {
-    place("Acme/a.pdf", "a", "2026-12-01 09:10:00", arrival)
-    place("Acme/b.pdf", "bb", "2026-12-02 09:10:00", "2026-12-20 15:00:01")
-    place("Birch/c.pdf", "ccc", "2026-12-03 09:10:00", "2026-12-20 15:00:02")
+    arrive_at("Acme/a.pdf", arrival, dated: "2026-12-01 09:10:00", contents: "a")
+    arrive_at("Acme/b.pdf", "2026-12-20 15:00:01", dated: "2026-12-02 09:10:00", contents: "bb")
+    arrive_at("Birch/c.pdf", "2026-12-20 15:00:02", dated: "2026-12-03 09:10:00", contents: "ccc")
     expect december("Acme Birch").contains("Whole period  total 0h00")
     for late in ["2026-12-20 15:00:02.001", "2026-12-20 15:00:03"] {
-      place("Birch/c.pdf", "ccc", "2026-12-03 09:10:00", late)
+      arrive_at("Birch/c.pdf", late, dated: "2026-12-03 09:10:00", contents: "ccc")
       expect december("Acme Birch").ends_with("total 0h30\n  Acme  0h20\n  Birch  0h10")
       expect december("Acme Birch").count(".pdf (perhaps moved or copied on 2026-12-20)") == 3
     }
@@ -244,9 +255,9 @@ test "three old dates arrive together within two seconds, in any folders" with s
 test "a hidden file helps to make the three, but her save doesn't and isn't lost" with scenarios {
   with_tool(() => {
     unpack_two_files()
-    place("Acme/mine.odt", "mine", arrival, arrival)
+    save_at("Acme/mine.odt", arrival, "mine")
     expect december("Acme").ends_with("Whole period  total 0h30\n  Acme  0h30")
-    place("Acme/.listing", "ccc", "2026-12-03 09:10:00", arrival)
+    arrive_at("Acme/.listing", arrival, dated: "2026-12-03 09:10:00", contents: "ccc")
     expect december("Acme").contains("""
       Sun 2026-12-20  total 0h10
         Acme  0h10
@@ -273,9 +284,9 @@ test "a second name for a file doesn't help to make the three" with scenarios {
 
 test "copies that arrive together don't take her original with them" with scenarios {
   with_tool(() => {
-    place("Acme/bid.odt", "bid", "2026-12-01 09:10:00", "2026-12-01 09:10:00")
+    save_at("Acme/bid.odt", "2026-12-01 09:10:00", "bid")
     for client in ["Acme", "Birch", "Cedar"] {
-      place("./{client}/copy.odt", "bid", "2026-12-01 09:10:00", arrival)
+      arrive_at("./{client}/copy.odt", arrival, dated: "2026-12-01 09:10:00", contents: "bid")
     }
 
     expect december("Acme Birch Cedar").contains("""
@@ -295,8 +306,8 @@ test "copies that arrive together don't take her original with them" with scenar
 test "a date that was set ahead doesn't count once it has passed" with scenarios {
   with_tool(() => {
     scenarios.move_clock(-24h * 60)
-    unpack("acme/deadline.odt", "2027-02-01 09:00:00")
-    unpack("acme/renewal.odt", "2027-03-01 12:00:00")
+    arrive_now("acme/deadline.odt", dated: "2027-02-01 09:00:00")
+    arrive_now("acme/renewal.odt", dated: "2027-03-01 12:00:00")
     scenarios.move_clock(24h * 60)
     expect diary("acme --from 2027-02-01").ends_with("""
       Whole period  total 0h00
@@ -314,9 +325,9 @@ test "a date that was set ahead doesn't count once it has passed" with scenarios
 
 test "automatic saves don't keep a sitting going" with scenarios {
   with_tool(() => {
-    save("acme/bid.odt", "2027-02-01 09:00:00")
-    for n in 1..=5 { save("acme/history/bid-{n}.odt", "2027-02-01 09:{n}0:00") }
-    save("acme/.~lock.bid.odt#", "2027-02-01 09:55:00")
+    save_at("acme/bid.odt", "2027-02-01 09:00:00")
+    for n in 1..=5 { save_at("acme/history/bid-{n}.odt", "2027-02-01 09:{n}0:00") }
+    save_at("acme/.~lock.bid.odt#", "2027-02-01 09:55:00")
     expect diary("acme").contains("2027-02-01  total 0h10")
     expect diary("acme").contains("5 files in a numbered series that was saved on a timer")
     expect diary("acme").contains("1 file with the name of an autosave")
@@ -325,8 +336,11 @@ test "automatic saves don't keep a sitting going" with scenarios {
 
 test "copying a folder doesn't turn its automatic saves into work" with scenarios {
   with_tool(() => {
-    for n in 1..=5 { save("acme/v1/bid-{n}.odt", "2027-02-01 09:{n}0:00") }
-    for n in 1..=5 { unpack("acme/v2/bid-{n}.odt", "2027-02-01 09:{n}0:00") }
+    for n in 1..=5 { save_at("acme/v1/bid-{n}.odt", "2027-02-01 09:{n}0:00") }
+    for n in 1..=5 {
+      arrive_now("acme/v2/bid-{n}.odt", dated: "2027-02-01 09:{n}0:00")
+    }
+
     expect diary("acme").contains("Whole period  total 0h00")
     expect diary("acme --trust-dates").contains("Whole period  total 0h00")
   })
@@ -335,8 +349,8 @@ test "copying a folder doesn't turn its automatic saves into work" with scenario
 test "two documents that are left open don't hide each other's timers" with scenarios {
   with_tool(() => {
     for n in 1..=5 {
-      save("acme/volume1-{n}.odt", "2027-02-01 09:{n}0:00")
-      save("acme/volume2-{n}.odt", "2027-02-01 09:{n}1:13")
+      save_at("acme/volume1-{n}.odt", "2027-02-01 09:{n}0:00")
+      save_at("acme/volume2-{n}.odt", "2027-02-01 09:{n}1:13")
     }
 
     expect diary("acme").contains("Whole period  total 0h00")
@@ -345,18 +359,18 @@ test "two documents that are left open don't hide each other's timers" with scen
 
 test "her own save among a timer's earns only its own minutes" with scenarios {
   with_tool(() => {
-    for n in 1..=5 { save("acme/bid-{n}.odt", "2027-02-01 09:{n}0:00") }
-    save("acme/bid-2027.odt", "2027-02-01 09:33:20")
+    for n in 1..=5 { save_at("acme/bid-{n}.odt", "2027-02-01 09:{n}0:00") }
+    save_at("acme/bid-2027.odt", "2027-02-01 09:33:20")
     expect diary("acme").contains("  acme  0h10\n    09:23-09:33  0h10\n")
   })
 }
 
 test "copies earn nothing for a second client, and are listed by date" with scenarios {
   with_tool(() => {
-    save("birch/a", "2027-02-01 11:00:00")
-    save("birch/b", "2027-02-01 09:00:00")
-    unpack("cedar/a", "2027-02-01 11:00:00")
-    unpack("cedar/b", "2027-02-01 09:00:00")
+    save_at("birch/a", "2027-02-01 11:00:00")
+    save_at("birch/b", "2027-02-01 09:00:00")
+    arrive_now("cedar/a", dated: "2027-02-01 11:00:00")
+    arrive_now("cedar/b", dated: "2027-02-01 09:00:00")
     expect diary("cedar birch").ends_with("""
       Whole period  total 0h20
         cedar  0h00
@@ -372,8 +386,8 @@ test "copies earn nothing for a second client, and are listed by date" with scen
 
 // She saves the bios, copies them with their date at `arrival`, and renames the original.
 fn copy_bios(to: Path, renamed: Str) {
-  place("Acme/bios-final.odt", "bios", "2026-12-01 09:10:00", renamed)
-  place(to, "bios", "2026-12-01 09:10:00", arrival)
+  arrive_at("Acme/bios-final.odt", renamed, dated: "2026-12-01 09:10:00", contents: "bios")
+  arrive_at(to, arrival, dated: "2026-12-01 09:10:00", contents: "bios")
 }
 
 test "no client is billed for a save whose original can't be told" with scenarios {
@@ -428,7 +442,7 @@ test "of copies in one project, the one that changed first counts" with scenario
 
 test "many names for one file aren't a burst" with scenarios {
   with_tool(() => {
-    save("acme/a", "2027-02-01 09:00:00")
+    save_at("acme/a", "2027-02-01 09:00:00")
     for n in 0..20 {
       main_host().run_function(() => file_details.make_hard_link("acme/a", "acme/b{n}"))
     }
@@ -439,14 +453,14 @@ test "many names for one file aren't a burst" with scenarios {
 
 test "a name can't forge a line or control the terminal" with scenarios {
   with_tool(() => {
-    save("acme/a\nb\u{1b}", "2027-02-01 09:00:00")
+    save_at("acme/a\nb\u{1b}", "2027-02-01 09:00:00")
     expect diary("acme").contains("09:00  a\u{fffd}b\u{fffd}\n")
   })
 }
 
 test "nor can the name of a project, or of a file that's set aside" with scenarios {
   with_tool(() => {
-    save("a\u{1b}/b\n.bak", "2027-02-01 09:00:00")
+    save_at("a\u{1b}/b\n.bak", "2027-02-01 09:00:00")
     text = diary("a\u{1b}")
     expect text.contains("\n  a\u{fffd}  0h00\n") and text.ends_with("a\u{fffd}/b\u{fffd}.bak")
   })
@@ -454,7 +468,7 @@ test "nor can the name of a project, or of a file that's set aside" with scenari
 
 test "a folder that can't be read makes the diary incomplete" with scenarios {
   with_tool(() => {
-    save("acme/locked/a", "2027-02-01 09:00:00")
+    save_at("acme/locked/a", "2027-02-01 09:00:00")
     main_host().run_function(() => file_details.chmod("acme/locked", 0))
     run = run_command("acme")
     expect run.exit_code == 1
@@ -470,7 +484,7 @@ fn is_refused(arguments: Str, message: Str) -> Bool {
 
 test "a wrong command line is refused" with scenarios {
   with_tool(() => {
-    save("acme/a", "2027-02-01 09:00:00")
+    save_at("acme/a", "2027-02-01 09:00:00")
     expect is_refused("", "FOLDER")
     expect is_refused("acme typo", "\"typo\": no such file or folder")
     expect is_refused("acme --month 2027-13", "--month")
@@ -518,7 +532,7 @@ test "a recording makes a private journal, and leaves it alone if nothing is new
   with_clients(() => {
     record()
     expect (metadata("journal").mode & 0o777) == 0o600 and recorded_paths().is_empty()
-    save("Acme/bid.odt", "2026-12-01 09:10:00")
+    save_at("Acme/bid.odt", "2026-12-01 09:10:00")
     record()
     expect (metadata("journal").mode & 0o777) == 0o600 and recorded_paths() == ["bid.odt"]
     before = metadata("journal")
@@ -530,8 +544,8 @@ test "a recording makes a private journal, and leaves it alone if nothing is new
 
 test "a recording says what it couldn't read, and records the rest" with scenarios {
   with_clients(() => {
-    save("Acme/locked/a", "2026-12-01 09:00:00")
-    save("Birch/b", "2026-12-01 09:10:00")
+    save_at("Acme/locked/a", "2026-12-01 09:00:00")
+    save_at("Birch/b", "2026-12-01 09:10:00")
     main_host().run_function(() => file_details.chmod("Acme/locked", 0))
     expect run_command(recording) == CommandResult {
       exit_code: 1,
@@ -544,9 +558,9 @@ test "a recording says what it couldn't read, and records the rest" with scenari
 
 test "a journal that can't be written ends a recording with 3" with scenarios {
   with_clients(() => {
-    save("Acme/a", "2026-12-01 09:00:00")
+    save_at("Acme/a", "2026-12-01 09:00:00")
     record()
-    save("Acme/b", "2026-12-01 09:10:00")
+    save_at("Acme/b", "2026-12-01 09:10:00")
     expect run_command("--record --journal missing/journal Acme").exit_code == 3
     main_host().run_function(() => file_details.chmod("journal", 0o400))
     expect run_command(recording).exit_code == 3
@@ -621,7 +635,7 @@ fn rename_at(when: Str, from: Path, to: Path) {
 fn save_bid(replaces: Bool) {
   for number, clock in ["09:10", "09:35", "09:58"] {
     when = "2026-12-01 {clock}:00"
-    place(if replaces { "Acme/new" } else { "Acme/bid.odt" }, "x".repeat(number + 1), when, when)
+    save_at(if replaces { "Acme/new" } else { "Acme/bid.odt" }, when, "x".repeat(number + 1))
     if replaces { rename_at(when, "Acme/new", "Acme/bid.odt") }
     if number < 2 { record() }
   }
@@ -673,9 +687,9 @@ test "the warning speaks of recording only if there's a journal" with scenarios 
 
 test "a project is known by its real path, and one that isn't named is only listed" with scenarios {
   with_clients(() => {
-    save("Birch/letter.odt", "2026-12-01 09:20:00")
+    save_at("Birch/letter.odt", "2026-12-01 09:20:00")
     save_bid(replaces: false)
-    save("Birch/letter.odt", "2027-01-04 09:00:00")
+    save_at("Birch/letter.odt", "2027-01-04 09:00:00")
     expect with_journal().ends_with(totals("0h58", "0h48", "0h10"))
     expect with_journal().contains("2026-12-01  total 0h58")
 
@@ -692,7 +706,7 @@ test "a project is known by its real path, and one that isn't named is only list
 test "recorded files that are moved to another client stay with the first" with scenarios {
   with_clients(() => {
     names = ["a.odt", "b.odt", "c.odt"]
-    for day, name in names { save("Acme/{name}", "2026-12-0{day + 1} 09:10:00") }
+    for day, name in names { save_at("Acme/{name}", "2026-12-0{day + 1} 09:10:00") }
     record()
     for name in names { rename_at(arrival, "Acme/{name}", "Birch/{name}") }
     record()
@@ -708,7 +722,7 @@ test "recorded files that are moved to another client stay with the first" with 
 test "a burst that two recordings saw is one burst, even once it's deleted" with scenarios {
   with_clients(() => {
     for n in 0..12 {
-      save("Acme/{"a".repeat(n + 1)}", "2026-12-01 14:00:0{n / 2}")
+      save_at("Acme/{"a".repeat(n + 1)}", "2026-12-01 14:00:0{n / 2}")
       if n == 4 or n == 11 { record() }
     }
 
@@ -721,7 +735,12 @@ test "a burst that two recordings saw is one burst, even once it's deleted" with
 
 test "a rename doesn't hide that a recorded date was set ahead" with scenarios {
   with_clients(() => {
-    place("Acme/plan.odt", "plan", "2026-12-05 09:10:00", "2026-12-01 09:00:00")
+    arrive_at(
+      "Acme/plan.odt",
+      "2026-12-01 09:00:00",
+      dated: "2026-12-05 09:10:00",
+      contents: "plan",
+    )
     change_at("2026-12-01 09:00:00", record)
     rename_at(arrival, "Acme/plan.odt", "Acme/final.odt")
     expect with_journal().ends_with("""
@@ -739,13 +758,13 @@ test "a recorded original keeps its names and its time when it's copied and rena
     with scenarios {
   with_clients(() => {
     saved = "2026-12-01 09:10:00"
-    place("Acme/bios.odt", "bios", saved, saved)
+    save_at("Acme/bios.odt", saved, "bios")
     change_at(saved, () => {
       main_host().run_function(() => file_details.make_hard_link("Acme/bios.odt", "Acme/team.odt"))
     })
 
     record()
-    place("Birch/bios.odt", "bios", saved, arrival)
+    arrive_at("Birch/bios.odt", arrival, dated: saved, contents: "bios")
     rename_at("2026-12-20 16:00:00", "Acme/bios.odt", "Acme/final.odt")
     expect with_journal().ends_with("""
           09:00-09:10  0h10
@@ -764,7 +783,7 @@ test "a recorded original keeps its names and its time when it's copied and rena
 test "recorded files that are restored still count, and are still on the disk" with scenarios {
   with_clients(() => {
     for day in 1..=3 {
-      save("Acme/bid/{"a".repeat(day)}", "2026-12-0{day} 09:10:00")
+      save_at("Acme/bid/{"a".repeat(day)}", "2026-12-0{day} 09:10:00")
     }
 
     record()
@@ -773,7 +792,7 @@ test "recorded files that are restored still count, and are still on the disk" w
     expect with_journal("Acme Birch Acme/bid") == "{before}\n  bid  0h00"
     rename_at(arrival, "Acme", "Old")
     for day in 1..=3 {
-      unpack("Acme/bid/{"a".repeat(day)}", "2026-12-0{day} 09:10:00")
+      arrive_now("Acme/bid/{"a".repeat(day)}", dated: "2026-12-0{day} 09:10:00")
     }
 
     expect with_journal() == before
@@ -784,7 +803,7 @@ test "a log that's rewritten on a timer isn't billed" with scenarios {
   with_clients(() => {
     for n in 0..5 {
       when = "2026-12-01 09:{n}0:00"
-      place("Acme/sync.log", "x".repeat(n + 1), when, when)
+      save_at("Acme/sync.log", when, "x".repeat(n + 1))
       record()
       if n == 3 { expect with_journal().ends_with(totals("0h40", "0h40")) }
     }
@@ -807,7 +826,7 @@ test "a log that's rewritten on a timer isn't billed" with scenarios {
 fn with_unrecorded_saves(scene: fn()) {
   with_clients(() => {
     save_bid(replaces: false)
-    save("Birch/letter.odt", "2026-12-01 09:20:00")
+    save_at("Birch/letter.odt", "2026-12-01 09:20:00")
     scene()
   })
 }
@@ -892,17 +911,15 @@ test "an empty pattern, one with a slash, or any in a recording is refused" with
   })
 }
 
-// Saves a file on 1 December.
-fn save_at(clock: Str, path: Path, size: Size) {
-  when = "2026-12-01 {clock}:00"
-  place(path, "x".repeat(size), when, when)
-}
-
 test "a log that's left out takes no minutes from another client" with scenarios {
   with_clients(() => {
     for number, clock in ["09:00", "09:07", "09:10", "09:25", "09:35", "09:41", "10:02"] {
       is_hers = clock == "09:10" or clock == "09:35"
-      save_at(clock, if is_hers { "Birch/letter.odt" } else { "Acme/sync.log" }, number + 1)
+      save_at(
+        if is_hers { "Birch/letter.odt" } else { "Acme/sync.log" },
+        "2026-12-01 {clock}:00",
+        "x".repeat(number + 1),
+      )
       record()
     }
 
@@ -923,9 +940,9 @@ test "a log that's left out takes no minutes from another client" with scenarios
 
 test "a save that's left out doesn't hold a sitting together" with scenarios {
   with_clients(() => {
-    save_at("09:10", "Acme/a.odt", 1)
-    save_at("09:35", "Acme/sync.log", 2)
-    save_at("10:00", "Acme/b.odt", 3)
+    save_at("Acme/a.odt", "2026-12-01 09:10:00", "x")
+    save_at("Acme/sync.log", "2026-12-01 09:35:00", "xx")
+    save_at("Acme/b.odt", "2026-12-01 10:00:00", "xxx")
     expect december("--ignore sync.log Acme Birch").ends_with("""
         Acme  0h20
           09:00-09:10  0h10
@@ -947,7 +964,7 @@ test "a save that's left out doesn't hold a sitting together" with scenarios {
 
 test "a hard-linked file is left out only if all of its names match" with scenarios {
   with_clients(() => {
-    save_at("09:10", "Acme/bid.odt", 1)
+    save_at("Acme/bid.odt", "2026-12-01 09:10:00", "x")
     change_at("2026-12-01 09:10:00", () => main_host().run_function(() => {
       io.make_folders("Acme/old")
       file_details.make_hard_link("Acme/bid.odt", "Acme/old/first.odt")
@@ -963,7 +980,7 @@ test "a hard-linked file is left out only if all of its names match" with scenar
 
 test "a recorded save is left out by the name that it was recorded under" with scenarios {
   with_clients(() => {
-    save_at("09:10", "Acme/draft.log", 1)
+    save_at("Acme/draft.log", "2026-12-01 09:10:00", "x")
     record()
     rename_at(arrival, "Acme/draft.log", "Acme/draft.odt")
     arguments = "--ignore '*.log' Acme Birch"
@@ -975,10 +992,10 @@ test "a recorded save is left out by the name that it was recorded under" with s
 test "leaving out part of a burst or of a small archive doesn't make the rest count"
     with scenarios {
   with_clients(() => {
-    for n in 0..9 { save("Acme/logs/{n}", "2026-12-05 09:25:0{n}") }
-    save("Acme/rfp.pdf", "2026-12-05 09:25:09")
+    for n in 0..9 { save_at("Acme/logs/{n}", "2026-12-05 09:25:0{n}") }
+    save_at("Acme/rfp.pdf", "2026-12-05 09:25:09")
     unpack_two_files()
-    place("Acme/logs/c.pdf", "ccc", "2026-12-03 09:10:00", arrival)
+    arrive_at("Acme/logs/c.pdf", arrival, dated: "2026-12-03 09:10:00", contents: "ccc")
     expect december("--ignore logs Acme Birch").contains("""
       {totals("0h00", "0h00")}{left_out(10)}
 
@@ -995,7 +1012,7 @@ test "leaving out part of a burst or of a small archive doesn't make the rest co
 test "nor does leaving out an original, or one of a timer's files" with scenarios {
   with_clients(() => {
     copy_bios("Birch/bios.odt", renamed: each("2026-12-01 09:10:00", "2026-12-20 16:00:00"))
-    for n in 1..=5 { save("Acme/bid-{n}.odt", "2026-12-02 09:{n}0:00") }
+    for n in 1..=5 { save_at("Acme/bid-{n}.odt", "2026-12-02 09:{n}0:00") }
     expect december("--ignore bios-final.odt --ignore bid-3.odt Acme Birch")
       .contains(totals("0h00", "0h00") + left_out(2))
   })
@@ -1003,8 +1020,8 @@ test "nor does leaving out an original, or one of a timer's files" with scenario
 
 test "the count goes by each save's local date, and a future one isn't listed" with scenarios {
   with_clients(() => {
-    save("Acme/late.log", "2027-01-01 00:04:00")
-    save("Acme/wrong-clock.log", "2031-05-05 12:00:00")
+    save_at("Acme/late.log", "2027-01-01 00:04:00")
+    save_at("Acme/wrong-clock.log", "2031-05-05 12:00:00")
     arguments = "--ignore '*.log' Acme Birch"
     nothing = totals("0h00", "0h00")
     expect december(arguments).ends_with(nothing + left_out(0))
@@ -1016,9 +1033,9 @@ test "the count goes by each save's local date, and a future one isn't listed" w
 test "the folders that weren't surveyed or read are still reported, after the count"
     with scenarios {
   with_clients(() => {
-    save_at("09:10", "Birch/logs/a", 1)
+    save_at("Birch/logs/a", "2026-12-01 09:10:00", "x")
     record()
-    save_at("09:20", "Acme/logs/b", 2)
+    save_at("Acme/logs/b", "2026-12-01 09:20:00", "xx")
     main_host().run_function(() => file_details.chmod("Acme/logs", 0))
     run = run_command("--month 2026-12 --journal journal --ignore logs Acme")
     expect run.exit_code == 1
@@ -1031,7 +1048,7 @@ test "the folders that weren't surveyed or read are still reported, after the co
 fn unpack_package(when: Str) {
   change_at(when, () => {
     for n in 1..=300 {
-      unpack("Acme/rfp/p{n}.pdf", "2026-11-02 03:00:00", "x".repeat(n))
+      arrive_now("Acme/rfp/p{n}.pdf", dated: "2026-11-02 03:00:00", contents: "x".repeat(n))
     }
   })
 }
@@ -1041,8 +1058,13 @@ test "an archive that's unpacked over its recorded edition isn't billed" with sc
     unpack_package("2026-11-05 12:00:00")
     record()
     unpack_package(arrival)
-    place("Acme/rfp/p7.pdf", "x".repeat(301), "2026-12-04 03:12:00", arrival)
-    place("Acme/rfp/addendum.pdf", "x".repeat(302), "2026-12-03 03:11:00", arrival)
+    arrive_at("Acme/rfp/p7.pdf", arrival, dated: "2026-12-04 03:12:00", contents: "x".repeat(301))
+    arrive_at(
+      "Acme/rfp/addendum.pdf",
+      arrival,
+      dated: "2026-12-03 03:11:00",
+      contents: "x".repeat(302),
+    )
     before = with_journal()
     expect before.contains("""
       {totals("0h00", "0h00")}
@@ -1068,7 +1090,7 @@ test "an archive that's unpacked over its recorded edition isn't billed" with sc
 fn record_three_saves() {
   for day, name in ["a", "b", "c"] {
     when = "2026-12-0{day + 1} 09:10:00"
-    place("Acme/{name}.odt", "x".repeat(day + 1), when, when)
+    save_at("Acme/{name}.odt", when, "x".repeat(day + 1))
   }
 
   record()
@@ -1077,9 +1099,9 @@ fn record_three_saves() {
 test "of three files that are copied in again, only the revision is set aside" with scenarios {
   with_clients(() => {
     record_three_saves()
-    place("Acme/a.odt", "x", "2026-12-01 09:10:00", arrival)
-    place("Acme/b.odt", "xx", "2026-12-02 09:10:00", arrival)
-    place("Acme/c.odt", "revised", "2026-12-10 11:00:00", arrival)
+    arrive_at("Acme/a.odt", arrival, dated: "2026-12-01 09:10:00", contents: "x")
+    arrive_at("Acme/b.odt", arrival, dated: "2026-12-02 09:10:00", contents: "xx")
+    arrive_at("Acme/c.odt", arrival, dated: "2026-12-10 11:00:00", contents: "revised")
     if each(false, true) { record() }
     expect with_journal().contains("""
       {totals("0h30", "0h30")}
@@ -1095,9 +1117,9 @@ test "of three files that are copied in again, only the revision is set aside" w
 // She saves the bios and they're recorded. An archive later gives Birch a copy with that date.
 fn zip_bios(copy_date: Str) {
   saved = "2026-12-01 09:10:21.7"
-  place("Acme/bios.odt", "bios", saved, saved)
+  save_at("Acme/bios.odt", saved, "bios")
   record()
-  place("Birch/bios.odt", "bios", "2026-12-01 {copy_date}", arrival)
+  arrive_at("Birch/bios.odt", arrival, dated: "2026-12-01 {copy_date}", contents: "bios")
 }
 
 test "a copy whose date an archive rounded down doesn't take her time" with scenarios {
@@ -1239,8 +1261,8 @@ fn run_during(
 
 test "a folder that goes during a recording doesn't take the others' saves" with scenarios {
   with_clients(() => {
-    save("Acme/a", "2026-12-01 09:00:00")
-    save("Birch/b", "2026-12-01 09:10:00")
+    save_at("Acme/a", "2026-12-01 09:00:00")
+    save_at("Birch/b", "2026-12-01 09:10:00")
     run = run_during(each(1..=last_operation), recording, () => io.rename("Acme", "Gone"))
     expect recorded_paths() == (if run.exit_code == 0 { ["a", "b"] } else { ["b"] })
     expect run.exit_code == Int(run.stderr.contains("Acme"))
@@ -1255,7 +1277,7 @@ fn replace_log_and_write_letter() {
 
 test "a new file isn't recorded as a name of one that was replaced during the scan" with scenarios {
   with_clients(() => {
-    save_at("09:10", "Acme/a.log", 1)
+    save_at("Acme/a.log", "2026-12-01 09:10:00", "x")
     expect run_during(each(1..=last_operation), recording, replace_log_and_write_letter).exit_code
       == 0
     if scenarios.read_file("Birch/letter.odt") is none { return }
@@ -1279,7 +1301,7 @@ fn survey_during(change: concurrent fn() fails io.Error) -> Text {
 }
 
 fn link_bid() {
-  save_at("09:10", "Acme/bid.odt", 1)
+  save_at("Acme/bid.odt", "2026-12-01 09:10:00", "x")
   main_host().run_function(() => file_details.make_hard_link("Acme/bid.odt", "Birch/shared.odt"))
 }
 
@@ -1308,7 +1330,7 @@ test "if one of its names is replaced then, it's seen as it was or as it is" wit
 
 test "a file that's moved during the scan counts once" with scenarios {
   with_clients(() => {
-    save_at("09:10", "Acme/bid.odt", 1)
+    save_at("Acme/bid.odt", "2026-12-01 09:10:00", "x")
     text = survey_during(() => io.rename("Acme/bid.odt", "Birch/bid.odt"))
     expect text.count("bid.odt") == 1 and text.contains("Whole period  total 0h10")
   })
@@ -1316,8 +1338,8 @@ test "a file that's moved during the scan counts once" with scenarios {
 
 test "a new folder isn't taken for one that was removed during the scan" with scenarios {
   with_clients(() => {
-    save_at("09:10", "Acme/old/a", 1)
-    save_at("09:20", "Acme/z", 2)
+    save_at("Acme/old/a", "2026-12-01 09:10:00", "x")
+    save_at("Acme/z", "2026-12-01 09:20:00", "xx")
     text = survey_during(() => {
       io.remove_tree("Acme/old")
       io.make_folders("Birch/new")
@@ -1357,7 +1379,7 @@ test "a command takes one journal and no more, however and wherever they're give
 
 test "any other option that's given twice has its last value" with scenarios {
   with_clients(() => {
-    save_at("09:10", "Acme/bid.odt", 1)
+    save_at("Acme/bid.odt", "2026-12-01 09:10:00", "x")
     expect december("--lead 5 --lead 7 Acme Birch").ends_with(totals("0h07", "0h07"))
   })
 }
