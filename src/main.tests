@@ -1,52 +1,14 @@
 // These tests run the real main on a simulated machine, whose date is 1 March 2027.
-import file_details
 import sim
 import unix
 import server/scenarios { CommandResult, main_host, run_command, start_command, write_file }
-import ./helpers { at }
-
-fn with_tool(scene: fn()) { scenarios.run(main, autostart: false, scene) }
-
-// The next three write a file, and differ in its time of change. By default it holds its own path.
-
-// As an editor would: `when` is both its date and its time of change.
-fn save_at(path: Path, when: Str, contents: Str? = none) { arrive_at(path, when, when, contents) }
-
-// As an archive, a copy or a rename would: it changes at `when`, but brings its own date.
-fn arrive_at(path: Path, when: Str, dated: Str, contents: Str? = none) {
-  change_at(when, () => arrive_now(path, dated, contents))
-  expect time_of_change(path) == at(when)
+import ./end_to_end/harness {
+  all_time, arrival, arrive_at, arrive_now, change_at, copy_bios, december, diary, disk_listing,
+  is_refused, left_out, nothing_left, record, recorded_paths, recording, rename_at, save_at,
+  save_bid, totals, unpack_two_files, with_clients, with_journal,
 }
 
-// The same, at whatever time the machine's clock shows.
-fn arrive_now(path: Path, dated: Str, contents: Str? = none) {
-  write_file("{path}", contents else "{path}")
-  date = system.FileTime.of(at(dated))
-  main_host().run_function(() => file_details.set_times(path, date, date))
-}
-
-fn time_of_change(path: Path) -> Moment {
-  main_host().run_function(() => file_details.metadata_of(io.open(path)).changed.moment())
-}
-
-// Makes a change at exactly that time, and then puts the clock back. The disk's clock ticks up to
-// 10 ms behind the program's, so it's read from a new file.
-fn change_at(when: Str, change: fn()) {
-  write_file("clock", "")
-  shift = at(when) - time_of_change("clock")
-  scenarios.move_clock(shift)
-  change()
-  scenarios.move_clock(-shift)
-}
-
-// Returns what a successful run prints before the warning, which has to be there.
-fn diary(arguments: Str) -> Text {
-  run = run_command(arguments)
-  expect run.exit_code == 0 and run.stderr == ""
-  (before, warning) = run.stdout.cut_text("\n\nWarning: ")
-  expect warning is some(text) and text.contains("later saves erase earlier evidence")
-  before
-}
+pub fn with_tool(scene: fn()) { scenarios.run(main, autostart: false, scene) }
 
 test "last month's diary, by day and client" with scenarios {
   with_tool(() => {
@@ -199,10 +161,6 @@ test "an archive's dates count only if she says that they're hers" with scenario
   })
 }
 
-const arrival = "2026-12-20 15:00:00"
-
-fn december(arguments: Str) -> Text { diary("--month 2026-12 {arguments}") }
-
 test "a client's small archive isn't her work, whatever --burst is" with scenarios {
   with_tool(() => {
     for day in 1..=9 {
@@ -231,11 +189,6 @@ test "a client's small archive isn't her work, whatever --burst is" with scenari
     expect december("Acme --burst 200") == december("Acme")
     expect december("Acme --trust-dates").ends_with("Whole period  total 1h30\n  Acme  1h30")
   })
-}
-
-fn unpack_two_files() {
-  arrive_at("Acme/a.pdf", arrival, dated: "2026-12-01 09:10:00", contents: "a")
-  arrive_at("Acme/b.pdf", arrival, dated: "2026-12-02 09:10:00", contents: "bb")
 }
 
 test "three old dates arrive together within two seconds, in any folders" with scenarios {
@@ -384,12 +337,6 @@ test "copies earn nothing for a second client, and are listed by date" with scen
   })
 }
 
-// She saves the bios, copies them with their date at `arrival`, and renames the original.
-fn copy_bios(to: Path, renamed: Str) {
-  arrive_at("Acme/bios-final.odt", renamed, dated: "2026-12-01 09:10:00", contents: "bios")
-  arrive_at(to, arrival, dated: "2026-12-01 09:10:00", contents: "bios")
-}
-
 test "no client is billed for a save whose original can't be told" with scenarios {
   with_tool(() => {
     for renamed in ["2026-12-20 16:00:00", "2026-12-01 09:11:01"] {
@@ -477,11 +424,6 @@ test "a folder that can't be read makes the diary incomplete" with scenarios {
   })
 }
 
-fn is_refused(arguments: Str, message: Str) -> Bool {
-  run = run_command(arguments)
-  run.exit_code == 2 and run.stdout == "" and run.stderr.contains(message)
-}
-
 test "a wrong command line is refused" with scenarios {
   with_tool(() => {
     save_at("acme/a", "2027-02-01 09:00:00")
@@ -502,26 +444,6 @@ test "a reader that goes away ends the tool with 141" with scenarios {
     process.close_output()
     expect process.wait_for_exit(1m) == 141
   })
-}
-
-const recording = "--record --journal journal Acme Birch"
-
-fn with_clients(scene: fn()) {
-  with_tool(() => {
-    main_host().run_function(() => {
-      io.make_folders("Acme")
-      io.make_folders("Birch")
-    })
-
-    scene()
-  })
-}
-
-fn record() { expect run_command(recording) == CommandResult {} }
-
-fn recorded_paths() -> List<Text> {
-  contents = scenarios.read_file_bytes("journal") else panic("there's no journal")
-  journal.decode(contents).entries.map(entry => entry.place.path)
 }
 
 fn metadata(path: Path) -> unix.Metadata {
@@ -571,11 +493,6 @@ test "a journal that can't be written ends a recording with 3" with scenarios {
   })
 }
 
-// Every name on the disk, with each file's size, date and identity.
-fn disk_listing() -> List<(Text, io.Stat)> {
-  main_host().run_function(() => io.walk(".", _ => true).map(entry => (entry.name, entry.stat)))
-}
-
 test "a journal that's in a project, or isn't one, is refused and nothing changes" with scenarios {
   with_clients(() => {
     for name in ["Acme/empty", "Acme/linked"] { write_file(name, "") }
@@ -619,26 +536,6 @@ test "--record needs a journal and its folders, and takes no other option" with 
 
     expect disk_listing() == before
   })
-}
-
-fn with_journal(arguments: Str = "Acme Birch") -> Text { december("--journal journal {arguments}") }
-
-fn totals(whole: Str, acme: Str, birch: Str = "0h00") -> Text {
-  "Whole period  total {whole}\n  Acme  {acme}\n  Birch  {birch}"
-}
-
-fn rename_at(when: Str, from: Path, to: Path) {
-  change_at(when, () => main_host().run_function(() => io.rename(from, to)))
-}
-
-// Saves the bid three times, and records the first two.
-fn save_bid(replaces: Bool) {
-  for number, clock in ["09:10", "09:35", "09:58"] {
-    when = "2026-12-01 {clock}:00"
-    save_at(if replaces { "Acme/new" } else { "Acme/bid.odt" }, when, "x".repeat(number + 1))
-    if replaces { rename_at(when, "Acme/new", "Acme/bid.odt") }
-    if number < 2 { record() }
-  }
 }
 
 test "a later save doesn't erase one that was recorded" with scenarios {
@@ -864,20 +761,6 @@ test "a survey works during a recording" with scenarios {
     scenarios.check_concurrent(paused, other)
   })
 }
-
-fn left_out(count: Int) -> Text { "\n\nSaves left out by --ignore: {count}" }
-
-const all_time = "--from 1970-01-01 --to 2099-12-31"
-
-// What's printed for `all_time` when Acme has nothing left, as far as its total.
-const nothing_left = """
-  Work diary, 1970-01-01 to 2099-12-31
-
-  No saves by hand were found in this period.
-
-  Whole period  total 0h00
-    Acme  0h00
-  """
 
 test "--ignore leaves out the files that match, in every project" with scenarios {
   with_tool(() => {
