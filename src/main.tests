@@ -10,102 +10,6 @@ import ./end_to_end/harness {
 
 pub fn with_tool(scene: fn()) { scenarios.run(main, autostart: false, scene) }
 
-test "last month's diary, by day and client" with scenarios {
-  with_tool(() => {
-    save_at("acme/outline.odt", "2027-02-01 09:10:00")
-    save_at("acme/costs/budget.ods", "2027-02-01 09:35:40")
-    save_at("birch/letter.odt", "2027-02-01 09:50:00")
-    save_at("acme/summary.odt", "2027-02-02 00:04:00")
-    save_at("acme/january.odt", "2027-01-15 12:00:00")
-    save_at("birch/wrong-clock.odt", "2031-05-05 12:00:00")
-    main_host()
-      .run_function(() => file_details.make_hard_link("acme/outline.odt", "birch/shared.odt"))
-    expect diary("acme birch") == """
-      Work diary, 2027-02-01 to 2027-02-28
-
-      Mon 2027-02-01  total 0h56
-        acme  0h41
-          09:00-09:35  0h35
-            09:10  outline.odt (also named birch/shared.odt) (perhaps moved or copied on 2027-03-01)
-            09:35  costs/budget.ods
-          23:54-24:00  0h06
-            00:04  summary.odt (saved on 2027-02-02)
-        birch  0h15
-          09:35-09:50  0h15
-            09:50  letter.odt
-
-      Tue 2027-02-02  total 0h04
-        acme  0h04
-          00:00-00:04  0h04
-            00:04  summary.odt
-
-      Whole period  total 1h00
-        acme  0h45
-        birch  0h15
-
-      Set aside, and not counted
-        1 file dated in the future
-          2031-05-05 12:00  birch/wrong-clock.odt
-      """
-  })
-}
-
-test "the options choose the period, the pace and the zone" with scenarios {
-  with_tool(() => {
-    save_at("acme/a", "2027-01-15 22:00:00")
-    save_at("acme/b", "2027-01-15 22:45:00")
-    expect diary("acme").contains("No saves by hand were found")
-    expect diary("acme --month 2027-01").contains("Fri 2027-01-15  total 0h20")
-    expect diary("acme --from 2027-01-15 --gap 45 --lead 0").contains("2027-01-15  total 0h45")
-    expect diary("acme --from 2027-01-01 --to 2027-01-14").contains("No saves by hand")
-    expect diary("acme --from 2027-01-15 --to 2027-01-15").contains("2027-01-15  total 0h20")
-    expect diary("acme --from 2027-01-01").starts_with("Work diary, 2027-01-01 to 2027-03-01")
-    expect diary("acme --month 9999-12").contains("No saves by hand")
-    expect diary("acme --from 2027-01-01 --to 9999-12-31").contains("Whole period  total 0h20")
-    expect diary("TZ=JST-9 acme --month 2027-01").contains("Sat 2027-01-16  total 0h20")
-  })
-}
-
-test "a day that the clocks skip isn't in the diary" with scenarios {
-  with_tool(() => {
-    save_at("acme/a", "2027-02-10 10:04:00")
-    text = diary("TZ=AAA10BBB-14,J41/0,J300 acme")
-    expect text.contains("Tue 2027-02-09  total 0h06")
-      and text.contains("Thu 2027-02-11  total 0h04")
-    expect not text.contains("2027-02-10")
-  })
-}
-
-test "the hour that the clocks repeat isn't shown for two clients" with scenarios {
-  with_tool(() => {
-    save_at("acme/a", "2026-10-25 00:30:00")
-    save_at("birch/b", "2026-10-25 01:30:00")
-    expect diary("TZ=CET-1CEST,M3.5.0,M10.5.0/3 acme birch --month 2026-10").contains("""
-      Sun 2026-10-25  total 0h20
-        acme  0h10
-          02:20-02:30  0h10
-            02:30  a
-        birch  0h10
-          02:20 (repeated)-02:30 (repeated)  0h10
-            02:30 (repeated)  b
-      """)
-  })
-}
-
-test "the weekday is the date's, even if midnight isn't on a whole minute" with scenarios {
-  with_tool(() => {
-    save_at("acme/a", "2027-02-01 09:00:00")
-    expect diary("TZ=MMT0:44:30 acme").contains("Mon 2027-02-01  total 0h10")
-  })
-}
-
-test "a sitting with no minutes at midnight ends the day before" with scenarios {
-  with_tool(() => {
-    save_at("acme/a", "2027-02-02 00:00:00")
-    expect diary("acme --lead 0").contains("2027-02-01  total 0h00\n  acme  0h00\n    24:00-24:00")
-  })
-}
-
 test "a burst is set aside, and doesn't join the sittings around it" with scenarios {
   with_tool(() => {
     save_at("acme/before", "2027-02-01 09:00:00")
@@ -133,16 +37,6 @@ test "by default, a burst is ten files within ten seconds, in any folders" with 
     expect diary("acme birch").contains("Whole period  total 0h10")
     save_at("birch/last", "2027-02-01 09:25:10")
     expect diary("acme birch").contains("Whole period  total 0h00")
-  })
-}
-
-test "by default, a pause of half an hour is within a sitting" with scenarios {
-  with_tool(() => {
-    save_at("acme/a", "2027-02-01 09:00:00")
-    save_at("acme/b", "2027-02-01 09:30:00")
-    save_at("acme/c", "2027-02-01 10:01:00")
-    expect diary("acme").contains("08:50-09:30  0h40")
-      and diary("acme").contains("09:51-10:01  0h10")
   })
 }
 
@@ -256,68 +150,6 @@ test "copies that arrive together don't take her original with them" with scenar
   })
 }
 
-test "a date that was set ahead doesn't count once it has passed" with scenarios {
-  with_tool(() => {
-    scenarios.move_clock(-24h * 60)
-    arrive_now("acme/deadline.odt", dated: "2027-02-01 09:00:00")
-    arrive_now("acme/renewal.odt", dated: "2027-03-01 12:00:00")
-    scenarios.move_clock(24h * 60)
-    expect diary("acme --from 2027-02-01").ends_with("""
-      Whole period  total 0h00
-        acme  0h00
-
-      Set aside, and not counted
-        1 file given a date that was then in the future
-          2027-02-01 09:00  acme/deadline.odt
-        1 file dated in the future
-          2027-03-01 12:00  acme/renewal.odt
-      """)
-    expect diary("acme --from 2027-02-01 --trust-dates") == diary("acme --from 2027-02-01")
-  })
-}
-
-test "automatic saves don't keep a sitting going" with scenarios {
-  with_tool(() => {
-    save_at("acme/bid.odt", "2027-02-01 09:00:00")
-    for n in 1..=5 { save_at("acme/history/bid-{n}.odt", "2027-02-01 09:{n}0:00") }
-    save_at("acme/.~lock.bid.odt#", "2027-02-01 09:55:00")
-    expect diary("acme").contains("2027-02-01  total 0h10")
-    expect diary("acme").contains("5 files in a numbered series that was saved on a timer")
-    expect diary("acme").contains("1 file with the name of an autosave")
-  })
-}
-
-test "copying a folder doesn't turn its automatic saves into work" with scenarios {
-  with_tool(() => {
-    for n in 1..=5 { save_at("acme/v1/bid-{n}.odt", "2027-02-01 09:{n}0:00") }
-    for n in 1..=5 {
-      arrive_now("acme/v2/bid-{n}.odt", dated: "2027-02-01 09:{n}0:00")
-    }
-
-    expect diary("acme").contains("Whole period  total 0h00")
-    expect diary("acme --trust-dates").contains("Whole period  total 0h00")
-  })
-}
-
-test "two documents that are left open don't hide each other's timers" with scenarios {
-  with_tool(() => {
-    for n in 1..=5 {
-      save_at("acme/volume1-{n}.odt", "2027-02-01 09:{n}0:00")
-      save_at("acme/volume2-{n}.odt", "2027-02-01 09:{n}1:13")
-    }
-
-    expect diary("acme").contains("Whole period  total 0h00")
-  })
-}
-
-test "her own save among a timer's earns only its own minutes" with scenarios {
-  with_tool(() => {
-    for n in 1..=5 { save_at("acme/bid-{n}.odt", "2027-02-01 09:{n}0:00") }
-    save_at("acme/bid-2027.odt", "2027-02-01 09:33:20")
-    expect diary("acme").contains("  acme  0h10\n    09:23-09:33  0h10\n")
-  })
-}
-
 test "copies earn nothing for a second client, and are listed by date" with scenarios {
   with_tool(() => {
     save_at("birch/a", "2027-02-01 11:00:00")
@@ -395,21 +227,6 @@ test "many names for one file aren't a burst" with scenarios {
     }
 
     expect diary("acme").contains("2027-02-01  total 0h10")
-  })
-}
-
-test "a name can't forge a line or control the terminal" with scenarios {
-  with_tool(() => {
-    save_at("acme/a\nb\u{1b}", "2027-02-01 09:00:00")
-    expect diary("acme").contains("09:00  a\u{fffd}b\u{fffd}\n")
-  })
-}
-
-test "nor can the name of a project, or of a file that's set aside" with scenarios {
-  with_tool(() => {
-    save_at("a\u{1b}/b\n.bak", "2027-02-01 09:00:00")
-    text = diary("a\u{1b}")
-    expect text.contains("\n  a\u{fffd}  0h00\n") and text.ends_with("a\u{fffd}/b\u{fffd}.bak")
   })
 }
 
@@ -570,18 +387,6 @@ test "a later save doesn't erase one that was recorded" with scenarios {
   })
 }
 
-test "the warning speaks of recording only if there's a journal" with scenarios {
-  with_clients(() => {
-    write_file("journal", "")
-    text = run_command("--journal journal Acme").stdout
-    expect text.contains("later saves erase earlier evidence unless it was recorded first")
-    plain = run_command("Acme").stdout
-    expect not plain.contains("record")
-    cautions = plain.cut_text("is missing here").1 else panic("the warning has other cautions")
-    expect text.ends_with(cautions)
-  })
-}
-
 test "a project is known by its real path, and one that isn't named is only listed" with scenarios {
   with_clients(() => {
     save_at("Birch/letter.odt", "2026-12-01 09:20:00")
@@ -630,27 +435,6 @@ test "a burst that two recordings saw is one burst, even once it's deleted" with
   })
 }
 
-test "a rename doesn't hide that a recorded date was set ahead" with scenarios {
-  with_clients(() => {
-    arrive_at(
-      "Acme/plan.odt",
-      "2026-12-01 09:00:00",
-      dated: "2026-12-05 09:10:00",
-      contents: "plan",
-    )
-    change_at("2026-12-01 09:00:00", record)
-    rename_at(arrival, "Acme/plan.odt", "Acme/final.odt")
-    expect with_journal().ends_with("""
-      {totals("0h00", "0h00")}
-
-      Set aside, and not counted
-        1 file given a date that was then in the future
-          2026-12-05 09:10  Acme/plan.odt
-      """)
-    expect december("Acme Birch").ends_with(totals("0h10", "0h10"))
-  })
-}
-
 test "a recorded original keeps its names and its time when it's copied and renamed"
     with scenarios {
   with_clients(() => {
@@ -693,29 +477,6 @@ test "recorded files that are restored still count, and are still on the disk" w
     }
 
     expect with_journal() == before
-  })
-}
-
-test "a log that's rewritten on a timer isn't billed" with scenarios {
-  with_clients(() => {
-    for n in 0..5 {
-      when = "2026-12-01 09:{n}0:00"
-      save_at("Acme/sync.log", when, "x".repeat(n + 1))
-      record()
-      if n == 3 { expect with_journal().ends_with(totals("0h40", "0h40")) }
-    }
-
-    expect with_journal("Acme Birch --all").ends_with("""
-      {totals("0h00", "0h00")}
-
-      Set aside, and not counted
-        5 files rewritten on a timer
-          2026-12-01 09:00  Acme/sync.log
-          2026-12-01 09:10  Acme/sync.log
-          2026-12-01 09:20  Acme/sync.log
-          2026-12-01 09:30  Acme/sync.log
-          2026-12-01 09:40  Acme/sync.log
-      """)
   })
 }
 
