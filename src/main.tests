@@ -43,23 +43,15 @@ test "--record needs a journal and its folders, and takes no other option" with 
   })
 }
 
-test "a second --journal is refused, and nothing changes" with scenarios {
-  with_tool(() => {
-    write_file("Acme/bid.odt", "a")
-    for name in ["old", "new"] { write_file(name, "") }
-    before = disk_listing()
-    expect is_refused("{each("", "--record")} --journal old --journal new Acme", "--journal")
-    expect disk_listing() == before
-  })
-}
-
 test "a command takes one journal and no more, however and wherever they're given" with scenarios {
   with_tool(() => {
     write_file("Acme/bid.odt", "a")
     for name in ["old", "new"] { write_file(name, "") }
     before = disk_listing()
-    options = List.filled_by(each(1..=3), _ => each("--journal old", "--journal=new"))
-    command = "{options[0]} {each("", "--record")} Acme {options[1..].join(" ")}"
+    options =
+      List.filled_by(each(1..=3), _ => each("--journal old", "--journal new", "--journal=new"))
+    (mode, others) = (each("", "--record"), options[1..].join(" "))
+    command = each("{options[0]} {mode} Acme {others}", "{mode} {options[0]} {others} Acme")
     if options.size == 1 {
       expect run_command(command).exit_code == 0
     } else {
