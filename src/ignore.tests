@@ -1,15 +1,8 @@
+import ./helpers
+
 // Both arguments are lists of words, and each path is one of the file's names.
 fn leaves_out(patterns: Str, paths: Str) -> Bool {
-  facts = evidence.Facts {
-    id: evidence.FileId { device: 0, inode: 0 },
-    size: 1,
-    modified: Moment.epoch(),
-    changed: Moment.epoch(),
-  }
-
-  names = paths.words().map(path => Name { project: 0, path })
-  file = File { facts, name: names[0], other_names: copy names[1..] }
-  is_left_out(file, patterns.words().map(typed => Pattern(typed)))
+  is_left_out(helpers.file(0, size: 1, paths: paths), patterns.words().map(typed => Pattern(typed)))
 }
 
 test "a pattern matches the whole of a file's name, or of a folder's" {
@@ -36,7 +29,7 @@ test "many stars don't make a long name slow" {
   expect not leaves_out("{"*a".repeat(100)}*b*", "a".repeat(255))
 }
 
-// The ticket's rule, one character at a time.
+// A slow model of README.md's rule for patterns, which takes one character at a time.
 fn fits(pattern: [Char], name: [Char]) -> Bool {
   first = pattern.first() else return name.is_empty()
   if first == '*' {

@@ -1,11 +1,11 @@
 import codec
+import ./helpers
 
 const both: List<Text> = ["/acme", "/birch"]
 
+// Its times aren't whole seconds, so that a journal has to keep them exactly.
 fn save(inode: Int, path: Str, project: Size = 0, date: Int = 100) -> File {
-  modified = Moment.from_seconds(date) + 1us
-  facts = Facts { id: evidence.FileId { device: 3, inode }, size: 7, modified, changed: modified }
-  File { facts, name: Name { project, path } }
+  helpers.file(date, size: 7, paths: path, project: project, inode: inode, fraction: 1us)
 }
 
 fn two_saves() -> List<u8> {

@@ -1,24 +1,8 @@
+import ./helpers { file }
+
 const rules = Rules {
   now: Moment.from_seconds(100_000),
   burst: Threshold { files: 3, window: 10s },
-}
-
-// A file with these times in seconds, which by default is as a save leaves it.
-fn file(
-  modified: Int,
-  changed: Int? = none,
-  size: Int = 0,
-  path: Str = "draft.odt",
-  project: Size = 0,
-) -> File {
-  facts = Facts {
-    id: evidence.FileId { device: 0, inode: 0 },
-    size,
-    modified: Moment.from_seconds(modified),
-    changed: Moment.from_seconds(changed else modified),
-  }
-
-  File { facts, name: evidence.Name { project, path } }
 }
 
 fn judged(files: [File], trusts_dates: Bool = false, burst: bursts.FileCount = 3) -> Text {
@@ -119,7 +103,7 @@ test "a disputed copy that's set aside for another reason keeps it" {
 }
 
 fn series(seconds: [Int]) -> List<File> {
-  seconds.map(second => file(second, path: "bid-{second}.odt"))
+  seconds.map(second => file(second, paths: "bid-{second}.odt"))
 }
 
 test "five numbered files at a steady pace were saved by a timer" {
@@ -161,7 +145,7 @@ test "a long series that's too slow for a burst and too quick for a person is ti
 }
 
 test "a steady pace alone isn't a timer" {
-  files = List.filled_by(5, n => file(n * 600, path: "{"a".repeat(n + 1)}1.odt"))
+  files = List.filled_by(5, n => file(n * 600, paths: "{"a".repeat(n + 1)}1.odt"))
   expect judged(files) == "work work work work work"
 }
 
@@ -171,7 +155,7 @@ test "files that come all at once are left to the rule for bursts" {
 
 fn rewrites(path: Str, seconds: [Int], project: Size = 0) -> List<File> {
   seconds.map(second => File {
-    ..file(second, path: path, project: project),
+    ..file(second, paths: path, project: project),
     is_from_journal: true,
   })
 }

@@ -1,13 +1,8 @@
-fn sighting(inode: Int, paths: Str, project: Size = 0, date: Int = 100, size: Int = 7) -> File {
-  facts = evidence.Facts {
-    id: FileId { device: 0, inode },
-    size,
-    modified: Moment.from_seconds(date),
-    changed: Moment.from_seconds(date + inode),
-  }
+import ./helpers
 
-  names = paths.words().map(path => Name { project, path })
-  File { facts, name: names[0], other_names: copy names[1..] }
+// Each inode has its own time of change.
+fn sighting(inode: Int, paths: Str, project: Size = 0, date: Int = 100, size: Int = 7) -> File {
+  helpers.file(date, date + inode, size, paths, project, inode)
 }
 
 test "a file that's renamed, moved, restored or linked is the save that it was" {
