@@ -43,6 +43,20 @@ test "--record needs a journal and its folders, and takes no other option" with 
   })
 }
 
+test "a refused command says why, and neither makes nor changes a file" with scenarios {
+  with_tool(() => {
+    write_file("Acme/bid.odt", "a")
+    write_file("letter.odt", "Dear Sir")
+    write_file("cut", "sittings journal\nDear Sir")
+    before = disk_listing()
+    expect is_refused("--record --journal journal Gone letter.odt", "letter.odt")
+    expect is_refused("--record --journal letter.odt Acme", "isn't a journal")
+    expect is_refused("--journal cut Acme", "damaged")
+    expect is_refused("--record --journal journal --gap 30 Acme", "--record")
+    expect disk_listing() == before
+  })
+}
+
 test "a command takes one journal and no more, however and wherever they're given" with scenarios {
   with_tool(() => {
     write_file("Acme/bid.odt", "a")

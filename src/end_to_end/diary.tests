@@ -1,8 +1,8 @@
 // The diary: its days, sittings and totals, and how they are printed.
 import file_details
-import server/scenarios { main_host, run_command, write_file }
+import server/scenarios { CommandResult, main_host, run_command, write_file }
 import /src/main { with_tool }
-import ./harness { diary, save_at, with_clients }
+import ./harness { disk_listing, diary, save_at, with_clients }
 
 test "last month's diary, by day and client" with scenarios {
   with_tool(() => {
@@ -107,6 +107,35 @@ test "the weekday is the date's, even if midnight isn't on a whole minute" with 
   with_tool(() => {
     save_at("acme/a", "2027-02-01 09:00:00")
     expect diary("TZ=MMT0:44:30 acme").contains("Mon 2027-02-01  total 0h10")
+  })
+}
+
+test "namesakes are shown as typed, and a folder that's named twice is shown once" with scenarios {
+  with_tool(() => {
+    write_file("Acme/bid/a.odt", "a")
+    write_file("Birch/bid/b.odt", "bb")
+    write_file("Cedar/c.odt", "ccc")
+    before = disk_listing()
+    expect run_command("--month 2021-02 Acme/bid Birch/bid Cedar/ Acme/bid") == CommandResult {
+      stdout: """
+        Work diary, 2021-02-01 to 2021-02-28
+
+        No saves by hand were found in this period.
+
+        Whole period  total 0h00
+          Acme/bid  0h00
+          Birch/bid  0h00
+          Cedar  0h00
+
+        Warning: a file keeps only the time of its last save, so later saves erase earlier evidence.
+        Work on a file that you saved again, even after this period, is missing here, and so are
+        reading, calls and meetings. File times don't say who saved, either. Check this against your
+        calendar before you bill it.
+
+        """,
+    }
+
+    expect disk_listing() == before
   })
 }
 

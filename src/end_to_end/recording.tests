@@ -2,10 +2,12 @@
 import file_details
 import io
 import unix
-import server/scenarios { main_host, run_command, write_file }
+import server/scenarios { CommandResult, main_host, run_command, write_file }
 import /src/journal
+import /src/main { with_tool }
 import ./harness {
-  disk_listing, is_refused, record, recorded_paths, recording, save_at, save_bid, with_clients,
+  all_time, left_out, disk_listing, is_refused, record, recorded_paths, recording, save_at,
+  save_bid, with_clients,
 }
 
 const surveying = "--journal journal --month 2026-12 Acme Birch"
@@ -34,6 +36,54 @@ test "a recording makes a private journal, and leaves it alone if nothing is new
     scenarios.move_clock(10m)
     record()
     expect metadata("journal").changed == before.changed
+  })
+}
+
+test "a recording keeps every save, whatever its name, and a survey leaves it so" with scenarios {
+  with_tool(() => {
+    write_file("Acme/-draft.odt", "a")
+    write_file("Birch/sync.log", "bb")
+    record()
+    expect recorded_paths() == ["-draft.odt", "sync.log"]
+
+    before = disk_listing()
+    warning = """
+      Warning: later saves erase earlier evidence unless it was recorded first.
+      Work on a file that you saved again before a recording saw it is missing here, and so are
+      reading, calls and meetings. File times don't say who saved, either. Check this against your
+      calendar before you bill it.
+      """
+    expect run_command("--month 2020-02 --journal journal Acme") == CommandResult {
+      stdout: """
+        Work diary, 2020-02-01 to 2020-02-29
+
+        No saves by hand were found in this period.
+
+        Whole period  total 0h00
+          Acme  0h00
+
+        {warning}
+
+        """,
+    }
+
+    patterns = "--ignore '-draft*' --ignore '*.log' --ignore 'sync*'"
+    expect run_command("{all_time} --journal journal {patterns} Birch Acme") == CommandResult {
+      stdout: """
+        Work diary, 1970-01-01 to 2099-12-31
+
+        No saves by hand were found in this period.
+
+        Whole period  total 0h00
+          Birch  0h00
+          Acme  0h00{left_out(2)}
+
+        {warning}
+
+        """,
+    }
+
+    expect disk_listing() == before
   })
 }
 

@@ -68,6 +68,18 @@ test "a recording says what it couldn't read, and records the rest" with scenari
   })
 }
 
+test "a recording names the folders that it couldn't open first, in order" with scenarios {
+  with_tool(() => {
+    write_file("Acme/locked/a", "a")
+    main_host().run_function(() => file_details.chmod("Acme/locked", 0))
+    expect run_command("--record --journal journal Gone Acme Lost").stderr.lines() == [
+      `sittings: couldn't read "Gone": no such file or folder`,
+      `sittings: couldn't read "Lost": no such file or folder`,
+      `sittings: couldn't read "Acme/locked": access is denied`,
+    ]
+  })
+}
+
 test "a folder that's missing doesn't stop the recording of the others" with scenarios {
   with_tool(() => {
     write_file("Acme/sync.log", "a")
