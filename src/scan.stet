@@ -4,7 +4,8 @@ import file_trees
 import io
 import system
 import unix
-import ./evidence { Change, Evidence, Facts, File, FileId, Name, Reading }
+import ./collector { Collector, Reading }
+import ./evidence { Change, Facts, File, FileId, Name }
 
 // A folder from the command line, and the text that named it.
 pub data Operand { path: Path, text: Text }
@@ -116,7 +117,7 @@ fn Scan.visit(
   edit self,
   name: Name,
   entry: file_trees.WalkEntry,
-  edit found: Evidence,
+  edit found: Collector,
 ) -> file_trees.WalkAction {
   metadata = file_trees.metadata_of(entry) else return :skip  // It was removed just now.
   if metadata.kind is :file { found.add(name, reading_of(metadata)) }
@@ -130,7 +131,7 @@ fn Scan.add_unreadable(edit self, name: Name, reason: system.FsError) {
 }
 
 // Symbolic links below a folder aren't followed, and aren't evidence.
-fn Scan.walk(edit self, project: Size, edit found: Evidence) {
+fn Scan.walk(edit self, project: Size, edit found: Collector) {
   file_trees.walk_in(io.Folder.open_to_read(@folders[project]), entry => {
     name = Name { project, path: system.decode_file_name(entry.relative_path) }
     match entry.event {
@@ -163,7 +164,7 @@ pub fn read_folders(operands: [Operand], if_unopened: IfUnopened = :stop) -> Fin
 
   (roots, unopened) = find_roots(operands)
   var failures = unopened.map(each => each.1)
-  var found = Evidence.new(), walked = 0
+  var found = Collector.new(), walked = 0
   var scan = Scan {
     projects: project_names(roots),
     folders: roots.map(root => root.operand.path),

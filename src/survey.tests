@@ -1,5 +1,6 @@
 // Compares the survey with a slow model, which asks of each minute in turn whose it is.
 import ./bursts
+import ./collector
 import ./helpers { at, date }
 import ./model { Scene, Verdict }
 import ./report
@@ -50,7 +51,7 @@ fn name_of(name: model.Name, number: Int) -> evidence.Name {
 // Finds every file's first name before any second one. Files on two disks share inode numbers.
 fn evidence_of(scene: Scene) -> List<File> {
   files = scene.files()
-  var found = evidence.Evidence.new()
+  var found = collector.Collector.new()
   for round in 0..(files.map(file => file.names.size).max() else 0) {
     for index, file in files {
       name = file.names.get(round) else continue
@@ -61,7 +62,7 @@ fn evidence_of(scene: Scene) -> List<File> {
         changed: moment(scene, file.changed),
       }
 
-      found.add(name_of(name, file.log else index), evidence.Reading {
+      found.add(name_of(name, file.log else index), collector.Reading {
         facts,
         has_several_names: file.names.size > 1,
       })
