@@ -1,5 +1,5 @@
 // Collects the names that a scan finds into files, with each kept once however many names it has.
-import ./evidence { Facts, File, FileId, Name, are_distinct_files }
+import ./evidence { Facts, File, FileId, Name, Stamp, are_distinct_versions }
 
 // What a name led to when it was looked at.
 pub data Reading { facts: Facts, has_several_names: Bool }
@@ -60,60 +60,16 @@ spec fn all_have_id(files: [File], id: FileId) -> Bool {
   every file in files { file.facts.id == id }
 }
 
-// Tells apart the files that were found with one id, by what `look` says that their names lead to
-// now. The names that still have the id are one file, as it is. One that has lost all its names is
-// kept as it was, unless it has the date and size of another, as it does if it was only renamed.
-fn sort_out(id: FileId, found: [File], look: fn(Name) -> Reading?) -> List<File> {
-  claim if all_have_id(found, id) { all_have_id(result, id) and are_distinct_files(result) }
-
-  var files = Map<(Moment, Int), File>(), present = List<(Name, Reading)>()
-  for file in found {
-    invariant every key, kept in files {
-      key == (kept.facts.modified, kept.facts.size)
-        and (kept.facts.id == id or not all_have_id(found, id))
-    }
-
-    invariant every each in present { each.1.facts.id == id }
-
-    names_before = present.size
-    for name in file.names() {
-      if look(name) is some(now) and now.facts.id == id { present.push((name, now)) }
-    }
-
-    if present.size == names_before {
-      _ = files.get_or_insert((file.facts.modified, file.facts.size), file)
-    }
-  }
-
-  if linked_file(present) is some(file) { files[(file.facts.modified, file.facts.size)] = file }
-  files.values()
-}
-
-// An id can be passed on even between two of these looks, so names go together only if the file has
-// several, or else is just the same, as one that's mounted in two places is.
-fn linked_file(looks: [(Name, Reading)]) -> File? {
-  claim if result is some(file) { looks.size > 0 and file.facts == looks[0].1.facts }
-
-  (first_name, first) = try looks.first()
-  var file = File { facts: first.facts, name: first_name }
-  for (name, reading) in looks[1..] {
-    if (first.has_several_names and reading.has_several_names) or reading.facts == first.facts {
-      file.add_name(name)
-    }
-  }
-
-  file
-}
-
-// Returns the files, after another look at the names of each that's in doubt.
+// Returns the files, after a second look at the names of each that's in doubt. `look` says what a
+// name leads to now.
 pub fn Collector.into_files(take self, look: fn(Name) -> Reading?) -> List<File> {
-  claim are_distinct_files(result)
+  claim are_distinct_versions(result)
   claim if old @doubts.is_empty() { result == old @files }
 
   if @doubts.is_empty() { return take @files }
   var files = List<File>(), replacements = Collector.new()
   for done, first in @files {
-    invariant are_distinct_files(files)
+    invariant are_distinct_versions(files)
     invariant every file in files { @positions.get(file.facts.id) is some(at) and at < done }
     invariant every file in replacements.files { not @positions.has(file.facts.id) }
 
@@ -123,12 +79,11 @@ pub fn Collector.into_files(take self, look: fn(Name) -> Reading?) -> List<File>
     }
 
     found = [first] + later
-    kept = sort_out(first.facts.id, found, look)
+    kept = tell_apart(first.facts.id, found, look)
 
-    // A name that those no longer have may have been given to a new file.
-    kept_names = Set.of(kept.flat_map(file => file.names()))
-    for name in found.flat_map(file => file.names()) {
-      if not kept_names.has(name) and look(name) is some(now) and not @positions.has(now.facts.id) {
+    // A name that has left this id may now be that of a new file, which the walk never saw.
+    for name in names_lost(found, kept) {
+      if look(name) is some(now) and not @positions.has(now.facts.id) {
         replacements.add(name, now)
       }
     }
@@ -136,5 +91,70 @@ pub fn Collector.into_files(take self, look: fn(Name) -> Reading?) -> List<File>
     files.append(kept)
   }
 
+  // The replacements have doubts only if the disk changed again during this second look. A third
+  // could meet the same, and a scan has to end. So the first reading of each id stands, and a name
+  // that's in doubt is left for the next scan, since keeping it might count one file twice.
   files + replacements.files
+}
+
+// Returns the files that `found` really were, given that all had this id. The names that still have
+// it are one file, which is taken as it is now. A file with no such name is kept as it was found.
+fn tell_apart(id: FileId, found: [File], look: fn(Name) -> Reading?) -> List<File> {
+  claim if all_have_id(found, id) { all_have_id(result, id) and are_distinct_versions(result) }
+
+  // There's one file for each stamp, since two with the same id and stamp are one that was renamed.
+  var files = Map<Stamp, File>(), remaining = List<Link>()
+  for file in found {
+    invariant every stamp, kept in files {
+      stamp == kept.stamp() and (kept.facts.id == id or not all_have_id(found, id))
+    }
+
+    invariant every link in remaining { link.reading.facts.id == id }
+
+    links = links_to(id, file.names(), look)
+    if links.is_empty() { _ = files.get_or_insert(file.stamp(), file) }
+    remaining.append(links)
+  }
+
+  if join_links(remaining) is some(current) { files[current.stamp()] = current }
+  files.values()
+}
+
+// A name, and what it led to at the second look.
+data Link { name: Name, reading: Reading }
+
+// Returns those of the names that still lead to this id.
+fn links_to(id: FileId, names: [Name], look: fn(Name) -> Reading?) -> List<Link> {
+  claim every link in result { link.reading.facts.id == id }
+
+  var links = List<Link>()
+  for name in names {
+    if look(name) is some(reading) and reading.facts.id == id { links.push(Link { name, reading }) }
+  }
+
+  links
+}
+
+// Returns the first link's file, with the names of the other links that are to that file.
+fn join_links(links: [Link]) -> File? {
+  claim if result is some(file) { links.size > 0 and file.facts == links[0].reading.facts }
+
+  first = try links.first()
+  var file = File { facts: first.reading.facts, name: first.name }
+  for link in links[1..] {
+    if are_one_file(first.reading, link.reading) { file.add_name(link.name) }
+  }
+
+  file
+}
+
+// An id can be passed on even between two readings. So two with the same id are of one file only if
+// it has several names, or if they're just the same, as for a file that's mounted in two places.
+fn are_one_file(one: Reading, other: Reading) -> Bool {
+  (one.has_several_names and other.has_several_names) or one.facts == other.facts
+}
+
+fn names_lost(found: [File], kept: [File]) -> List<Name> {
+  kept_names = Set.of(kept.flat_map(file => file.names()))
+  found.flat_map(file => file.names()).filter(name => not kept_names.has(name))
 }

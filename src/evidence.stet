@@ -27,14 +27,23 @@ pub data File {
 // higher number if it was recorded for a folder that isn't surveyed.
 pub data Change { save: Size, modified: Moment, changed: Moment }
 
-// With the date and the size, an id tells a file from those that had that id before it.
-pub spec fn identity_of(file: File) -> (FileId, Moment, Int) {
+// A file's exact date and its size, which stay the same until it's saved again.
+pub data Stamp { date: Moment, size: Int }
+
+pub fn File.stamp(self) -> Stamp {
+  claim result.date == @facts.modified and result.size == @facts.size
+
+  Stamp { date: @facts.modified, size: @facts.size }
+}
+
+// A version is an inode with a date and a size. An inode alone may stand for several files in turn.
+pub spec fn version_of(file: File) -> (FileId, Moment, Int) {
   (file.facts.id, file.facts.modified, file.facts.size)
 }
 
-pub spec fn are_distinct_files(files: [File]) -> Bool {
+pub spec fn are_distinct_versions(files: [File]) -> Bool {
   every j in 0..files.size {
-    every i in 0..j { identity_of(files[i]) != identity_of(files[j]) }
+    every i in 0..j { version_of(files[i]) != version_of(files[j]) }
   }
 }
 

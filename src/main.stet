@@ -170,7 +170,7 @@ fn print_diary(options: Options) -> u8 {
   // evidence.
   claim before survey.conduct(found, _, settings) {
     (if options.journal.is_empty() {
-      evidence.are_distinct_files(found)
+      evidence.are_distinct_versions(found)
     } else {
       sightings.are_distinct_saves(found)
     })

@@ -159,7 +159,7 @@ fn Scan.file_at(edit self, name: Name) -> Reading? {
 
 pub fn read_folders(operands: [Operand], if_unopened: IfUnopened = :stop) -> Findings {
   claim if succeeds {
-    evidence.are_distinct_files(result.files) and result.later_changes.is_empty()
+    evidence.are_distinct_versions(result.files) and result.later_changes.is_empty()
   }
 
   (roots, unopened) = find_roots(operands)

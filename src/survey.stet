@@ -101,8 +101,8 @@ pub fn conduct(files: [File], later: [Change], settings: Settings) -> Survey {
       and day.sittings.size > 0
   }
 
-  claim if evidence.are_distinct_files(files) {
-    every day in result.days { lists_each_file_once(day, files) }
+  claim if evidence.are_distinct_versions(files) {
+    every day in result.days { lists_each_version_once(day, files) }
   }
 
   // Every sitting rests on its own project's files, and none is in a burst or in the future.
@@ -189,9 +189,9 @@ pub fn conduct(files: [File], later: [Change], settings: Settings) -> Survey {
   }
 
   prove every day in days {
-    if evidence.are_distinct_files(files) { lists_each_file_once(day, files) }
+    if evidence.are_distinct_versions(files) { lists_each_version_once(day, files) }
   } by {
-    distinct_files_are_listed_once(day, files)
+    distinct_versions_are_listed_once(day, files)
   }
 
   Survey {

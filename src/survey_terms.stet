@@ -1,8 +1,8 @@
 // The terms that the survey's claims use. None of this runs.
 part of survey
 
-// Of all the files that a day's sittings list, no two are the same file on the disk.
-spec fn lists_each_file_once(day: Day, files: [File]) -> Bool {
+// Of all the files that a day's sittings list, no two have the same inode, date and size.
+spec fn lists_each_version_once(day: Day, files: [File]) -> Bool {
   every i, one in day.sittings {
     every j, other in day.sittings {
       every a, first in one.files {
@@ -10,19 +10,19 @@ spec fn lists_each_file_once(day: Day, files: [File]) -> Bool {
           (i == j and a == b)
             or (files.get(first) is some(file)
               and files.get(second) is some(another)
-              and evidence.identity_of(file) != evidence.identity_of(another))
+              and evidence.version_of(file) != evidence.version_of(another))
         }
       }
     }
   }
 }
 
-proof fn distinct_files_are_listed_once(day: Day, files: [File]) {
+proof fn distinct_versions_are_listed_once(day: Day, files: [File]) {
   require every sitting in day.sittings {
     every file in sitting.files { file < files.size }
   }
 
-  claim if evidence.are_distinct_files(files) { lists_each_file_once(day, files) }
+  claim if evidence.are_distinct_versions(files) { lists_each_version_once(day, files) }
 }
 
 // Each of the sitting's minutes was earned by one of its files. Each of those was saved during it,
