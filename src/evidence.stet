@@ -23,9 +23,9 @@ pub data File {
   is_from_journal: Bool = false,  // the disk no longer has this save under `name`
 }
 
-// A time of change that a save was seen with. `save` is its position among a survey's files, or a
+// The times that a save had at one sighting. `save` is its position among a survey's files, or a
 // higher number if it was recorded for a folder that isn't surveyed.
-pub data Change { save: Size, modified: Moment, changed: Moment }
+pub data Times { save: Size, modified: Moment, changed: Moment }
 
 // A file's exact date and its size, which stay the same until it's saved again.
 pub data Stamp { date: Moment, size: Int }

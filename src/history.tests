@@ -111,8 +111,8 @@ fn History.record(edit self, named: Named) {
 fn History.survey(self, named: Named, rules: sift.Rules) -> (List<File>, List<sift.Reason?>) {
   recorded = journal.decode(@contents)
   saves = recorded.all_saves(named.folders, @scan(named))
-  later = recorded.later_changes(named.folders, @scan(named), saves)
-  (saves, sift.verdicts(saves, later, rules))
+  repeats = recorded.repeat_times(named.folders, @scan(named), saves)
+  (saves, sift.verdicts(saves, repeats, rules))
 }
 
 fn History.check_survey(self, named: Named, burst: BurstSize, trusts_dates: Bool) {

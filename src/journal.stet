@@ -1,7 +1,7 @@
 // The saves that have been recorded, and the bytes that keep them.
 import bytes { Bytes }
 import crc
-import ./evidence { Change, Facts, File, Name }
+import ./evidence { Times, Facts, File, Name }
 import ./sightings
 
 // A name that outlasts one run. `folder` is the real path of the project's folder.
@@ -57,7 +57,7 @@ fn file_of(entry: Entry, folders: [Text]) -> File? {
 }
 
 // Returns what was recorded for these folders. A project is a position in `folders`.
-fn Journal.sightings_in(self, folders: [Text]) -> List<File> {
+fn Journal.firsts_in(self, folders: [Text]) -> List<File> {
   @entries.filter_map(entry => file_of(entry, folders))
 }
 
@@ -65,11 +65,11 @@ fn Journal.sightings_in(self, folders: [Text]) -> List<File> {
 fn Journal.missing_entries(self, folders: [Text], on_disk: [File]) -> List<Entry> {
   claim if is_scan_of(on_disk, folders) {
     result.filter_map(entry => file_of(entry, folders))
-      == sightings.first_sightings(@sightings_in(folders), on_disk)
+      == sightings.first_sightings(@firsts_in(folders), on_disk)
   }
 
-  proof sightings.each_save_once(@sightings_in(folders), on_disk)
-  sightings.new_saves(@sightings_in(folders), on_disk).map(save => entry_of(save, folders))
+  proof sightings.each_save_once(@firsts_in(folders), on_disk)
+  sightings.new_saves(@firsts_in(folders), on_disk).map(save => entry_of(save, folders))
 }
 
 fn Journal.repeats_in(self, folders: [Text]) -> List<File> {
@@ -80,11 +80,11 @@ fn Journal.repeats_in(self, folders: [Text]) -> List<File> {
 fn Journal.missing_repeats(self, folders: [Text], on_disk: [File]) -> List<Entry> {
   claim if is_scan_of(on_disk, folders) {
     result.filter_map(entry => file_of(entry, folders))
-      == sightings.unheld(@sightings_in(folders) + @repeats_in(folders), on_disk)
+      == sightings.sightings_not_in(@firsts_in(folders) + @repeats_in(folders), on_disk)
   }
 
-  recorded = @sightings_in(folders) + @repeats_in(folders)
-  sightings.new_changes(recorded, on_disk).map(repeat => entry_of(repeat, folders))
+  recorded = @firsts_in(folders) + @repeats_in(folders)
+  sightings.new_sightings(recorded, on_disk).map(repeat => entry_of(repeat, folders))
 }
 
 spec fn full_path(name: Name, folders: [Text]) -> [u8] {
@@ -150,38 +150,32 @@ fn mark_from_journal(take saves: List<File>, folders: [Text], on_disk: [File]) -
 pub fn Journal.all_saves(self, folders: [Text], on_disk: [File]) -> List<File> {
   claim sightings.are_distinct_saves(result)
 
-  spec firsts = sightings.first_sightings([], @sightings_in(folders) + on_disk)
+  spec firsts = sightings.first_sightings([], @firsts_in(folders) + on_disk)
   claim result.size == firsts.size
   claim every at, first in firsts {
     result[at] == File { ..first, is_from_journal: not is_on_disk(first, folders, on_disk) }
   }
 
-  proof sightings.each_save_once([], @sightings_in(folders) + on_disk)
-  saves = sightings.new_saves([], @sightings_in(folders) + on_disk)
+  proof sightings.each_save_once([], @firsts_in(folders) + on_disk)
+  saves = sightings.new_saves([], @firsts_in(folders) + on_disk)
   mark_from_journal(saves, folders, on_disk)
 }
 
 fn Journal.all_repeats(self, folders: [Text], on_disk: [File], saves: [File]) -> List<File> {
   claim result
-    == sightings.repeats_among(saves, @sightings_in(folders) + @repeats_in(folders), on_disk)
+    == sightings.repeats_among(saves, @firsts_in(folders) + @repeats_in(folders), on_disk)
 
-  recorded = @sightings_in(folders) + @repeats_in(folders)
-  sightings.new_changes(saves, recorded + sightings.new_changes(recorded, on_disk))
+  recorded = @firsts_in(folders) + @repeats_in(folders)
+  sightings.new_sightings(saves, recorded + sightings.new_sightings(recorded, on_disk))
 }
 
-// Returns the other times of change that those saves have been seen with, here or on the disk.
-pub fn Journal.later_changes(
-  self,
-  folders: [Text],
-  on_disk: [File],
-  saves: [File],
-) -> List<Change> {
-  spec repeats =
-    sightings.repeats_among(saves, @sightings_in(folders) + @repeats_in(folders), on_disk)
+// Returns the times of those saves' repeats, here or on the disk.
+pub fn Journal.repeat_times(self, folders: [Text], on_disk: [File], saves: [File]) -> List<Times> {
+  spec repeats = sightings.repeats_among(saves, @firsts_in(folders) + @repeats_in(folders), on_disk)
   claim result.size == repeats.size
-  claim every at, change in result { sightings.is_change_of(change, repeats[at], saves) }
+  claim every at, times in result { sightings.are_times_of(times, repeats[at], saves) }
 
-  sightings.changes_of(saves, @all_repeats(folders, on_disk, saves))
+  sightings.times_of(saves, @all_repeats(folders, on_disk, saves))
 }
 
 // Returns the dates of the saves in each folder that isn't one of these.
@@ -276,10 +270,10 @@ pub proof fn recording_changes_no_survey(
     before == after
   }
 
-  sightings.seen_again(was.sightings_in(folders), on_disk)
+  sightings.seen_again(was.firsts_in(folders), on_disk)
 }
 
-// Nor does it change the repeats that give the survey its later times of change.
+// Nor does it change the survey's repeats.
 pub proof fn recording_changes_no_repeat(
   was: Journal,
   now: Journal,
@@ -298,6 +292,6 @@ pub proof fn recording_changes_no_repeat(
   }
 
   if was.all_saves(folders, on_disk) returns saves {
-    sightings.repeated_again(saves, was.sightings_in(folders), was.repeats_in(folders), on_disk)
+    sightings.repeated_again(saves, was.firsts_in(folders), was.repeats_in(folders), on_disk)
   }
 }

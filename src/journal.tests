@@ -18,7 +18,7 @@ test "a journal reads back as it was written" (journal: Journal) {
 
 test "a recording adds just the saves that are new, after the others" {
   added = after_recording(two_saves(), both, [save(1, "a", date: 200), save(2, "renamed")])
-  expect decode(added).sightings_in(both)
+  expect decode(added).firsts_in(both)
     == [save(1, "a"), save(2, "b", project: 1), save(1, "a", date: 200)]
 }
 
@@ -31,41 +31,41 @@ fn changed_at(second: Int, file: File) -> File {
   File { ..file, facts: Facts { ..file.facts, changed: Moment.from_seconds(second) } }
 }
 
-// Returns the number of the save and the second of each later time of change.
-fn later(contents: [u8], on_disk: [File], folders: [Text] = both) -> List<(Size, Int)> {
+// Returns the number of the save and the second of each repeat's time of change.
+fn repeats(contents: [u8], on_disk: [File], folders: [Text] = both) -> List<(Size, Int)> {
   journal = decode(contents)
-  journal.later_changes(folders, on_disk, journal.all_saves(folders, on_disk))
-    .map(change => (change.save, change.changed.seconds()))
+  journal.repeat_times(folders, on_disk, journal.all_saves(folders, on_disk))
+    .map(times => (times.save, times.changed.seconds()))
 }
 
 test "a new time of change is recorded once, and alters no save" {
   again = [changed_at(500, each(save(1, "a"), save(9, "a"), save(1, "renamed")))]
   contents = after_recording(two_saves(), both, again)
   expect decode(contents).entries == decode(two_saves()).entries
-  expect later(two_saves(), again) == [(0, 500)] and later(contents, []) == [(0, 500)]
+  expect repeats(two_saves(), again) == [(0, 500)] and repeats(contents, []) == [(0, 500)]
   expect after_recording(contents, both, again) == contents
 }
 
 test "twins that are unpacked again are two saves, even with each other's inodes" {
   contents = after_recording([], both, [save(1, "a"), save(2, "b")])
-  expect later(contents, [changed_at(500, save(2, "a")), changed_at(500, save(1, "b"))])
+  expect repeats(contents, [changed_at(500, save(2, "a")), changed_at(500, save(1, "b"))])
     == [(0, 500), (1, 500)]
 }
 
 test "a restored file didn't arrive twice because its folder was renamed" {
   contents = after_recording(two_saves(), both, [changed_at(500, save(9, "a"))])
-  expect later(contents, [changed_at(500, save(9, "old/a"))]).is_empty()
+  expect repeats(contents, [changed_at(500, save(9, "old/a"))]).is_empty()
 }
 
 test "a later time of change belongs to the folder that it was seen in" {
   moved = save(1, "a", project: 1)
   var contents = after_recording(two_saves(), both, [changed_at(500, moved)])
   contents = after_recording(contents, both, [changed_at(501, moved)])
-  expect later(contents, []) == [(0, 500), (0, 501)]
-  expect later(contents, [], ["/acme"]).is_empty()
+  expect repeats(contents, []) == [(0, 500), (0, 501)]
+  expect repeats(contents, [], ["/acme"]).is_empty()
 
   // Birch alone has one save, so the number 1 stands for Acme's.
-  expect later(contents, [], ["/birch"]) == [(1, 500), (1, 501)]
+  expect repeats(contents, [], ["/birch"]) == [(1, 500), (1, 501)]
 }
 
 test "a journal that was written before there were repeats is read, and added to" {
@@ -76,24 +76,24 @@ test "a journal that was written before there were repeats is read, and added to
   [entry] = decode(contents).entries else panic("it has one save")
   expect entry.place.path == "bid.odt" and entry.facts.size == 3
   folders = [entry.place.folder]
-  bid = decode(contents).sightings_in(folders)[0]
+  bid = decode(contents).firsts_in(folders)[0]
   expect after_recording(contents, folders, [bid]) == contents
   added = after_recording(contents, folders, [changed_at(500, bid)])
-  expect decode(added).entries == [entry] and later(added, [], folders) == [(0, 500)]
+  expect decode(added).entries == [entry] and repeats(added, [], folders) == [(0, 500)]
 }
 
 test "what was recorded for another folder is kept, and plays no part" {
   added = decode(after_recording(two_saves(), ["/cedar"], [save(1, "a")]))
   expect added.entries.map(entry => entry.place.folder) == ["/acme", "/birch", "/cedar"]
-  expect added.sightings_in(["/birch"]) == [save(2, "b")]
+  expect added.firsts_in(["/birch"]) == [save(2, "b")]
 }
 
 test "a hard-linked save has only its names in the folders that are named" {
   linked = File { ..save(1, "a"), other_names: [Name { project: 1, path: "b" }] }
   journal = decode(after_recording([], both, [linked]))
-  expect journal.sightings_in(both) == [linked]
-  expect journal.sightings_in(["/acme"]) == [save(1, "a")]
-  expect journal.sightings_in(["/birch"]).is_empty()
+  expect journal.firsts_in(both) == [linked]
+  expect journal.firsts_in(["/acme"]) == [save(1, "a")]
+  expect journal.firsts_in(["/birch"]).is_empty()
 }
 
 test "an empty file is a journal, and a letter isn't" {

@@ -69,14 +69,14 @@ pub fn consult(path: Path, take findings: Findings) -> Findings {
       (any journal.decode returned decoded { decoded == recorded })
         and on_disk == old findings.files
         and result.files == saves
-        and result.later_changes == recorded.later_changes(named, on_disk, saves)
+        and result.repeats == recorded.repeat_times(named, on_disk, saves)
     }
   }
 
   check(path, findings)
   recorded = journal.decode(io.read(path))
   saves = recorded.all_saves(findings.folders, findings.files)
-  findings.later_changes = recorded.later_changes(findings.folders, findings.files, saves)
+  findings.repeats = recorded.repeat_times(findings.folders, findings.files, saves)
   findings.files = saves
   findings.has_journal = true
   findings.unsurveyed = recorded.dates_outside(findings.folders)

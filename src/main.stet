@@ -205,9 +205,9 @@ fn print_diary(options: Options) -> u8 {
     } else {
       last journal_file.consult returned merged and identical(merged, findings)
     })
-      and any survey.conduct(found, later, used) returned surveyed {
+      and any survey.conduct(found, repeats, used) returned surveyed {
         identical(found, findings.files)
-          and identical(later, findings.later_changes)
+          and identical(repeats, findings.repeats)
           and identical(used, settings)
           and identical(surveyed, outcome)
       }
@@ -242,7 +242,7 @@ fn print_diary(options: Options) -> u8 {
   pace = Pace { gap: options.gap else default_pace.gap, lead: options.lead else default_pace.lead }
   ignored = options.ignore.map(typed => Pattern(typed.text()))
   settings = Settings { period, local, pace, rules, ignored }
-  outcome = survey.conduct(findings.files, findings.later_changes, settings)
+  outcome = survey.conduct(findings.files, findings.repeats, settings)
   text = report.render(findings, settings, outcome, lists_all: options.all)
   io.with_stdout(add => add(text)) catch e {
     return io.report(exit_output_lost, "sittings: the output is incomplete: {e}")

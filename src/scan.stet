@@ -5,7 +5,7 @@ import io
 import system
 import unix
 import ./collector { Collector, Reading }
-import ./evidence { Change, Facts, File, FileId, Name }
+import ./evidence { Times, Facts, File, FileId, Name }
 
 // A folder from the command line, and the text that named it.
 pub data Operand { path: Path, text: Text }
@@ -18,7 +18,7 @@ pub data Findings {
   files: List<File>,
   unreadable: List<io.Error>,  // what's missing from the evidence
   has_journal: Bool = false,
-  later_changes: List<Change> = [],  // those that a save has had since it was first seen
+  repeats: List<Times> = [],  // the times that saves have had since they were first seen
   // the journal's other folders, and their saves' dates
   unsurveyed: Map<Text, List<Moment>> = Map(),
 }
@@ -159,7 +159,7 @@ fn Scan.file_at(edit self, name: Name) -> Reading? {
 
 pub fn read_folders(operands: [Operand], if_unopened: IfUnopened = :stop) -> Findings {
   claim if succeeds {
-    evidence.are_distinct_versions(result.files) and result.later_changes.is_empty()
+    evidence.are_distinct_versions(result.files) and result.repeats.is_empty()
   }
 
   (roots, unopened) = find_roots(operands)

@@ -1,7 +1,7 @@
 // Tells saves by hand from the times that a machine left.
 import ./automatic
 import ./bursts { Burst, Threshold, Touch }
-import ./evidence { Change, Facts, File }
+import ./evidence { Times, Facts, File }
 
 // How far a save's two times may differ, as they do on a FAT disk or a network share.
 const clock_slack = 1m
@@ -35,43 +35,43 @@ spec fn was_set_ahead(facts: Facts) -> Bool { facts.modified - facts.changed > 1
 // Whether the file has an old date. This minute isn't `clock_slack` either.
 spec fn is_old(file: File) -> Bool { file.facts.changed - file.facts.modified > 1m }
 
-// Every time of change that was seen: each file's first, and the later ones.
-spec fn changes_seen(files: [File], later: [Change]) -> [Change] {
-  range_list(0, files.size).map(save => Change {
+// The times of every sighting: each file's own, and then the repeats'.
+spec fn times_seen(files: [File], repeats: [Times]) -> [Times] {
+  range_list(0, files.size).map(save => Times {
     save,
     modified: files[save].facts.modified,
     changed: files[save].facts.changed,
-  }) + later
+  }) + repeats
 }
 
 // Whether these are of two saves with old dates, and within two seconds.
-spec fn are_close(one: Change, other: Change) -> Bool {
+spec fn are_close(one: Times, other: Times) -> Bool {
   one.save != other.save
     and one.changed - one.modified > 1m
     and other.changed - other.modified > 1m
     and -2s <= one.changed - other.changed <= 2s
 }
 
-spec fn is_one_of_three(first: Change, changes: [Change]) -> Bool {
-  any second in changes {
-    any third in changes {
+spec fn is_one_of_three(first: Times, seen: [Times]) -> Bool {
+  any second in seen {
+    any third in seen {
       are_close(first, second) and are_close(first, third) and are_close(second, third)
     }
   }
 }
 
 // Whether the file was first seen as one of three saves that arrived together with old dates.
-spec fn arrived_together(files: [File], later: [Change], index: Int) -> Bool {
-  changes = changes_seen(files, later)
-  changes.get(index) is some(first) and is_one_of_three(first, changes)
+spec fn arrived_together(files: [File], repeats: [Times], index: Int) -> Bool {
+  seen = times_seen(files, repeats)
+  seen.get(index) is some(first) and is_one_of_three(first, seen)
 }
 
 // Whether the file's times are neither in the future nor in a burst.
-spec fn has_plausible_times(files: [File], later: [Change], index: Int, rules: Rules) -> Bool {
+spec fn has_plausible_times(files: [File], repeats: [Times], index: Int, rules: Rules) -> Bool {
   if index < 0 or index >= files.size { return false }
   facts = files[index].facts
-  writes = changes_seen(files, []).map(each => Touch { time: each.modified, save: each.save })
-  arrivals = changes_seen(files, later).map(each => Touch { time: each.changed, save: each.save })
+  writes = times_seen(files, []).map(each => Touch { time: each.modified, save: each.save })
+  arrivals = times_seen(files, repeats).map(each => Touch { time: each.changed, save: each.save })
   facts.modified <= rules.now
     and not was_set_ahead(facts)
     and not bursts.is_crowded(writes, facts.modified, rules.burst)
@@ -120,15 +120,15 @@ spec fn is_disputed(files: [File], index: Int) -> Bool {
 
 // The harm that `verdicts` rules out: counting a future date, a burst or an archive as work, or
 // billing one client for what may be another's.
-pub spec fn may_count(files: [File], later: [Change], index: Int, rules: Rules) -> Bool {
-  has_plausible_times(files, later, index, rules)
-    and (rules.trusts_dates or not arrived_together(files, later, index))
+pub spec fn may_count(files: [File], repeats: [Times], index: Int, rules: Rules) -> Bool {
+  has_plausible_times(files, repeats, index, rules)
+    and (rules.trusts_dates or not arrived_together(files, repeats, index))
     and not is_disputed(files, index)
 }
 
 // Whether nothing but a timer could speak against the file.
-spec fn looks_like_hers(files: [File], later: [Change], index: Int, rules: Rules) -> Bool {
-  may_count(files, later, index, rules)
+spec fn looks_like_hers(files: [File], repeats: [Times], index: Int, rules: Rules) -> Bool {
+  may_count(files, repeats, index, rules)
     and not automatic.is_automatic_name(files[index].name.path)
     and not is_copy(files, index)
 }
@@ -141,33 +141,33 @@ pub fn is_touched_since_save(facts: Facts, rules: Rules) -> Bool {
   not rules.trusts_dates and has_old_date(facts)
 }
 
-fn first_changes(files: [File]) -> List<Change> {
-  claim result == changes_seen(files, [])
+fn first_times(files: [File]) -> List<Times> {
+  claim result == times_seen(files, [])
 
-  List.filled_by(files.size, save => Change {
+  List.filled_by(files.size, save => Times {
     save,
     modified: files[save].facts.modified,
     changed: files[save].facts.changed,
   })
 }
 
-fn write_of(change: Change) -> Touch { Touch { time: change.modified, save: change.save } }
+fn write_of(times: Times) -> Touch { Touch { time: times.modified, save: times.save } }
 
-fn arrival_of(change: Change) -> Touch { Touch { time: change.changed, save: change.save } }
+fn arrival_of(times: Times) -> Touch { Touch { time: times.changed, save: times.save } }
 
-fn find_small_archives(changes: [Change]) -> List<Burst> {
+fn find_small_archives(seen: [Times]) -> List<Burst> {
   claim bursts.are_apart(result)
-  claim every change in changes {
-    is_one_of_three(change, changes)
-      == (change.changed - change.modified > 1m and bursts.covers(result, change.changed))
+  claim every times in seen {
+    is_one_of_three(times, seen)
+      == (times.changed - times.modified > 1m and bursts.covers(result, times.changed))
   }
 
-  backdated = changes.filter(each => each.changed - each.modified > clock_slack)
+  backdated = seen.filter(each => each.changed - each.modified > clock_slack)
   arrivals = backdated.map(arrival_of)
-  prove every change in backdated {
-    is_one_of_three(change, changes) == bursts.is_crowded(arrivals, change.changed, small_archive)
+  prove every times in backdated {
+    is_one_of_three(times, seen) == bursts.is_crowded(arrivals, times.changed, small_archive)
   } by {
-    bursts.crowd_of_three(arrivals, arrival_of(change), small_archive)
+    bursts.crowd_of_three(arrivals, arrival_of(times), small_archive)
   }
 
   bursts.find(arrivals, small_archive)
@@ -308,39 +308,39 @@ fn verdict(file: File, signs: Signs, rules: Rules) -> Reason? {
 }
 
 // Returns the reason to set each file aside, or none if it was saved by hand. Every file of every
-// project helps to make a burst, even one that's set aside for another reason. So do the `later`
-// times of change, though each save is judged by the one that it was first seen with.
-pub fn verdicts(files: [File], later: [Change], rules: Rules) -> List<Reason?> {
+// project helps to make a burst, even one that's set aside for another reason. So do the
+// repeats, though each save is judged by the times that it was first seen with.
+pub fn verdicts(files: [File], repeats: [Times], rules: Rules) -> List<Reason?> {
   claim result.size == files.size
   claim every index, reason in result {
-    if reason is none { may_count(files, later, index, rules) }
+    if reason is none { may_count(files, repeats, index, rules) }
   }
 
   // Nor does a copy or an automatic name count. Every other file does, unless it's in a series.
   claim every index, reason in result {
     if reason is none {
-      looks_like_hers(files, later, index, rules)
+      looks_like_hers(files, repeats, index, rules)
     } else {
-      not looks_like_hers(files, later, index, rules) or automatic.is_in_long_series(files, index)
+      not looks_like_hers(files, repeats, index, rules) or automatic.is_in_long_series(files, index)
     }
   }
 
   // No rule about old dates takes a file that doesn't have one.
   claim every index, file in files {
     if not is_old(file)
-        and has_plausible_times(files, later, index, rules)
+        and has_plausible_times(files, repeats, index, rules)
         and not automatic.is_automatic_name(file.name.path)
         and not is_copy(files, index) {
       result[index] is none or automatic.is_in_long_series(files, index)
     }
   }
 
-  var changes = first_changes(files)
-  writes = bursts.find(changes.map(write_of), rules.burst)
-  changes.extend(later)
-  prove changes == changes_seen(files, later)
-  arrivals = bursts.find(changes.map(arrival_of), rules.burst)
-  archives = find_small_archives(changes)
+  var seen = first_times(files)
+  writes = bursts.find(seen.map(write_of), rules.burst)
+  seen.extend(repeats)
+  prove seen == times_seen(files, repeats)
+  arrivals = bursts.find(seen.map(arrival_of), rules.burst)
+  archives = find_small_archives(seen)
   is_timed = automatic.find_timed(files)
   copies = find_copies(files)
   List.filled_by(files.size, index => {

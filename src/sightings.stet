@@ -1,5 +1,8 @@
 // Tells the saves apart among all the times that files were seen, in the journal or on the disk.
-import ./evidence { Change, Facts, File, FileId, Name }
+//
+// A sighting is a save as it was seen with one time of change. The first sighting stands for the
+// save. Any other is a repeat, which only shows what else was arriving at its time of change.
+import ./evidence { Times, Facts, File, FileId, Name }
 
 spec fn has_name(file: File, name: Name) -> Bool { file.name == name or file.other_names.has(name) }
 
@@ -12,7 +15,7 @@ pub spec fn is_same_save(one: File, other: File) -> Bool {
       or any name in other.other_names { has_name(one, name) })
 }
 
-pub spec fn holds(sightings: [File], file: File) -> Bool {
+pub spec fn holds_save(sightings: [File], file: File) -> Bool {
   any sighting in sightings { is_same_save(sighting, file) }
 }
 
@@ -27,7 +30,7 @@ pub spec fn first_sightings(earlier: [File], later: [File]) -> [File] {
   last = later.last() else return []
   before = later[..later.size - 1]
   first_sightings(earlier, before)
-    + (if holds(earlier, last) or holds(before, last) { [] } else { [last] })
+    + (if holds_save(earlier, last) or holds_save(before, last) { [] } else { [last] })
 }
 
 // Each sighting so far, by its date and size.
@@ -57,14 +60,14 @@ pub fn new_saves(earlier: [File], later: [File]) -> List<File> {
 
   var seen = Seen {}, saves = List<File>()
   for at, file in earlier {
-    invariant every other: File { seen.has(other) == holds(earlier[..at], other) }
+    invariant every other: File { seen.has(other) == holds_save(earlier[..at], other) }
 
     seen.add(file)
   }
 
   for at, file in later {
     invariant every other: File {
-      seen.has(other) == (holds(earlier, other) or holds(later[..at], other))
+      seen.has(other) == (holds_save(earlier, other) or holds_save(later[..at], other))
     }
 
     invariant saves == first_sightings(earlier, later[..at])
@@ -80,9 +83,9 @@ pub fn new_saves(earlier: [File], later: [File]) -> List<File> {
 pub proof fn each_save_once(earlier: [File], later: [File]) {
   spec saves = first_sightings(earlier, later)
   claim are_distinct_saves(saves)
-  claim every save in saves { later.has(save) and not holds(earlier, save) }
+  claim every save in saves { later.has(save) and not holds_save(earlier, save) }
   claim every at, file in later {
-    holds(earlier, file) or holds(later[..at], file) or saves.has(file)
+    holds_save(earlier, file) or holds_save(later[..at], file) or saves.has(file)
   }
 
   if later.size > 0 { each_save_once(earlier, later[..later.size - 1]) }
@@ -96,7 +99,7 @@ proof fn splits(earlier: [File], front: [File], back: [File]) {
 }
 
 proof fn all_are_new(earlier: [File], later: [File]) {
-  require are_distinct_saves(later), every file in later { not holds(earlier, file) }
+  require are_distinct_saves(later), every file in later { not holds_save(earlier, file) }
   claim first_sightings(earlier, later) == later
 
   if later.size > 0 { all_are_new(earlier, later[..later.size - 1]) }
@@ -126,24 +129,25 @@ pub proof fn seen_again(earlier: [File], later: [File]) {
 }
 
 // Whether the file's save has been seen with this time of change.
-spec fn holds_change(sightings: [File], file: File) -> Bool {
+spec fn holds_sighting(sightings: [File], file: File) -> Bool {
   any sighting in sightings {
     is_same_save(sighting, file) and sighting.facts.changed == file.facts.changed
   }
 }
 
-pub spec fn unheld(earlier: [File], later: [File]) -> [File] {
-  later.filter(file => not holds_change(earlier, file))
+// Those of `later` whose save isn't in `earlier` with the same time of change.
+pub spec fn sightings_not_in(earlier: [File], later: [File]) -> [File] {
+  later.filter(file => not holds_sighting(earlier, file))
 }
 
-// The sightings, recorded or on the disk, whose time of change isn't their save's first.
+// The repeats: those sightings, recorded or on the disk, whose time of change isn't the first.
 pub spec fn repeats_among(saves: [File], recorded: [File], on_disk: [File]) -> [File] {
-  unheld(saves, recorded + unheld(recorded, on_disk))
+  sightings_not_in(saves, recorded + sightings_not_in(recorded, on_disk))
 }
 
 // Returns the sightings in `later` that have a save or a time of change that `earlier` doesn't.
-pub fn new_changes(earlier: [File], later: [File]) -> List<File> {
-  claim result == unheld(earlier, later)
+pub fn new_sightings(earlier: [File], later: [File]) -> List<File> {
+  claim result == sightings_not_in(earlier, later)
 
   // Most files haven't been touched, so only the rest are looked up by name.
   known = Set.of(earlier.map(file => file.facts))
@@ -152,44 +156,47 @@ pub fn new_changes(earlier: [File], later: [File]) -> List<File> {
   for at, file in earlier {
     invariant every other in touched {
       by_change.get(other.facts.changed) is some(seen)
-        and seen.has(other) == holds_change(earlier[..at], other)
+        and seen.has(other) == holds_sighting(earlier[..at], other)
     }
 
     if edit by_change.get(file.facts.changed) is some(seen) { seen.add(file) }
   }
 
   prove every file in later {
-    if known.has(file.facts) { holds_change(earlier, file) }
+    if known.has(file.facts) { holds_sighting(earlier, file) }
   }
 
   found = touched.filter(file => not by_change[file.facts.changed].has(file))
-  prove found == unheld(earlier, touched)
+  prove found == sightings_not_in(earlier, touched)
   proof skips_only_held(earlier, later, known)
   found
 }
 
 proof fn skips_only_held(earlier: [File], later: [File], known: Set<Facts>) {
   require every file in later {
-    if known.has(file.facts) { holds_change(earlier, file) }
+    if known.has(file.facts) { holds_sighting(earlier, file) }
   }
 
-  claim unheld(earlier, later.filter(file => not known.has(file.facts))) == unheld(earlier, later)
+  claim sightings_not_in(earlier, later.filter(file => not known.has(file.facts)))
+    == sightings_not_in(earlier, later)
 
   if later.size > 0 { skips_only_held(earlier, later[..later.size - 1], known) }
 }
 
-proof fn unheld_splits(earlier: [File], front: [File], back: [File]) {
-  claim unheld(earlier, front + back) == unheld(earlier, front) + unheld(earlier, back)
+proof fn not_in_splits(earlier: [File], front: [File], back: [File]) {
+  claim sightings_not_in(earlier, front + back)
+    == sightings_not_in(earlier, front) + sightings_not_in(earlier, back)
 }
 
-proof fn same_unheld(saves: [File], one: [File], other: [File], later: [File]) {
+proof fn same_not_in(saves: [File], one: [File], other: [File], later: [File]) {
   require every file in later {
-    holds_change(saves, file) or holds_change(one, file) == holds_change(other, file)
+    holds_sighting(saves, file) or holds_sighting(one, file) == holds_sighting(other, file)
   }
 
-  claim unheld(saves, unheld(one, later)) == unheld(saves, unheld(other, later))
+  claim sightings_not_in(saves, sightings_not_in(one, later))
+    == sightings_not_in(saves, sightings_not_in(other, later))
 
-  if later.size > 0 { same_unheld(saves, one, other, later[..later.size - 1]) }
+  if later.size > 0 { same_not_in(saves, one, other, later[..later.size - 1]) }
 }
 
 // Recording what's on the disk, as new saves and as repeats, leaves a survey the same repeats.
@@ -200,7 +207,7 @@ pub proof fn repeated_again(saves: [File], firsts: [File], others: [File], on_di
 
   spec added = first_sightings(firsts, on_disk)
   spec recorded = firsts + added + others
-  claim repeats_among(saves, recorded + unheld(recorded, on_disk), on_disk)
+  claim repeats_among(saves, recorded + sightings_not_in(recorded, on_disk), on_disk)
     == repeats_among(saves, firsts + others, on_disk)
 
   splits([], firsts, on_disk)
@@ -209,16 +216,19 @@ pub proof fn repeated_again(saves: [File], firsts: [File], others: [File], on_di
   }
 
   prove every file: File {
-    if holds_change(added, file) { holds_change(saves, file) }
+    if holds_sighting(added, file) { holds_sighting(saves, file) }
   }
 
-  prove every save in added { holds_change(added, save) }
-  prove unheld(saves, added).size == 0
-  prove every file in on_disk { holds_change(recorded + unheld(recorded, on_disk), file) }
-  prove unheld(recorded + unheld(recorded, on_disk), on_disk).size == 0
-  same_unheld(saves, recorded, firsts + others, on_disk)
-  unheld_splits(saves, firsts + added, others)
-  unheld_splits(saves, firsts, others)
+  prove every save in added { holds_sighting(added, save) }
+  prove sightings_not_in(saves, added).size == 0
+  prove every file in on_disk {
+    holds_sighting(recorded + sightings_not_in(recorded, on_disk), file)
+  }
+
+  prove sightings_not_in(recorded + sightings_not_in(recorded, on_disk), on_disk).size == 0
+  same_not_in(saves, recorded, firsts + others, on_disk)
+  not_in_splits(saves, firsts + added, others)
+  not_in_splits(saves, firsts, others)
 }
 
 // Whether these differ only in the mark "from the journal".
@@ -308,7 +318,7 @@ fn Positions.find(self, file: File) -> Size? {
       if result is some(position) {
         saves.get(position) is some(save) and is_same_save(save, file)
       } else {
-        not holds(saves, file)
+        not holds_save(saves, file)
       }
     }
   }
@@ -322,34 +332,34 @@ fn Positions.find(self, file: File) -> Size? {
   @by_id.get((date, size, file.facts.id))
 }
 
-// Whether `change` has the repeat's times, and the number of its save if that's among `saves`.
-pub spec fn is_change_of(change: Change, repeat: File, saves: [File]) -> Bool {
-  change.modified == repeat.facts.modified
-    and change.changed == repeat.facts.changed
-    and (if saves.get(change.save) is some(save) {
+// Whether these are the repeat's times, with the number of its save if that's among `saves`.
+pub spec fn are_times_of(times: Times, repeat: File, saves: [File]) -> Bool {
+  times.modified == repeat.facts.modified
+    and times.changed == repeat.facts.changed
+    and (if saves.get(times.save) is some(save) {
       is_same_save(save, repeat)
     } else {
-      not holds(saves, repeat)
+      not holds_save(saves, repeat)
     })
 }
 
-// Returns each repeat's time of change, with the number of the save that it's a sighting of.
-pub fn changes_of(saves: [File], repeats: [File]) -> List<Change> {
+// Returns each repeat's times, with the number of the save that it's a sighting of.
+pub fn times_of(saves: [File], repeats: [File]) -> List<Times> {
   claim result.size == repeats.size
-  claim every at, change in result { is_change_of(change, repeats[at], saves) }
+  claim every at, times in result { are_times_of(times, repeats[at], saves) }
 
   if repeats.is_empty() { return [] }
   positions = positions_of(saves)
-  var unsurveyed = Map<(Moment, Int, FileId), Size>(), changes = List<Change>()
+  var unsurveyed = Map<(Moment, Int, FileId), Size>(), found = List<Times>()
   for done, repeat in repeats {
-    invariant changes.size == done
-      and every at, change in changes { is_change_of(change, repeats[at], saves) }
+    invariant found.size == done
+      and every at, times in found { are_times_of(times, repeats[at], saves) }
 
     Facts { id, size, modified, changed } = repeat.facts
     save = positions.find(repeat)
       else saves.size + unsurveyed.get_or_insert((modified, size, id), unsurveyed.size)
-    changes.push(Change { save, modified, changed })
+    found.push(Times { save, modified, changed })
   }
 
-  changes
+  found
 }

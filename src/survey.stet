@@ -5,7 +5,7 @@ import time
 import zone
 import ./credit { Pace, Save }
 import ./diary { Day }
-import ./evidence { Change, File }
+import ./evidence { Times, File }
 import ./ignore { Pattern, is_left_out }
 import ./sift { Reason, Rules }
 
@@ -93,7 +93,7 @@ fn set_aside_in_period(files: [File], verdicts: [Reason?], settings: Settings) -
   listed
 }
 
-pub fn conduct(files: [File], later: [Change], settings: Settings) -> Survey {
+pub fn conduct(files: [File], repeats: [Times], settings: Settings) -> Survey {
   // The days are local dates in the period, each once and in order.
   claim diary.are_apart(result.days)
   claim every day in result.days {
@@ -109,7 +109,7 @@ pub fn conduct(files: [File], later: [Change], settings: Settings) -> Survey {
   claim every day in result.days {
     every sitting in day.sittings {
       sitting.files.size > 0 and every file in sitting.files {
-        sift.may_count(files, later, file, settings.rules)
+        sift.may_count(files, repeats, file, settings.rules)
           and files[file].name.project == sitting.project
       }
     }
@@ -137,7 +137,7 @@ pub fn conduct(files: [File], later: [Change], settings: Settings) -> Survey {
   }
 
   // The sittings hold just what the saves by hand have earned.
-  spec reasons = sift.verdicts(files, later, settings.rules)
+  spec reasons = sift.verdicts(files, repeats, settings.rules)
   spec saves = saves_by_hand(files, reasons, settings.ignored)
   claim every day in result.days {
     every sitting in day.sittings { is_earned(sitting, day, saves, settings.pace) }
@@ -166,7 +166,7 @@ pub fn conduct(files: [File], later: [Change], settings: Settings) -> Survey {
 
   // The files that she leaves out are judged too. Otherwise, leaving out part of a burst or one of
   // two copies would turn the rest into work.
-  verdicts = sift.verdicts(files, later, settings.rules)
+  verdicts = sift.verdicts(files, repeats, settings.rules)
   by_hand = saves_by_hand(files, verdicts, settings.ignored)
   stretches = credit.stretches(by_hand, settings.pace)
   days = diary.days(stretches, settings.period.first, settings.period.until(), settings.local)
