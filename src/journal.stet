@@ -1,7 +1,7 @@
 // The saves that have been recorded, and the bytes that keep them.
 import bytes { Bytes }
 import crc
-import ./evidence { Times, Facts, File, Name }
+import ./evidence { Times, Facts, File, Name, Stamp }
 import ./sightings
 
 // A name that outlasts one run. `folder` is the real path of the project's folder.
@@ -92,41 +92,40 @@ spec fn full_path(name: Name, folders: [Text]) -> [u8] {
   folder.bytes + "/".bytes + name.path.bytes
 }
 
-spec fn is_at(file: File, date: Moment, size: Int, path: [u8], folders: [Text]) -> Bool {
-  file.facts.modified == date
-    and file.facts.size == size
+spec fn is_at(file: File, stamp: Stamp, path: [u8], folders: [Text]) -> Bool {
+  file.stamp() == stamp
     and (full_path(file.name, folders) == path
       or any name in file.other_names { full_path(name, folders) == path })
 }
 
 spec fn is_on_disk(save: File, folders: [Text], on_disk: [File]) -> Bool {
   any file in on_disk {
-    is_at(file, save.facts.modified, save.facts.size, full_path(save.name, folders), folders)
+    is_at(file, save.stamp(), full_path(save.name, folders), folders)
   }
 }
 
 // A folder inside another can be recorded as part of it and then surveyed by itself, so the same
 // place on the disk may have two Names.
-fn date_size_and_path(file: File, name: Name, folders: [Text]) -> (Moment, Int, Text) {
-  claim result.0 == file.facts.modified and result.1 == file.facts.size
-  claim result.2.bytes == full_path(name, folders)
+fn stamp_and_path(file: File, name: Name, folders: [Text]) -> (Stamp, Text) {
+  claim result.0 == file.stamp()
+  claim result.1.bytes == full_path(name, folders)
 
-  (file.facts.modified, file.facts.size, "{folders[name.project]}/{name.path}")
+  (file.stamp(), "{folders[name.project]}/{name.path}")
 }
 
-fn index_by_path(files: [File], folders: [Text]) -> Set<(Moment, Int, Text)> {
-  claim every key: (Moment, Int, Text) {
-    result.has(key) == any file in files { is_at(file, key.0, key.1, key.2.bytes, folders) }
+fn index_by_path(files: [File], folders: [Text]) -> Set<(Stamp, Text)> {
+  claim every key: (Stamp, Text) {
+    result.has(key) == any file in files { is_at(file, key.0, key.1.bytes, folders) }
   }
 
-  var index = Set<(Moment, Int, Text)>()
+  var index = Set<(Stamp, Text)>()
   for at, file in files {
-    invariant every key: (Moment, Int, Text) {
-      index.has(key) == any each in files[..at] { is_at(each, key.0, key.1, key.2.bytes, folders) }
+    invariant every key: (Stamp, Text) {
+      index.has(key) == any each in files[..at] { is_at(each, key.0, key.1.bytes, folders) }
     }
 
-    _ = index.add(date_size_and_path(file, file.name, folders))
-    index.extend(file.other_names.map(name => date_size_and_path(file, name, folders)))
+    _ = index.add(stamp_and_path(file, file.name, folders))
+    index.extend(file.other_names.map(name => stamp_and_path(file, name, folders)))
   }
 
   index
@@ -140,7 +139,7 @@ fn mark_from_journal(take saves: List<File>, folders: [Text], on_disk: [File]) -
 
   present = index_by_path(on_disk, folders)
   for edit save in saves {
-    save.is_from_journal = not present.has(date_size_and_path(save, save.name, folders))
+    save.is_from_journal = not present.has(stamp_and_path(save, save.name, folders))
   }
 
   saves

@@ -57,3 +57,18 @@ pub spec fn are_times_of(times: Times, repeat: File, saves: [File]) -> Bool {
       not holds_save(saves, repeat)
     })
 }
+
+// Whether every key leads to a sighting that has it, and every sighting's keys are there.
+spec fn Index.is_of(self, sightings: [File]) -> Bool {
+  (every key, position in @by_id {
+    sightings.get(position) is some(file) and key == (file.stamp(), file.facts.id)
+  })
+    and (every key, position in @by_name {
+      sightings.get(position) is some(file) and key.0 == file.stamp() and has_name(file, key.1)
+    })
+    and every file in sightings {
+      @by_id.has((file.stamp(), file.facts.id)) and every name: Name {
+        if has_name(file, name) { @by_name.has((file.stamp(), name)) }
+      }
+    }
+}
