@@ -2,7 +2,7 @@
 // saves are taken for a burst. Times are in seconds, and they're few, so that they often meet.
 import ./bursts { Threshold }
 import ./evidence { Facts, File, FileId, Name }
-import ./journal
+import ./journal_format
 import ./sift
 
 type Slot = Int where 0 <= it <= 5
@@ -105,11 +105,11 @@ fn History.apply(edit self, step: Step) {
 
 fn History.record(edit self, named: Named) {
   @recorded.append(in_folders(@disk.values(), named))
-  @contents = journal.after_recording(@contents, named.folders, @scan(named))
+  @contents = journal_format.after_recording(@contents, named.folders, @scan(named))
 }
 
 fn History.survey(self, named: Named, rules: sift.Rules) -> (List<File>, List<sift.Reason?>) {
-  recorded = journal.decode(@contents)
+  recorded = journal_format.decode(@contents)
   saves = recorded.all_saves(named.folders, @scan(named))
   repeats = recorded.repeat_times(named.folders, @scan(named), saves)
   (saves, sift.verdicts(saves, repeats, rules))

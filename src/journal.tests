@@ -1,5 +1,6 @@
 import codec
 import ./helpers
+import ./journal_format { after_recording, decode }
 
 const both: List<Text> = ["/acme", "/birch"]
 
@@ -8,12 +9,8 @@ fn save(inode: Int, path: Str, project: Size = 0, date: Int = 100) -> File {
   helpers.file(date, size: 7, paths: path, project: project, inode: inode, fraction: 1us)
 }
 
-fn two_saves() -> List<u8> {
+pub fn two_saves() -> List<u8> {
   after_recording([], both, [save(1, "a"), save(2, "b", project: 1)])
-}
-
-test "a journal reads back as it was written" (journal: Journal) {
-  expect decode(encode(journal)) == journal
 }
 
 test "a recording adds just the saves that are new, after the others" {
@@ -94,27 +91,6 @@ test "a hard-linked save has only its names in the folders that are named" {
   expect journal.firsts_in(both) == [linked]
   expect journal.firsts_in(["/acme"]) == [save(1, "a")]
   expect journal.firsts_in(["/birch"]).is_empty()
-}
-
-test "an empty file is a journal, and a letter isn't" {
-  expect decode([]) == Journal {}
-  expect decode("Dear Sir") fails :not_a_journal
-}
-
-test "a journal that's altered, cut short or added to is refused" {
-  whole = two_saves()
-  expect decode(whole + [0]) fails :damaged
-  for at in 1..whole.size {
-    var altered = copy whole
-    altered[at] ^= 1
-    for contents in [altered, copy whole[..at]] {
-      if at < header.size {
-        expect decode(contents) fails :not_a_journal
-      } else {
-        expect decode(contents) fails :damaged
-      }
-    }
-  }
 }
 
 // The rest is a slow model, written from README.md. Its values are few, so that they often meet.

@@ -2,7 +2,8 @@
 import file_details
 import io
 import system
-import ./journal { Refusal }
+import ./journal
+import ./journal_format { Refusal }
 import ./scan { Findings }
 
 // Fails unless the journal is outside every project, and is missing or begins as a journal does.
@@ -25,8 +26,9 @@ fn check(path: Path, findings: Findings) {
 
   // A file that's named by mistake may be huge, or in a folder where no lock can be made.
   file = io.open(path)
-  start = file.read_exact(0, min(file.size(), journal.header.size)) else fail file.error(:changed)
-  if not journal.header.bytes.starts_with(start) { fail Refusal.not_a_journal }
+  start =
+    file.read_exact(0, min(file.size(), journal_format.header.size)) else fail file.error(:changed)
+  if not journal_format.header.bytes.starts_with(start) { fail Refusal.not_a_journal }
 }
 
 // Whatever kept the folder from opening may keep its path from being followed. That mustn't stop
@@ -60,13 +62,13 @@ pub fn consult(path: Path, take findings: Findings) -> Findings {
     }
   }
 
-  claim before journal.decode(contents) {
+  claim before journal_format.decode(contents) {
     any io.read returned saved { saved == contents }
   }
 
   claim if succeeds {
     any journal.Journal.all_saves(recorded, named, on_disk) returned saves {
-      (any journal.decode returned decoded { decoded == recorded })
+      (any journal_format.decode returned decoded { decoded == recorded })
         and on_disk == old findings.files
         and result.files == saves
         and result.repeats == recorded.repeat_times(named, on_disk, saves)
@@ -74,7 +76,7 @@ pub fn consult(path: Path, take findings: Findings) -> Findings {
   }
 
   check(path, findings)
-  recorded = journal.decode(io.read(path))
+  recorded = journal_format.decode(io.read(path))
   saves = recorded.all_saves(findings.folders, findings.files)
   findings.repeats = recorded.repeat_times(findings.folders, findings.files, saves)
   findings.files = saves
@@ -99,6 +101,6 @@ pub fn record(path: Path, findings: Findings) {
   system.private_file_modes()
   io.update(
     path,
-    contents => journal.after_recording(contents else [], findings.folders, findings.files),
+    contents => journal_format.after_recording(contents else [], findings.folders, findings.files),
   )
 }

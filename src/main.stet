@@ -14,8 +14,8 @@ import ./bursts { FileCount }
 import ./credit { Minutes, Pace }
 import ./evidence
 import ./ignore { Pattern }
-import ./journal
 import ./journal_file
+import ./journal_format { Refusal }
 import ./report
 import ./scan
 import ./sift
@@ -125,7 +125,7 @@ fn Options.operands(self) -> List<scan.Operand> {
   @folders.map(folder => scan.Operand { path: folder.path(), text: folder.text() })
 }
 
-fn refuse_journal(path: Path, refusal: journal.Refusal) -> u8 {
+fn refuse_journal(path: Path, refusal: Refusal) -> u8 {
   io.report(exit_refused, "sittings: {path} {refusal.message}")
 }
 
@@ -150,7 +150,7 @@ fn record_saves(options: Options, path: Path) -> u8 {
   for failure in findings.unreadable { Log.line("sittings: couldn't read {failure}") }
   journal_file.record(path, findings) catch e {
     return match e {
-      journal.Refusal(refusal) => refuse_journal(path, refusal)
+      Refusal(refusal) => refuse_journal(path, refusal)
       io.Error(failure) => io.report(exit_output_lost, "sittings: the recording failed: {failure}")
     }
   }
@@ -226,7 +226,7 @@ fn print_diary(options: Options) -> u8 {
   if options.journal.first() is some(file) {
     findings = journal_file.consult(file.path(), findings) catch e {
       return match e {
-        journal.Refusal(refusal) => refuse_journal(file.path(), refusal)
+        Refusal(refusal) => refuse_journal(file.path(), refusal)
         io.Error(failure) => io.report(exit_refused, "sittings: {failure}")
       }
     }

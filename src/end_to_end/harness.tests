@@ -5,7 +5,7 @@ import io
 import system
 import server/scenarios { CommandResult, main_host, run_command, write_file }
 import /src/helpers { at }
-import /src/journal
+import /src/journal_format
 import /src/main { with_tool }
 
 // Runs the scene on a machine that has the empty folders Acme and Birch.
@@ -95,7 +95,7 @@ pub fn record() { expect run_command(recording) == CommandResult {} }
 // Returns the path of each save in the journal, in order.
 pub fn recorded_paths() -> List<Text> {
   contents = scenarios.read_file_bytes("journal") else panic("there's no journal")
-  journal.decode(contents).entries.map(entry => entry.place.path)
+  journal_format.decode(contents).entries.map(entry => entry.place.path)
 }
 
 // The lines that give the period's totals.

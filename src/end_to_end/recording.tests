@@ -3,7 +3,7 @@ import file_details
 import io
 import unix
 import server/scenarios { CommandResult, main_host, run_command, write_file }
-import /src/journal
+import /src/journal_format
 import /src/main { with_tool }
 import ./harness {
   all_time, left_out, disk_listing, is_refused, record, recorded_paths, recording, save_at,
@@ -106,7 +106,7 @@ test "a journal that's in a project, or isn't one, is refused and nothing change
   with_clients(() => {
     for name in ["Acme/empty", "Acme/linked"] { write_file(name, "") }
     write_file("letter", "Dear Sir")
-    write_file("damaged", "{journal.header}Dear Sir")
+    write_file("damaged", "{journal_format.header}Dear Sir")
     main_host().run_function(() => {
       file_details.make_symlink("Acme/empty", "to-file")
       file_details.make_symlink("Acme/missing", "to-nothing")
