@@ -1,4 +1,6 @@
 // The saves that have been recorded, and how they are merged with those on the disk.
+part journal_proofs, journal_terms
+
 import bytes { Bytes }
 import ./evidence { Facts, File, Name, Stamp, Times }
 import ./sightings
@@ -18,16 +20,6 @@ pub data Journal {
 }
 
 Journal is Bytes { is_saved = true }
-
-spec fn is_found_in(file: File, folders: [Text]) -> Bool {
-  not file.is_from_journal
-    and file.name.project < folders.size
-    and every name in file.other_names { name.project < folders.size }
-}
-
-spec fn is_scan_of(files: [File], folders: [Text]) -> Bool {
-  folders.all_distinct(folder => folder) and every file in files { is_found_in(file, folders) }
-}
 
 fn place_of(name: Name, folders: [Text]) -> Place {
   Place { folder: folders[name.project], path: name.path }
@@ -55,9 +47,18 @@ fn file_of(entry: Entry, folders: [Text]) -> File? {
   }
 }
 
-// Returns what was recorded for these folders. A project is a position in `folders`.
+// Returns the first sightings that were recorded for these folders. A project is a position in
+// `folders`.
 fn Journal.firsts_in(self, folders: [Text]) -> List<File> {
   @entries.filter_map(entry => file_of(entry, folders))
+}
+
+fn Journal.repeats_in(self, folders: [Text]) -> List<File> {
+  @repeats.filter_map(entry => file_of(entry, folders))
+}
+
+fn Journal.sightings_in(self, folders: [Text]) -> List<File> {
+  @firsts_in(folders) + @repeats_in(folders)
 }
 
 // Returns an entry for each save on the disk that isn't yet recorded for these folders.
@@ -71,36 +72,14 @@ pub fn Journal.missing_entries(self, folders: [Text], on_disk: [File]) -> List<E
   sightings.new_saves(@firsts_in(folders), on_disk).map(save => entry_of(save, folders))
 }
 
-fn Journal.repeats_in(self, folders: [Text]) -> List<File> {
-  @repeats.filter_map(entry => file_of(entry, folders))
-}
-
 // Returns an entry for each file on the disk whose times aren't yet recorded for these folders.
 pub fn Journal.missing_repeats(self, folders: [Text], on_disk: [File]) -> List<Entry> {
   claim if is_scan_of(on_disk, folders) {
     result.filter_map(entry => file_of(entry, folders))
-      == sightings.sightings_not_in(@firsts_in(folders) + @repeats_in(folders), on_disk)
+      == sightings.sightings_not_in(@sightings_in(folders), on_disk)
   }
 
-  recorded = @firsts_in(folders) + @repeats_in(folders)
-  sightings.new_sightings(recorded, on_disk).map(repeat => entry_of(repeat, folders))
-}
-
-spec fn full_path(name: Name, folders: [Text]) -> [u8] {
-  folder = folders.get(name.project) else return []
-  folder.bytes + "/".bytes + name.path.bytes
-}
-
-spec fn is_at(file: File, stamp: Stamp, path: [u8], folders: [Text]) -> Bool {
-  file.stamp() == stamp
-    and (full_path(file.name, folders) == path
-      or any name in file.other_names { full_path(name, folders) == path })
-}
-
-spec fn is_on_disk(save: File, folders: [Text], on_disk: [File]) -> Bool {
-  any file in on_disk {
-    is_at(file, save.stamp(), full_path(save.name, folders), folders)
-  }
+  sightings.new_sightings(@sightings_in(folders), on_disk).map(repeat => entry_of(repeat, folders))
 }
 
 // A folder inside another can be recorded as part of it and then surveyed by itself, so the same
@@ -160,16 +139,15 @@ pub fn Journal.all_saves(self, folders: [Text], on_disk: [File]) -> List<File> {
 }
 
 fn Journal.all_repeats(self, folders: [Text], on_disk: [File], saves: [File]) -> List<File> {
-  claim result
-    == sightings.repeats_among(saves, @firsts_in(folders) + @repeats_in(folders), on_disk)
+  claim result == sightings.repeats_among(saves, @sightings_in(folders), on_disk)
 
-  recorded = @firsts_in(folders) + @repeats_in(folders)
+  recorded = @sightings_in(folders)
   sightings.new_sightings(saves, recorded + sightings.new_sightings(recorded, on_disk))
 }
 
 // Returns the times of those saves' repeats, here or on the disk.
 pub fn Journal.repeat_times(self, folders: [Text], on_disk: [File], saves: [File]) -> List<Times> {
-  spec repeats = sightings.repeats_among(saves, @firsts_in(folders) + @repeats_in(folders), on_disk)
+  spec repeats = sightings.repeats_among(saves, @sightings_in(folders), on_disk)
   claim result.size == repeats.size
   claim every at, times in result { sightings.are_times_of(times, repeats[at], saves) }
 
@@ -186,45 +164,4 @@ pub fn Journal.dates_outside(self, folders: [Text]) -> Map<Text, List<Moment>> {
   }
 
   dates
-}
-
-// Recording a survey's folders just before it doesn't change its evidence.
-pub proof fn recording_changes_no_survey(
-  was: Journal,
-  now: Journal,
-  folders: [Text],
-  on_disk: [File],
-) {
-  require is_scan_of(on_disk, folders)
-  claim if was.missing_entries(folders, on_disk) returns missing
-      and now.entries == was.entries + missing
-      and was.all_saves(folders, on_disk) returns before
-      and now.all_saves(folders, on_disk) returns after {
-    before == after
-  }
-
-  sightings.seen_again(was.firsts_in(folders), on_disk)
-}
-
-// Nor does it change the survey's repeats.
-pub proof fn recording_changes_no_repeat(
-  was: Journal,
-  now: Journal,
-  folders: [Text],
-  on_disk: [File],
-) {
-  require is_scan_of(on_disk, folders)
-  claim if was.missing_entries(folders, on_disk) returns missing
-      and now.entries == was.entries + missing
-      and Journal { ..was, entries: now.entries }.missing_repeats(folders, on_disk) returns repeats
-      and now.repeats == was.repeats + repeats
-      and was.all_saves(folders, on_disk) returns saves
-      and was.all_repeats(folders, on_disk, saves) returns before
-      and now.all_repeats(folders, on_disk, saves) returns after {
-    before == after
-  }
-
-  if was.all_saves(folders, on_disk) returns saves {
-    sightings.repeated_again(saves, was.firsts_in(folders), was.repeats_in(folders), on_disk)
-  }
 }
