@@ -1,10 +1,8 @@
 // Tells saves by hand from the times that a machine left.
 import ./automatic
 import ./bursts { Burst, Threshold, Touch }
-import ./evidence { Times, Facts, File }
-
-// How far a save's two times may differ, as they do on a FAT disk or a network share.
-const clock_slack = 1m
+import ./dates { is_over_a_minute_ahead, is_over_a_minute_behind }
+import ./evidence { Facts, File, Times }
 
 // So few files are a burst only if they all have old dates.
 const small_archive = Threshold { files: 3, window: 2s }
@@ -28,12 +26,9 @@ pub type Reason =
   | disputed   // it has copies in several projects, and none of them can be told for the original
   | duplicate
 
-// Whether the file's date was in the future when it was set. The minute is the one in NOTES.md, and
-// isn't `clock_slack`, so that a change to that can't loosen the claims.
-spec fn was_set_ahead(facts: Facts) -> Bool { facts.modified - facts.changed > 1m }
-
-// Whether the file has an old date. This minute isn't `clock_slack` either.
-spec fn is_old(file: File) -> Bool { file.facts.changed - file.facts.modified > 1m }
+spec fn has_old_date(file: File) -> Bool {
+  is_over_a_minute_behind(file.facts.modified, file.facts.changed)
+}
 
 // The times of every sighting: each file's own, and then the repeats'.
 spec fn times_seen(files: [File], repeats: [Times]) -> [Times] {
@@ -47,8 +42,8 @@ spec fn times_seen(files: [File], repeats: [Times]) -> [Times] {
 // Whether these are of two saves with old dates, and within two seconds.
 spec fn are_close(one: Times, other: Times) -> Bool {
   one.save != other.save
-    and one.changed - one.modified > 1m
-    and other.changed - other.modified > 1m
+    and is_over_a_minute_behind(one.modified, one.changed)
+    and is_over_a_minute_behind(other.modified, other.changed)
     and -2s <= one.changed - other.changed <= 2s
 }
 
@@ -73,7 +68,7 @@ spec fn has_plausible_times(files: [File], repeats: [Times], index: Int, rules: 
   writes = times_seen(files, []).map(each => Touch { time: each.modified, save: each.save })
   arrivals = times_seen(files, repeats).map(each => Touch { time: each.changed, save: each.save })
   facts.modified <= rules.now
-    and not was_set_ahead(facts)
+    and not is_over_a_minute_ahead(facts.modified, facts.changed)
     and not bursts.is_crowded(writes, facts.modified, rules.burst)
     and (rules.trusts_dates or not bursts.is_crowded(arrivals, facts.changed, rules.burst))
 }
@@ -114,7 +109,7 @@ spec fn is_disputed(files: [File], index: Int) -> Bool {
     are_alike(file, other) and other.name.project != file.name.project
   })
     and every at, other in files {
-      if are_alike(file, other) { is_old(other) or is_copy(files, at) }
+      if are_alike(file, other) { has_old_date(other) or is_copy(files, at) }
     }
 }
 
@@ -133,12 +128,10 @@ spec fn looks_like_hers(files: [File], repeats: [Times], index: Int, rules: Rule
     and not is_copy(files, index)
 }
 
-fn has_old_date(facts: Facts) -> Bool { facts.changed - facts.modified > clock_slack }
-
 // Whether something happened to the file after its last save. A rename looks just like a copy that
 // kept its date, so alone this is only worth a remark.
 pub fn is_touched_since_save(facts: Facts, rules: Rules) -> Bool {
-  not rules.trusts_dates and has_old_date(facts)
+  not rules.trusts_dates and dates.is_old(facts.modified, facts.changed)
 }
 
 fn first_times(files: [File]) -> List<Times> {
@@ -159,10 +152,11 @@ fn find_small_archives(seen: [Times]) -> List<Burst> {
   claim bursts.are_apart(result)
   claim every times in seen {
     is_one_of_three(times, seen)
-      == (times.changed - times.modified > 1m and bursts.covers(result, times.changed))
+      == (is_over_a_minute_behind(times.modified, times.changed)
+        and bursts.covers(result, times.changed))
   }
 
-  backdated = seen.filter(each => each.changed - each.modified > clock_slack)
+  backdated = seen.filter(each => dates.is_old(each.modified, each.changed))
   arrivals = backdated.map(arrival_of)
   prove every times in backdated {
     is_one_of_three(times, seen) == bursts.is_crowded(arrivals, times.changed, small_archive)
@@ -267,14 +261,15 @@ fn find_disputed(
     invariant every i in 0..index {
       if is_comparable(files[i]) and originals.get(date_and_size(files[i])) is some(first) {
         disputed.has(date_and_size(files[i]))
-          or not is_old(files[first])
+          or not has_old_date(files[first])
           or files[first].name.project == files[i].name.project
       }
     }
 
     if not is_duplicate[index] { continue }
     first = files[originals[date_and_size(file)]]
-    if first.name.project != file.name.project and has_old_date(first.facts) {
+    if first.name.project != file.name.project
+        and dates.is_old(first.facts.modified, first.facts.changed) {
       proof one_original(files, index, originals[date_and_size(file)])
       prove is_disputed(files, index)
       _ = disputed.add(date_and_size(file))
@@ -297,7 +292,7 @@ fn verdict(file: File, signs: Signs, rules: Rules) -> Reason? {
   if file.facts.modified > rules.now { return :future }
   if signs.written_in is some(burst) { return :written_in(burst) }
   if not rules.trusts_dates and signs.arrived_in is some(burst) { return :arrived_in(burst) }
-  if file.facts.modified - file.facts.changed > clock_slack { return :dated_ahead }
+  if dates.was_set_ahead(file.facts.modified, file.facts.changed) { return :dated_ahead }
   if automatic.is_automatic_name(file.name.path) { return :automatic_name }
   if signs.is_timed {
     return if automatic.is_numbered(file.name.path) { :timed } else { :rewritten }
@@ -327,7 +322,7 @@ pub fn verdicts(files: [File], repeats: [Times], rules: Rules) -> List<Reason?> 
 
   // No rule about old dates takes a file that doesn't have one.
   claim every index, file in files {
-    if not is_old(file)
+    if not has_old_date(file)
         and has_plausible_times(files, repeats, index, rules)
         and not automatic.is_automatic_name(file.name.path)
         and not is_copy(files, index) {
@@ -348,7 +343,11 @@ pub fn verdicts(files: [File], repeats: [Times], rules: Rules) -> List<Reason?> 
     signs = Signs {
       written_in: bursts.containing(writes, facts.modified),
       arrived_in: bursts.containing(arrivals, facts.changed)
-        else (if has_old_date(facts) { bursts.containing(archives, facts.changed) } else { none }),
+        else (if dates.is_old(facts.modified, facts.changed) {
+          bursts.containing(archives, facts.changed)
+        } else {
+          none
+        }),
       is_timed: is_timed[index],
       is_disputed: copies.disputed.has(date_and_size(files[index])),
       is_duplicate: copies.is_duplicate[index],
