@@ -1,4 +1,5 @@
 // Compares a file's date with its time of change, which are the same when it has just been saved.
+import ./evidence { File }
 
 // How far a save's two times may differ, as they do on a FAT disk or a network share.
 const clock_slack = 1m
@@ -8,6 +9,10 @@ const clock_slack = 1m
 pub spec fn is_over_a_minute_behind(date: Moment, changed: Moment) -> Bool { changed - date > 1m }
 
 pub spec fn is_over_a_minute_ahead(date: Moment, changed: Moment) -> Bool { date - changed > 1m }
+
+pub spec fn has_old_date(file: File) -> Bool {
+  is_over_a_minute_behind(file.facts.modified, file.facts.changed)
+}
 
 // Whether the date is old, as it is once the file has been unpacked, copied or renamed.
 pub fn is_old(date: Moment, changed: Moment) -> Bool {

@@ -1,7 +1,8 @@
 // Tells saves by hand from the times that a machine left.
 import ./automatic
 import ./bursts { Burst, Threshold, Touch }
-import ./dates { is_over_a_minute_ahead, is_over_a_minute_behind }
+import ./copies { is_copy, is_disputed }
+import ./dates { has_old_date, is_over_a_minute_ahead, is_over_a_minute_behind }
 import ./evidence { Facts, File, Times }
 
 // So few files are a burst only if they all have old dates.
@@ -25,10 +26,6 @@ pub type Reason =
   | rewritten  // it's timed too, but its path has no digits
   | disputed   // it has copies in several projects, and none of them can be told for the original
   | duplicate
-
-spec fn has_old_date(file: File) -> Bool {
-  is_over_a_minute_behind(file.facts.modified, file.facts.changed)
-}
 
 // The times of every sighting: each file's own, and then the repeats'.
 spec fn times_seen(files: [File], repeats: [Times]) -> [Times] {
@@ -71,46 +68,6 @@ spec fn has_plausible_times(files: [File], repeats: [Times], index: Int, rules: 
     and not is_over_a_minute_ahead(facts.modified, facts.changed)
     and not bursts.is_crowded(writes, facts.modified, rules.burst)
     and (rules.trusts_dates or not bursts.is_crowded(arrivals, facts.changed, rules.burst))
-}
-
-spec fn is_comparable(file: File) -> Bool {
-  file.facts.size != 0 and not automatic.is_automatic_name(file.name.path)
-}
-
-// Archives keep a date only to the second, or to the even second.
-spec fn have_same_date(one: File, other: File) -> Bool {
-  one.facts.modified.micros().floor_div(2_000_000)
-    == other.facts.modified.micros().floor_div(2_000_000)
-}
-
-spec fn are_alike(one: File, other: File) -> Bool {
-  is_comparable(one)
-    and is_comparable(other)
-    and other.facts.size == one.facts.size
-    and have_same_date(one, other)
-}
-
-// Whether the file at `other` has the same size and date as the one at `index`, and changed first.
-spec fn is_copy_of(files: [File], index: Int, other: Int) -> Bool {
-  if not (0 <= index < files.size and 0 <= other < files.size) { return false }
-  are_alike(files[index], files[other])
-    and (files[other].facts.changed < files[index].facts.changed
-      or (files[other].facts.changed == files[index].facts.changed and other < index))
-}
-
-spec fn is_copy(files: [File], index: Int) -> Bool {
-  any other in 0..files.size { is_copy_of(files, index, other) }
-}
-
-// Whether the file is among copies in several projects, and even the first has an old date.
-spec fn is_disputed(files: [File], index: Int) -> Bool {
-  file = files.get(index) else return false
-  (any other in files {
-    are_alike(file, other) and other.name.project != file.name.project
-  })
-    and every at, other in files {
-      if are_alike(file, other) { has_old_date(other) or is_copy(files, at) }
-    }
 }
 
 // The harm that `verdicts` rules out: counting a future date, a burst or an archive as work, or
@@ -165,118 +122,6 @@ fn find_small_archives(seen: [Times]) -> List<Burst> {
   }
 
   bursts.find(arrivals, small_archive)
-}
-
-// What copies have in common. The date is rounded down, as zip and tar round it.
-fn date_and_size(file: File) -> (Moment, Int) {
-  (file.facts.modified.round_down(2s), file.facts.size)
-}
-
-// `disputed` has the date and size of each set of copies that has no original.
-data Copies { is_duplicate: List<Bool>, disputed: Set<(Moment, Int)> }
-
-// Files with the same size and rounded date are copies of the one that changed first. An
-// empty file's size says nothing, and an automatic backup is never the original.
-fn find_copies(files: [File]) -> Copies {
-  claim result.is_duplicate.size == files.size
-  claim every index in 0..files.size { result.is_duplicate[index] == is_copy(files, index) }
-  claim every index, file in files {
-    if not automatic.is_automatic_name(file.name.path) {
-      result.disputed.has(date_and_size(file)) == is_disputed(files, index)
-    }
-  }
-
-  var originals = Map<(Moment, Int), Size>(), is_duplicate = List.filled(files.size, false)
-  for index, file in files {
-    invariant every key, first in originals {
-      first < index
-        and is_comparable(files[first])
-        and key == date_and_size(files[first])
-        and every other in 0..index { not is_copy_of(files, first, other) }
-    }
-
-    invariant every i in 0..index {
-      if is_comparable(files[i]) {
-        originals.get(date_and_size(files[i])) is some(first) and (is_duplicate[i] or first == i)
-      }
-    }
-
-    if file.facts.size == 0 or automatic.is_automatic_name(file.name.path) { continue }
-    edit original = originals.get_or_insert(date_and_size(file), index)
-    if file.facts.changed < files[original].facts.changed {
-      is_duplicate[original] = true
-      original = index
-    }
-
-    is_duplicate[index] = original != index
-  }
-
-  disputed = find_disputed(files, originals, is_duplicate)
-  Copies { is_duplicate, disputed }
-}
-
-// Whether the file at `first` is like the one at `index`, and isn't a copy of another.
-spec fn is_first_of(files: [File], index: Int, first: Int) -> Bool {
-  if not (0 <= index < files.size and 0 <= first < files.size) { return false }
-  are_alike(files[index], files[first]) and not is_copy(files, first)
-}
-
-proof fn one_original(files: [File], index: Int, first: Int) {
-  require is_first_of(files, index, first)
-  claim every at, other in files {
-    if are_alike(files[index], other) and at != first { is_copy_of(files, at, first) }
-  }
-}
-
-// If even the first of some copies has an old date, its original may have been renamed since. That
-// only matters if they're in several projects.
-fn find_disputed(
-  files: [File],
-  originals: Map<(Moment, Int), Size>,
-  is_duplicate: [Bool],
-) -> Set<(Moment, Int)> {
-  proved require is_duplicate.size == files.size
-  proved require every index, file in files {
-    if is_comparable(file) {
-      originals.get(date_and_size(file)) is some(first)
-        and is_first_of(files, index, first)
-        and (is_duplicate[index] or first == index)
-    } else {
-      not is_duplicate[index]
-    }
-  }
-
-  claim every index, file in files {
-    if not automatic.is_automatic_name(file.name.path) {
-      result.has(date_and_size(file)) == is_disputed(files, index)
-    }
-  }
-
-  var disputed = Set<(Moment, Int)>()
-  for index, file in files {
-    invariant every key in disputed {
-      any i in 0..index { key == date_and_size(files[i]) and is_disputed(files, i) }
-    }
-
-    invariant every i in 0..index {
-      if is_comparable(files[i]) and originals.get(date_and_size(files[i])) is some(first) {
-        disputed.has(date_and_size(files[i]))
-          or not has_old_date(files[first])
-          or files[first].name.project == files[i].name.project
-      }
-    }
-
-    if not is_duplicate[index] { continue }
-    first = files[originals[date_and_size(file)]]
-    if first.name.project != file.name.project
-        and dates.is_old(first.facts.modified, first.facts.changed) {
-      proof one_original(files, index, originals[date_and_size(file)])
-      prove is_disputed(files, index)
-      _ = disputed.add(date_and_size(file))
-    }
-  }
-
-  disputed
 }
 
 // What a file's neighbors say about it.
@@ -337,7 +182,7 @@ pub fn verdicts(files: [File], repeats: [Times], rules: Rules) -> List<Reason?> 
   arrivals = bursts.find(seen.map(arrival_of), rules.burst)
   archives = find_small_archives(seen)
   is_timed = automatic.find_timed(files)
-  copies = find_copies(files)
+  copied = copies.find(files)
   List.filled_by(files.size, index => {
     facts = files[index].facts
     signs = Signs {
@@ -349,8 +194,8 @@ pub fn verdicts(files: [File], repeats: [Times], rules: Rules) -> List<Reason?> 
           none
         }),
       is_timed: is_timed[index],
-      is_disputed: copies.disputed.has(date_and_size(files[index])),
-      is_duplicate: copies.is_duplicate[index],
+      is_disputed: copied.has_no_original(files[index]),
+      is_duplicate: copied.is_duplicate[index],
     }
 
     verdict(files[index], signs, rules)
