@@ -1,5 +1,6 @@
 // What's known of a file, in the types that the whole program uses.
 import ./automatic { is_automatic_name }
+import ./bursts { Touch }
 
 // No two files have the same FileId at once, but a new file may be given a removed one's.
 pub data FileId { device: Int, inode: Int }
@@ -26,6 +27,10 @@ pub data File {
 // The times that a save had at one sighting. `save` is its position among a survey's files, or a
 // higher number if it was recorded for a folder that isn't surveyed.
 pub data Times { save: Size, modified: Moment, changed: Moment }
+
+pub fn Times.write(self) -> Touch { Touch { time: @modified, save: @save } }
+
+pub fn Times.arrival(self) -> Touch { Touch { time: @changed, save: @save } }
 
 // A file's exact date and its size, which stay the same until it's saved again.
 pub data Stamp { date: Moment, size: Int }
