@@ -1,4 +1,5 @@
-// What's known of a file, in the types that the whole program uses.
+// The types that the whole program uses, from one file's facts to all that a survey rests on.
+import io
 import ./automatic { is_automatic_name }
 import ./bursts { Touch }
 
@@ -65,4 +66,24 @@ pub fn File.add_name(edit self, take name: Name) {
   }
 
   @other_names.push(name)
+}
+
+// All that a survey rests on.
+pub data Evidence {
+  projects: List<Text>,        // each project's name
+  files: List<File>,           // with a journal, each save as it was first seen
+  unreadable: List<io.Error>,  // what the scan missed
+  recorded: Recorded?,         // none if there's no journal
+}
+
+// What a journal adds, apart from its saves.
+pub data Recorded {
+  repeats: List<Times>,
+  unsurveyed: Map<Text, List<Moment>>,  // its other folders, and their saves' dates
+}
+
+pub fn Evidence.repeats(self) -> [Times] {
+  claim if @recorded is some(recorded) { result == recorded.repeats } else { result.is_empty() }
+
+  if @recorded is some(recorded) { recorded.repeats } else { [] }
 }

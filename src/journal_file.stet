@@ -2,6 +2,7 @@
 import file_details
 import io
 import system
+import ./evidence { Evidence, Recorded }
 import ./journal
 import ./journal_format { Refusal }
 import ./scan { Findings }
@@ -54,7 +55,7 @@ fn lies_inside(path: Path, findings: Findings) -> Bool {
 }
 
 // Returns what the scan found, with the recorded saves among its files.
-pub fn consult(path: Path, take findings: Findings) -> Findings {
+pub fn consult(path: Path, take findings: Findings) -> Evidence {
   claim never uses files except [check, io.read]
   claim before io.read(opened, _) {
     any check(tested, found) returned _ {
@@ -71,18 +72,22 @@ pub fn consult(path: Path, take findings: Findings) -> Findings {
       (any journal_format.decode returned decoded { decoded == recorded })
         and on_disk == old findings.files
         and result.files == saves
-        and result.repeats == recorded.repeat_times(named, on_disk, saves)
+        and result.recorded is not none
+        and result.repeats() == recorded.repeat_times(named, on_disk, saves)
     }
   }
+
+  claim if succeeds { result.unreadable.size == old findings.unreadable.size }
 
   check(path, findings)
   recorded = journal_format.decode(io.read(path))
   saves = recorded.all_saves(findings.folders, findings.files)
-  findings.repeats = recorded.repeat_times(findings.folders, findings.files, saves)
-  findings.files = saves
-  findings.has_journal = true
-  findings.unsurveyed = recorded.dates_outside(findings.folders)
-  findings
+  added = Recorded {
+    repeats: recorded.repeat_times(findings.folders, findings.files, saves),
+    unsurveyed: recorded.dates_outside(findings.folders),
+  }
+
+  Evidence { ..findings.into_evidence(), files: saves, recorded: added }
 }
 
 // Adds the saves that were found. Recordings take turns, and each replaces the file whole, so a

@@ -199,15 +199,15 @@ fn print_diary(options: Options) -> u8 {
   }
 
   claim after journal_file.consult returned _ { report.render returned _ }
-  claim before report.render(findings, settings, outcome, _) {
+  claim before report.render(gathered, settings, outcome, _) {
     (if options.journal.is_empty() {
-      last scan.read_folders returned scanned and identical(scanned, findings)
+      last scan.read_folders returned scanned and identical(scanned.into_evidence(), gathered)
     } else {
-      last journal_file.consult returned merged and identical(merged, findings)
+      last journal_file.consult returned merged and identical(merged, gathered)
     })
       and any survey.conduct(found, repeats, used) returned surveyed {
-        identical(found, findings.files)
-          and identical(repeats, findings.repeats)
+        identical(found, gathered.files)
+          and identical(repeats, gathered.repeats())
           and identical(used, settings)
           and identical(surveyed, outcome)
       }
@@ -222,14 +222,16 @@ fn print_diary(options: Options) -> u8 {
 
   local = zone.local(system.time_zone()) catch e { return io.report(exit_refused, "sittings: {e}") }
   period = options.period(local.to_local(Clock.now()).date) catch e { return cli.report(e) }
-  var findings = scan.read_folders(options.operands(), :stop) catch e { return refuse_folders(e) }
-  if options.journal.first() is some(file) {
-    findings = journal_file.consult(file.path(), findings) catch e {
+  findings = scan.read_folders(options.operands(), :stop) catch e { return refuse_folders(e) }
+  gathered = if options.journal.first() is some(file) {
+    journal_file.consult(file.path(), findings) catch e {
       return match e {
         Refusal(refusal) => refuse_journal(file.path(), refusal)
         io.Error(failure) => io.report(exit_refused, "sittings: {failure}")
       }
     }
+  } else {
+    findings.into_evidence()
   }
 
   // The clock is read last, so that a file that's saved or recorded meanwhile isn't in the future.
@@ -242,13 +244,13 @@ fn print_diary(options: Options) -> u8 {
   pace = Pace { gap: options.gap else default_pace.gap, lead: options.lead else default_pace.lead }
   ignored = options.ignore.map(typed => Pattern(typed.text()))
   settings = Settings { period, local, pace, rules, ignored }
-  outcome = survey.conduct(findings.files, findings.repeats, settings)
-  text = report.render(findings, settings, outcome, lists_all: options.all)
+  outcome = survey.conduct(gathered.files, gathered.repeats(), settings)
+  text = report.render(gathered, settings, outcome, lists_all: options.all)
   io.with_stdout(add => add(text)) catch e {
     return io.report(exit_output_lost, "sittings: the output is incomplete: {e}")
   }
 
-  if findings.unreadable.is_empty() { return 0 }
+  if gathered.unreadable.is_empty() { return 0 }
   io.report(exit_incomplete, "sittings: the diary is incomplete, and lists what couldn't be read")
 }
 

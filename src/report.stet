@@ -6,8 +6,7 @@ import zone
 import ./bursts { Burst }
 import ./credit
 import ./diary { Day, Sitting }
-import ./evidence { File, Name }
-import ./scan { Findings }
+import ./evidence { Evidence, File, Name }
 import ./sift { Reason }
 import ./survey { Settings, Survey }
 
@@ -47,11 +46,11 @@ fn hours(minutes: Int) -> Text {
 }
 
 // The names and clock times that stand beside the figures.
-type Labels { findings: read Findings, settings: read Settings }
+type Labels { evidence: read Evidence, settings: read Settings }
 
-fn Labels.file(self, index: Size) -> read File { @findings.files[index] }
+fn Labels.file(self, index: Size) -> read File { @evidence.files[index] }
 
-fn Labels.full_name(self, name: Name) -> Text { "{@findings.projects[name.project]}/{name.path}" }
+fn Labels.full_name(self, name: Name) -> Text { "{@evidence.projects[name.project]}/{name.path}" }
 
 fn Labels.date_and_time(self, moment: Moment) -> Text {
   "{@settings.date_of(moment)} {@clock(moment)}"
@@ -78,7 +77,7 @@ fn Labels.title(self) -> Text {
 
 fn Labels.day(self, day: Day) -> Text { "{zone.format("%a", day.date.start_of_day())} {day.date}" }
 
-fn Labels.project(self, project: Int) -> Text { safe(@findings.projects[project]) }
+fn Labels.project(self, project: Int) -> Text { safe(@evidence.projects[project]) }
 
 fn Labels.sitting(self, day: Day, sitting: Sitting) -> Text {
   "{@time_in(day, sitting.start)}-{@time_in(day, sitting.end)}"
@@ -195,9 +194,9 @@ fn project_totals(days: [Day], count: Size) -> List<Int> {
 
 fn Page.add_totals(edit self, days: [Day]) {
   claim @text.bytes == old @text.bytes + period_lines(@labels, days)
-  claim projects_add_up(days, @labels.findings.projects.size)
+  claim projects_add_up(days, @labels.evidence.projects.size)
 
-  totals = project_totals(days, @labels.findings.projects.size)
+  totals = project_totals(days, @labels.evidence.projects.size)
   prove every day in days { day.total == day_minutes(day) } by { total_is_sum_of_entries(day) }
   @text.add("\nWhole period  total {hours(days.sum(day => day.total))}\n")
   for project, minutes in totals {
@@ -221,8 +220,9 @@ fn Page.add_left_out(edit self, count: Size) {
 fn Page.add_unsurveyed(edit self) {
   claim (old @text.bytes).is_prefix_of(@text.bytes)
 
+  recorded = @labels.evidence.recorded else return
   var folders = List<Text>()
-  for folder, dates in @labels.findings.unsurveyed {
+  for folder, dates in recorded.unsurveyed {
     if dates.any(date => @labels.settings.is_in_period(date)) { folders.push(folder) }
   }
 
@@ -255,14 +255,14 @@ fn Page.add_set_aside(edit self, set_aside: [survey.SetAside], lists_all: Bool) 
 fn Page.add_unreadable(edit self) {
   claim (old @text.bytes).is_prefix_of(@text.bytes)
 
-  if @labels.findings.unreadable.is_empty() { return }
+  if @labels.evidence.unreadable.is_empty() { return }
   @heading("Incomplete, because these couldn't be read")
-  for failure in @labels.findings.unreadable { @line("  {failure.unquoted()}") }
+  for failure in @labels.evidence.unreadable { @line("  {failure.unquoted()}") }
 }
 
 fn diary_text(labels: Labels, days: [Day]) -> Text {
   claim result.bytes == diary_lines(labels, days)
-  claim projects_add_up(days, labels.findings.projects.size)
+  claim projects_add_up(days, labels.evidence.projects.size)
 
   var page = Page { labels, text: "{labels.title()}\n" }
   if days.is_empty() { page.text.add(no_work) }
@@ -277,19 +277,19 @@ fn diary_text(labels: Labels, days: [Day]) -> Text {
   take page.text
 }
 
-pub fn render(findings: Findings, settings: Settings, outcome: Survey, lists_all: Bool) -> Text {
+pub fn render(evidence: Evidence, settings: Settings, outcome: Survey, lists_all: Bool) -> Text {
   claim (
-    diary_lines(Labels { findings, settings }, outcome.days)
+    diary_lines(Labels { evidence, settings }, outcome.days)
       + left_out_lines(settings, outcome.left_out)
   ).is_prefix_of(result.bytes)
-  claim projects_add_up(outcome.days, findings.projects.size)
-  claim result.ends_with("\n{if findings.has_journal { journal_warning } else { warning }}\n")
+  claim projects_add_up(outcome.days, evidence.projects.size)
+  claim result.ends_with("\n{if evidence.recorded is none { warning } else { journal_warning }}\n")
 
-  labels = Labels { findings, settings }
+  labels = Labels { evidence, settings }
   var page = Page { labels, text: diary_text(labels, outcome.days) }
   page.add_left_out(outcome.left_out)
   page.add_unsurveyed()
   page.add_set_aside(outcome.set_aside, lists_all)
   page.add_unreadable()
-  page.text + "\n{if findings.has_journal { journal_warning } else { warning }}\n"
+  page.text + "\n{if evidence.recorded is none { warning } else { journal_warning }}\n"
 }

@@ -69,7 +69,7 @@ spec fn day_lines(labels: Labels, day: Day) -> [u8] {
 
 spec fn period_lines(labels: Labels, days: [Day]) -> [u8] {
   total_line("Whole period".bytes, period_minutes(days))
-    + range_list(0, labels.findings.projects.size)
+    + range_list(0, labels.evidence.projects.size)
       .flat_map(project => project_line(labels, project, project_minutes(days, project)))
 }
 

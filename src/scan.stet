@@ -5,22 +5,27 @@ import io
 import system
 import unix
 import ./collector { Collector, Reading }
-import ./evidence { Times, Facts, File, FileId, Name }
+import ./evidence { Evidence, Facts, File, FileId, Name }
 
 // A folder from the command line, and the text that named it.
 pub data Operand { path: Path, text: Text }
 
+// What a scan found on the disk.
 pub data Findings {
-  projects: List<Text>,       // each project's name
-  folders: List<Text> = [],   // and its folder's real path
-  opened: List<Path> = [],    // the same folders, as they were named
-  unopened: List<Path> = [],  // and those that were named but couldn't be opened
+  projects: List<Text>,  // each project's name
+  folders: List<Text>,   // and its folder's real path
+  opened: List<Path>,    // the same folders, as they were named
+  unopened: List<Path>,  // and those that were named but couldn't be opened
   files: List<File>,
-  unreadable: List<io.Error>,  // what's missing from the evidence
-  has_journal: Bool = false,
-  repeats: List<Times> = [],  // the times that saves have had since they were first seen
-  // the journal's other folders, and their saves' dates
-  unsurveyed: Map<Text, List<Moment>> = Map(),
+  unreadable: List<io.Error>,  // what the scan missed
+}
+
+// Returns the evidence for a survey that has no journal.
+pub fn Findings.into_evidence(take self) -> Evidence {
+  claim result.files == old @files and result.recorded is none
+  claim result.unreadable.size == old @unreadable.size
+
+  Evidence { projects: @projects, files: take @files, unreadable: @unreadable, recorded: none }
 }
 
 // What a scan has found so far.
@@ -158,9 +163,7 @@ fn Scan.file_at(edit self, name: Name) -> Reading? {
 }
 
 pub fn read_folders(operands: [Operand], if_unopened: IfUnopened = :stop) -> Findings {
-  claim if succeeds {
-    evidence.are_distinct_versions(result.files) and result.repeats.is_empty()
-  }
+  claim if succeeds { evidence.are_distinct_versions(result.files) }
 
   (roots, unopened) = find_roots(operands)
   var failures = unopened.map(each => each.1)

@@ -4,7 +4,6 @@ import ./collector
 import ./helpers { at, date }
 import ./model { Scene, Verdict }
 import ./report
-import ./scan
 
 const days = [date("2026-12-01"), date("2026-12-02"), date("2026-12-03")]
 const names: List<Text> = ["acme", "birch", "cedar"]
@@ -49,7 +48,7 @@ fn name_of(name: model.Name, number: Int) -> evidence.Name {
 }
 
 // Finds every file's first name before any second one. Files on two disks share inode numbers.
-fn evidence_of(scene: Scene) -> List<File> {
+fn files_of(scene: Scene) -> List<File> {
   files = scene.files()
   var found = collector.Collector.new()
   for round in 0..(files.map(file => file.names.size).max() else 0) {
@@ -86,11 +85,17 @@ table verdict_of(reason: Reason) -> Verdict {
   :duplicate      => :duplicate
 }
 
-fn survey_of(scene: Scene) -> Survey { conduct(evidence_of(scene), [], settings_of(scene)) }
+fn survey_of(scene: Scene) -> Survey { conduct(files_of(scene), [], settings_of(scene)) }
 
 fn report_of(scene: Scene) -> Text {
-  findings = scan.Findings { projects: names, files: evidence_of(scene), unreadable: [] }
-  report.render(findings, settings_of(scene), survey_of(scene), lists_all: false)
+  found = evidence.Evidence {
+    projects: names,
+    files: files_of(scene),
+    unreadable: [],
+    recorded: none,
+  }
+
+  report.render(found, settings_of(scene), survey_of(scene), lists_all: false)
 }
 
 fn check_minutes(scene: Scene) {
