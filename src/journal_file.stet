@@ -42,11 +42,13 @@ fn lies_in_unopened(path: Path, folder: Path) -> Bool {
 }
 
 fn lies_inside(path: Path, findings: Findings) -> Bool {
-  if findings.unopened.any(folder => lies_in_unopened(path, folder)) { return true }
+  for problem in findings.problems {
+    if problem.missed is :unopened(folder) and lies_in_unopened(path, folder) { return true }
+  }
 
   // `is_within` doesn't follow a link to a file that's still to be made, but a recording would.
   target = file_details.resolve_link(path)
-  if findings.opened.any(folder => io.is_within(target, folder)) { return true }
+  if findings.projects.any(project => io.is_within(target, project.folder)) { return true }
 
   // A hard link in a project makes it one of her files too. The inode alone doesn't show that,
   // since another recording may have been given that of a file that was removed after the scan.
@@ -77,14 +79,15 @@ pub fn consult(path: Path, take findings: Findings) -> Evidence {
     }
   }
 
-  claim if succeeds { result.unreadable.size == old findings.unreadable.size }
+  claim if succeeds { result.unreadable.size == old findings.problems.size }
 
   check(path, findings)
   recorded = journal_format.decode(io.read(path))
-  saves = recorded.all_saves(findings.folders, findings.files)
+  folders = findings.real_paths()
+  saves = recorded.all_saves(folders, findings.files)
   added = Recorded {
-    repeats: recorded.repeat_times(findings.folders, findings.files, saves),
-    unsurveyed: recorded.dates_outside(findings.folders),
+    repeats: recorded.repeat_times(folders, findings.files, saves),
+    unsurveyed: recorded.dates_outside(folders),
   }
 
   Evidence { ..findings.into_evidence(), files: saves, recorded: added }
@@ -103,9 +106,10 @@ pub fn record(path: Path, findings: Findings) {
   claim if succeeds { io.update returned _ }
 
   check(path, findings)
+  folders = findings.real_paths()
   system.private_file_modes()
   io.update(
     path,
-    contents => journal_format.after_recording(contents else [], findings.folders, findings.files),
+    contents => journal_format.after_recording(contents else [], folders, findings.files),
   )
 }

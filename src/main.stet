@@ -143,11 +143,11 @@ fn record_saves(options: Options, path: Path) -> u8 {
   // A recording that's missing something never passes for a whole one.
   claim if result == 0 or result == 1 { journal_file.record returned _ }
   claim every journal_file.record(_, findings) returned _ {
-    result == (if findings.unreadable.is_empty() { 0 } else { 1 })
+    result == (if findings.problems.is_empty() { 0 } else { 1 })
   }
 
   findings = scan.read_folders(options.operands(), :go_on) catch e { return refuse_folders(e) }
-  for failure in findings.unreadable { Log.line("sittings: couldn't read {failure}") }
+  for problem in findings.problems { Log.line("sittings: couldn't read {problem.error}") }
   journal_file.record(path, findings) catch e {
     return match e {
       Refusal(refusal) => refuse_journal(path, refusal)
@@ -155,7 +155,7 @@ fn record_saves(options: Options, path: Path) -> u8 {
     }
   }
 
-  if findings.unreadable.is_empty() { 0 } else { exit_incomplete }
+  if findings.problems.is_empty() { 0 } else { exit_incomplete }
 }
 
 fn print_diary(options: Options) -> u8 {
@@ -217,7 +217,7 @@ fn print_diary(options: Options) -> u8 {
   claim every scan.read_folders returned findings {
     (result == 2 and not options.journal.is_empty() and journal_file.consult never returned _)
       or (result == 3 and io.with_stdout never returned _)
-      or result == (if findings.unreadable.is_empty() { 0 } else { 1 })
+      or result == (if findings.problems.is_empty() { 0 } else { 1 })
   }
 
   local = zone.local(system.time_zone()) catch e { return io.report(exit_refused, "sittings: {e}") }

@@ -104,7 +104,7 @@ fn print_scan() -> u8 {
     Console.print("{file.facts.size} {names.map(name => name.path).join(" ")}")
   }
 
-  if findings.unreadable.is_empty() { 0 } else { 1 }
+  if findings.problems.is_empty() { 0 } else { 1 }
 }
 
 data Found { size: Int, slots: Set<Int> }

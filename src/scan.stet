@@ -10,35 +10,47 @@ import ./evidence { Evidence, Facts, File, FileId, Name }
 // A folder from the command line, and the text that named it.
 pub data Operand { path: Path, text: Text }
 
-// What a scan found on the disk.
-pub data Findings {
-  projects: List<Text>,  // each project's name
-  folders: List<Text>,   // and its folder's real path
-  opened: List<Path>,    // the same folders, as they were named
-  unopened: List<Path>,  // and those that were named but couldn't be opened
-  files: List<File>,
-  unreadable: List<io.Error>,  // what the scan missed
+// A named folder that could be opened.
+pub data Project {
+  name: Text,       // what the diary calls it
+  folder: Path,     // as it was typed
+  real_path: Text,  // what a journal knows it by
 }
+
+pub type Missed =
+  | unopened(folder: Path)  // a named folder, which then isn't a project
+  | unlisted                // a project's folder, which has gone since or can't be listed
+  | inside                  // a file or a folder in a project
+
+// Something that a scan couldn't read.
+pub data Problem { missed: Missed, error: io.Error }
+
+// What a scan found on the disk. The problems with named folders come before the others.
+pub data Findings { projects: List<Project>, files: List<File>, problems: List<Problem> }
+
+pub fn Findings.real_paths(self) -> List<Text> { @projects.map(project => project.real_path) }
 
 // Returns the evidence for a survey that has no journal.
 pub fn Findings.into_evidence(take self) -> Evidence {
   claim result.files == old @files and result.recorded is none
-  claim result.unreadable.size == old @unreadable.size
+  claim result.unreadable.size == old @problems.size
 
-  Evidence { projects: @projects, files: take @files, unreadable: @unreadable, recorded: none }
+  Evidence {
+    projects: @projects.map(project => project.name),
+    unreadable: @problems.map(problem => problem.error),
+    files: take @files,
+    recorded: none,
+  }
 }
 
-// What a scan has found so far.
+// What a scan has found so far, apart from the files.
 data Scan {
-  projects: List<Text>,
-  folders: List<Path>,
+  projects: List<Project> = [],
   // Every project's folder, so that one inside another keeps its own files, and those entered so
   // far, so that a folder that's mounted twice is read once.
-  claimed: Map<FileId, Name>,
-  unreadable: List<io.Error> = [],
+  claimed: Map<FileId, Name> = Map(),
+  problems: List<Problem> = [],
 }
-
-data Root { operand: Operand, name: Text, id: FileId, real_path: Text }
 
 // What a scan does about a named folder that it can't open.
 pub type IfUnopened = stop | go_on
@@ -73,39 +85,44 @@ fn last_name(path: Str) -> Text {
   path.split('/').filter(name => not name.is_empty()).last() else "/"
 }
 
-fn root_of(operand: Operand) -> Root {
-  id = id_of(file_details.metadata_of(io.Folder.open_to_read(operand.path)))
-  real_path = io.real_path(operand.path)
-  Root { operand, name: folder_name(operand.text, real_path), id, real_path }
-}
-
-// Returns the folders that open, and the others with the reasons. A folder that's named twice is
-// one root.
-fn find_roots(operands: [Operand]) -> (List<Root>, List<(Path, io.Error)>) {
-  var roots = List<Root>(), unopened = List<(Path, io.Error)>(), seen = Set<FileId>()
+// Opens the named folders. One that's named twice is one project.
+fn Scan.new(operands: [Operand]) -> Scan {
+  var scan = Scan {}, typed = List<Text>()
   for operand in operands {
-    root = root_of(operand) catch e {
-      unopened.push((operand.path, e))
+    (id, project) = open_project(operand) catch error {
+      scan.problems.push(Problem { missed: :unopened(operand.path), error })
       continue
     }
 
-    if seen.add(root.id) { roots.push(root) }
+    if scan.claimed.has(id) { continue }
+    scan.claimed[id] = Name { project: scan.projects.size, path: "" }
+    scan.projects.push(project)
+    typed.push(operand.text)
   }
 
-  (roots, unopened)
+  rename_namesakes(edit scan.projects, typed)
+  scan
+}
+
+fn open_project(operand: Operand) -> (FileId, Project) {
+  id = id_of(file_details.metadata_of(io.Folder.open_to_read(operand.path)))
+  real_path = io.real_path(operand.path)
+  (id, Project { name: folder_name(operand.text, real_path), folder: operand.path, real_path })
 }
 
 // Folders that share a name, such as acme/bid and birch/bid, are shown as they were typed.
-fn project_names(roots: [Root]) -> List<Text> {
+fn rename_namesakes(edit projects: [Project], typed: [Text]) {
   var uses_of = Map<Text, Int>()
-  for root in roots { uses_of.increment(root.name) }
-  roots.map(root => if uses_of.get(root.name) == 1 { root.name } else { root.operand.text })
+  for project in projects { uses_of.increment(project.name) }
+  for at, edit project in projects {
+    if uses_of.get(project.name) != 1 { project.name = typed[at] }
+  }
 }
 
 // Returns what a name that was found earlier leads to now.
 fn Scan.look_again(self, name: Name) -> unix.Metadata? {
   file_details.metadata_in(
-    io.Folder.open_to_read(@folders[name.project]),
+    io.Folder.open_to_read(@projects[name.project].folder),
     name.path,
   ) catch io.Error { reason: :missing | :not_folder | :link, .. } {
     none
@@ -132,12 +149,13 @@ fn Scan.visit(
 }
 
 fn Scan.add_unreadable(edit self, name: Name, reason: system.FsError) {
-  @unreadable.push(io.Error { path: "{@projects[name.project]}/{name.path}", reason })
+  error = io.Error { path: "{@projects[name.project].name}/{name.path}", reason }
+  @problems.push(Problem { missed: :inside, error })
 }
 
 // Symbolic links below a folder aren't followed, and aren't evidence.
 fn Scan.walk(edit self, project: Size, edit found: Collector) {
-  file_trees.walk_in(io.Folder.open_to_read(@folders[project]), entry => {
+  file_trees.walk_in(io.Folder.open_to_read(@projects[project].folder), entry => {
     name = Name { project, path: system.decode_file_name(entry.relative_path) }
     match entry.event {
       :found(_) => @visit(name, entry, edit found) catch e {
@@ -162,43 +180,28 @@ fn Scan.file_at(edit self, name: Name) -> Reading? {
   if metadata.kind is :file { reading_of(metadata) } else { none }
 }
 
+fn Scan.refusal(self) -> Unopened {
+  named = @problems.filter(problem => problem.missed is not :inside)
+  Unopened { failures: named.map(problem => problem.error) }
+}
+
 pub fn read_folders(operands: [Operand], if_unopened: IfUnopened = :stop) -> Findings {
   claim if succeeds { evidence.are_distinct_versions(result.files) }
 
-  (roots, unopened) = find_roots(operands)
-  var failures = unopened.map(each => each.1)
-  var found = Collector.new(), walked = 0
-  var scan = Scan {
-    projects: project_names(roots),
-    folders: roots.map(root => root.operand.path),
-    claimed: Map.of_pairs(
-      List.filled_by(roots.size, project => (roots[project].id, Name { project, path: "" }))
-    ),
-  }
-
-  for project in 0..roots.size {
-    if if_unopened is :stop and not failures.is_empty() { break }
-
-    // A folder may have gone since it was opened, or may open but not be listed.
-    scan.walk(project, edit found) catch e {
-      failures.push(e)
+  var scan = Scan(operands), found = Collector.new(), walked = 0
+  if if_unopened is :stop and not scan.problems.is_empty() { fail scan.refusal() }
+  for project in 0..scan.projects.size {
+    scan.walk(project, edit found) catch error {
+      scan.problems.push(Problem { missed: :unlisted, error })
+      if if_unopened is :stop { fail scan.refusal() }
       continue
     }
 
     walked += 1
   }
 
-  if not failures.is_empty() and (if_unopened is :stop or walked == 0) {
-    fail Unopened { failures }
-  }
-
+  if walked == 0 and not scan.problems.is_empty() { fail scan.refusal() }
   files = found.into_files(name => scan.file_at(name))
-  Findings {
-    projects: scan.projects,
-    folders: roots.map(root => root.real_path),
-    opened: scan.folders,
-    unopened: unopened.map(each => each.0),
-    files,
-    unreadable: failures + scan.unreadable,
-  }
+  scan.problems.sort_by(problem => problem.missed is :inside)
+  Findings { projects: scan.projects, files, problems: scan.problems }
 }

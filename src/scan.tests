@@ -9,7 +9,7 @@ fn create(names: [Str]) {
 fn operand(path: Path) -> Operand { Operand { path, text: "{path}" } }
 
 fn names(findings: Findings) -> List<Text> {
-  findings.files.map(file => "{findings.projects[file.name.project]}: {file.name.path}")
+  findings.files.map(file => "{findings.projects[file.name.project].name}: {file.name.path}")
 }
 
 test "it finds the times of files at any depth" {
@@ -19,7 +19,7 @@ test "it finds the times of files at any depth" {
   findings = read_folders([operand("acme/"), operand("birch")])
   expect names(findings) == ["acme: a", "acme: old/b", "birch: c"]
   expect findings.files[0].facts.modified.seconds() == 1_700_000_000
-  expect findings.unreadable.is_empty()
+  expect findings.problems.is_empty()
 }
 
 test "a file's size, disk and inode are read with its times" {
@@ -69,7 +69,7 @@ test "a project inside another keeps its own files" {
 test "projects are told apart by name" {
   create(["acme/bid/a", "birch/bid/b"])
   findings = read_folders([operand("acme/bid"), operand("birch/bid"), operand(".")])
-  expect findings.projects == ["acme/bid", "birch/bid", "here"]
+  expect findings.projects.map(project => project.name) == ["acme/bid", "birch/bid", "here"]
 }
 
 test "what can't be read is reported, and the rest is still read" {
@@ -77,8 +77,8 @@ test "what can't be read is reported, and the rest is still read" {
   file_details.chmod("acme/locked", each(0, 0o400))
   findings = read_folders([operand("acme")])
   expect names(findings) == ["acme: z"]
-  expect findings.unreadable.map(e => e.reason) == [:denied]
-  expect findings.unreadable[0].path.starts_with("acme/locked")
+  expect findings.problems.map(problem => problem.error.reason) == [:denied]
+  expect findings.problems[0].error.path.starts_with("acme/locked")
 }
 
 test "an operand has to be a folder" {
