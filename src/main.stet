@@ -8,19 +8,15 @@ import file_details
 import file_trees
 import io
 import system
-import time
 import zone
-import ./bursts { FileCount }
-import ./credit { Minutes, Pace }
+import ./command_line { Options }
 import ./evidence
-import ./ignore { Pattern }
 import ./journal_file
 import ./journal_format { Refusal }
 import ./report
 import ./scan
-import ./sift
 import ./sightings
-import ./survey { Period, Settings }
+import ./survey
 
 // None of her files is opened or changed. These calls only open folders and read metadata, apart
 // from the one that reads the machine's time zone, and those on the journal.
@@ -36,94 +32,9 @@ claim never uses files except [
   journal_file.record,
 ]
 
-type Folders = List<cli.File> where it.size > 0
-
-// The command line would keep only the last of several, unless they're read as a list.
-type Journals = List<cli.File> where it.size <= 1, "can be given only once"
-
-type Patterns = List<cli.AnyText>
-
-// Rebuilds a timesheet from the file times in project folders, without opening any file.
-data Options {
-  folders: Folders,        // one for each client or project
-  month: time.YearMonth?,  // the month to survey, if not last month
-  from: time.Date?,        // the first day to survey, in place of a month
-  to: time.Date?,          // the last day to survey, if not today
-  gap: Minutes?,           // the longest pause between two saves of one sitting (30 by default)
-  lead: Minutes?,          // the work to assume before a sitting's first save (10 by default)
-  burst: FileCount?,       // how many files within ten seconds make a machine burst (10 by default)
-  trust_dates: Bool,       // count old dates on files that arrived together, as after a restore
-  all: Bool,               // list every file that's set aside, and not just a few of each kind
-  ignore: Patterns,        // leave out the files and folders with this name, where * is any text
-  journal: Journals,       // the journal of saves that have been recorded
-  record: Bool,            // add the saves on the disk to the journal, and print no diary
-}
-  where month is none or from is none, "give --month or --from, but not both",
-    to is none or from is not none, "--to needs --from",
-    not record or not journal.is_empty(), "--record needs --journal",
-    not record
-      or ((month, from, gap, lead, burst) is (none, none, none, none, none)
-        and not trust_dates
-        and not all
-        and ignore.is_empty()), "--record takes no option but --journal",
-    ignore.all(typed => not typed.text().is_empty()), "--ignore can't be given an empty pattern",
-    ignore.all(typed => not typed.text().has('/')),
-    "--ignore matches one name, so it can't have a /"
-
-Options is cli.Cli {
-  folders as "FOLDER",
-  month as "--month YYYY-MM",
-  from as "--from YYYY-MM-DD",
-  to as "--to YYYY-MM-DD",
-  gap as "--gap MINUTES",
-  lead as "--lead MINUTES",
-  burst as "--burst FILES",
-  ignore as "--ignore PATTERN",
-  journal as "--journal FILE"
-}
-
-// These aren't the fields' defaults, since --record has to know whether an option was given.
-const default_pace = Pace { gap: 30, lead: 10 }
-const default_burst: FileCount = 10
-
-const burst_window = 10s
-
 const exit_incomplete: u8 = 1
 const exit_refused: u8 = 2
 const exit_output_lost: u8 = 3
-
-fn Options.period(self, today: time.Date) -> Period {
-  claim fails == (@from is some(first) and (@to else today) < first)
-  claim if succeeds {
-    if @from is some(first) {
-      result.first == first and result.last == (@to else today)
-    } else {
-      month = result.first.year_month()
-      result.first == month.first_day()
-        and result.last == month.last_day()
-        and (if @month is some(chosen) {
-          month == chosen
-        } else {
-          month.months_until(today.year_month()) == 1
-        })
-    }
-  }
-
-  if @from is some(first) {
-    last = @to else today
-    if last < first {
-      fail cli.invalid("sittings", "--from is after the last day, {last}")
-    }
-
-    return Period { first, last }
-  }
-
-  Period.of_month(@month else today.year_month().plus_months(-1) else panic("it's past the year 0"))
-}
-
-fn Options.operands(self) -> List<scan.Operand> {
-  @folders.map(folder => scan.Operand { path: folder.path(), text: folder.text() })
-}
 
 fn refuse_journal(path: Path, refusal: Refusal) -> u8 {
   io.report(exit_refused, "sittings: {path} {refusal.message}")
@@ -161,7 +72,7 @@ fn record_saves(options: Options, path: Path) -> u8 {
 fn print_diary(options: Options) -> u8 {
   // The journal that she names adds to what was scanned.
   claim before journal_file.consult(path, findings) {
-    identical(some(path), options.journal.first()?.path())
+    identical(some(path), options.journal())
       and last scan.read_folders returned scanned
       and identical(scanned, findings)
   }
@@ -169,7 +80,7 @@ fn print_diary(options: Options) -> u8 {
   // The survey has each file or save once, and is by her options, at a time read after the
   // evidence.
   claim before survey.conduct(found, _, settings) {
-    (if options.journal.is_empty() {
+    (if options.journal() is none {
       evidence.are_distinct_versions(found)
     } else {
       sightings.are_distinct_saves(found)
@@ -180,27 +91,23 @@ fn print_diary(options: Options) -> u8 {
       and (after journal_file.consult returned _ {
         any Clock.now returned now { settings.rules.now == now }
       })
-      and settings.rules.burst.window == 10s
       and (any zone.local returned local { identical(settings.local, local) })
-      and settings.rules.burst.files == (options.burst else 10)
-      and settings.rules.trusts_dates == options.trust_dates
-      and settings.pace.gap == (options.gap else 30)
-      and settings.pace.lead == (options.lead else 10)
-      and settings.ignored.size == options.ignore.size
-      and (every i, typed in options.ignore { settings.ignored[i] == Pattern(typed.text()) })
+      and (any Options.settings(given, _, _, _) returned chosen {
+        identical(given, options) and identical(settings, chosen)
+      })
       and any Options.period(given, _) returned period {
         identical(given, options) and settings.period == period
       }
   }
 
   // What's printed is the report of a survey of all that was found.
-  claim if options.journal.is_empty() {
+  claim if options.journal() is none {
     after scan.read_folders returned _ { report.render returned _ }
   }
 
   claim after journal_file.consult returned _ { report.render returned _ }
   claim before report.render(gathered, settings, outcome, _) {
-    (if options.journal.is_empty() {
+    (if options.journal() is none {
       last scan.read_folders returned scanned and identical(scanned.into_evidence(), gathered)
     } else {
       last journal_file.consult returned merged and identical(merged, gathered)
@@ -215,7 +122,7 @@ fn print_diary(options: Options) -> u8 {
 
   // A diary that's missing something never passes for a whole one.
   claim every scan.read_folders returned findings {
-    (result == 2 and not options.journal.is_empty() and journal_file.consult never returned _)
+    (result == 2 and options.journal() is not none and journal_file.consult never returned _)
       or (result == 3 and io.with_stdout never returned _)
       or result == (if findings.problems.is_empty() { 0 } else { 1 })
   }
@@ -223,10 +130,10 @@ fn print_diary(options: Options) -> u8 {
   local = zone.local(system.time_zone()) catch e { return io.report(exit_refused, "sittings: {e}") }
   period = options.period(local.to_local(Clock.now()).date) catch e { return cli.report(e) }
   findings = scan.read_folders(options.operands(), :stop) catch e { return refuse_folders(e) }
-  gathered = if options.journal.first() is some(file) {
-    journal_file.consult(file.path(), findings) catch e {
+  gathered = if options.journal() is some(path) {
+    journal_file.consult(path, findings) catch e {
       return match e {
-        Refusal(refusal) => refuse_journal(file.path(), refusal)
+        Refusal(refusal) => refuse_journal(path, refusal)
         io.Error(failure) => io.report(exit_refused, "sittings: {failure}")
       }
     }
@@ -235,15 +142,7 @@ fn print_diary(options: Options) -> u8 {
   }
 
   // The clock is read last, so that a file that's saved or recorded meanwhile isn't in the future.
-  rules = sift.Rules {
-    now: Clock.now(),
-    burst: bursts.Threshold { files: options.burst else default_burst, window: burst_window },
-    trusts_dates: options.trust_dates,
-  }
-
-  pace = Pace { gap: options.gap else default_pace.gap, lead: options.lead else default_pace.lead }
-  ignored = options.ignore.map(typed => Pattern(typed.text()))
-  settings = Settings { period, local, pace, rules, ignored }
+  settings = options.settings(period, local, Clock.now())
   outcome = survey.conduct(gathered.files, gathered.repeats(), settings)
   text = report.render(gathered, settings, outcome, lists_all: options.all)
   io.with_stdout(add => add(text)) catch e {
@@ -252,18 +151,6 @@ fn print_diary(options: Options) -> u8 {
 
   if gathered.unreadable.is_empty() { return 0 }
   io.report(exit_incomplete, "sittings: the diary is incomplete, and lists what couldn't be read")
-}
-
-// The library says that every list can be repeated.
-fn print_help(request: cli.Error) -> u8 {
-  for line in request.help {
-    text = "{line}"
-    Console.print(
-      if text.contains("--journal") { text.trim_suffix(" (can be repeated)") } else { text }
-    )
-  }
-
-  0
 }
 
 fn main() -> u8 {
@@ -293,12 +180,9 @@ fn main() -> u8 {
     any cli.read<Options>(_, _, _, _, _) returned options { options.record }
   }
 
-  options = cli.read<Options>("sittings", prints_help: false) catch e {
-    return if e.reason is :help { print_help(e) } else { cli.report(e) }
-  }
-
-  if options.record and options.journal.first() is some(file) {
-    record_saves(options, file.path())
+  options = command_line.read() catch e { return command_line.report(e) }
+  if options.record and options.journal() is some(path) {
+    record_saves(options, path)
   } else {
     print_diary(options)
   }
