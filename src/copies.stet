@@ -46,6 +46,11 @@ pub fn find(files: [File]) -> Copies {
       }
     }
 
+    // The prover can find this by itself, but only by a long search.
+    invariant every i, is_marked in is_duplicate {
+      if is_marked { i < index and is_copy(files, i) }
+    }
+
     if file.facts.size == 0 or automatic.is_automatic_name(file.name.path) { continue }
     edit original = originals.get_or_insert(likeness_of(file), index)
     if file.facts.changed < files[original].facts.changed {

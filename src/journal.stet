@@ -58,6 +58,8 @@ fn Journal.repeats_in(self, folders: [Text]) -> List<File> {
 }
 
 fn Journal.sightings_in(self, folders: [Text]) -> List<File> {
+  claim result == @recorded_for(folders)
+
   @firsts_in(folders) + @repeats_in(folders)
 }
 
@@ -76,7 +78,7 @@ pub fn Journal.missing_entries(self, folders: [Text], on_disk: [File]) -> List<E
 pub fn Journal.missing_repeats(self, folders: [Text], on_disk: [File]) -> List<Entry> {
   claim if is_scan_of(on_disk, folders) {
     result.filter_map(entry => file_of(entry, folders))
-      == sightings.sightings_not_in(@sightings_in(folders), on_disk)
+      == sightings.sightings_not_in(@recorded_for(folders), on_disk)
   }
 
   sightings.new_sightings(@sightings_in(folders), on_disk).map(repeat => entry_of(repeat, folders))
@@ -139,7 +141,7 @@ pub fn Journal.all_saves(self, folders: [Text], on_disk: [File]) -> List<File> {
 }
 
 fn Journal.all_repeats(self, folders: [Text], on_disk: [File], saves: [File]) -> List<File> {
-  claim result == sightings.repeats_among(saves, @sightings_in(folders), on_disk)
+  claim result == sightings.repeats_among(saves, @recorded_for(folders), on_disk)
 
   recorded = @sightings_in(folders)
   sightings.new_sightings(saves, recorded + sightings.new_sightings(recorded, on_disk))
@@ -147,7 +149,7 @@ fn Journal.all_repeats(self, folders: [Text], on_disk: [File], saves: [File]) ->
 
 // Returns the times of those saves' repeats, here or on the disk.
 pub fn Journal.repeat_times(self, folders: [Text], on_disk: [File], saves: [File]) -> List<Times> {
-  spec repeats = sightings.repeats_among(saves, @sightings_in(folders), on_disk)
+  spec repeats = sightings.repeats_among(saves, @recorded_for(folders), on_disk)
   claim result.size == repeats.size
   claim every at, times in result { sightings.are_times_of(times, repeats[at], saves) }
 

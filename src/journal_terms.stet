@@ -11,6 +11,11 @@ spec fn is_scan_of(files: [File], folders: [Text]) -> Bool {
   folders.all_distinct(folder => folder) and every file in files { is_found_in(file, folders) }
 }
 
+// Every sighting that's recorded for these folders, with the first ones first.
+spec fn Journal.recorded_for(self, folders: [Text]) -> [File] {
+  @firsts_in(folders) + @repeats_in(folders)
+}
+
 spec fn full_path(name: Name, folders: [Text]) -> [u8] {
   folder = folders.get(name.project) else return []
   folder.bytes + "/".bytes + name.path.bytes
