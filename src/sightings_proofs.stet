@@ -89,10 +89,6 @@ pub proof fn repeated_again(saves: [File], firsts: [File], others: [File], on_di
     == repeats_among(saves, firsts + others, on_disk)
 
   splits([], firsts, on_disk)
-  prove every save in added {
-    any kept in saves { is_marked(kept, save) }
-  }
-
   prove every file: File {
     if holds_sighting(added, file) { holds_sighting(saves, file) }
   }
