@@ -33,7 +33,10 @@ pub fn Findings.real_paths(self) -> List<Text> { @projects.map(project => projec
 // Returns the evidence for a survey that has no journal.
 pub fn Findings.into_evidence(take self) -> Evidence {
   claim result.files == old @files and result.recorded is none
+  claim result.projects.size == old @projects.size
+    and every at, project in old @projects { result.projects[at] == project.name }
   claim result.unreadable.size == old @problems.size
+    and every at, problem in old @problems { identical(result.unreadable[at], problem.error) }
 
   Evidence {
     projects: @projects.map(project => project.name),
