@@ -19,53 +19,55 @@
     option the diary doesn't mention it.
 
 ## Other rules
-- A folder that was restored or moved to a new disk is set aside unless `--trust-dates` is given.
-- Bursts and small archives are judged across all the folders and all their files, hidden ones too,
-  and a file with several names is one. So a real save within seconds of a burst is lost with it.
-- A burst is drawn no wider than `--burst` files in ten seconds, or three with old dates in two. So
-  nine files that are copied at once with new dates count, and so do a large last file that
-  finishes over ten seconds after the rest, and a slow, uneven download.
-- Copies help to make a burst. So a save with nine copies that kept its date, as in daily backups
-  inside a project, is set aside even with `--trust-dates`.
-- Exactly two seconds is within two seconds. Files that arrived together are listed as a burst, with
-  the advice about `--trust-dates`.
-- A lone file with an old date counts, since a rename looks the same. The diary marks it "perhaps
-  moved or copied", as it does one that got a new hard link or mode.
+README.md gives the main rules, and all the limits that follow from them.
+
+### Which files count
+- Only regular files are evidence. A symbolic link is followed only if the command line names it.
+  Disks that are mounted inside a folder are read.
+- Bursts and small archives are judged across all the folders and all their files, hidden ones and
+  copies too, and a file with several names is one. Exactly two seconds is within two seconds.
 - A date is "set ahead" if it's over a minute later than the file's time of change. It never
-  counts, even with `--trust-dates`. If such a file is renamed, linked or given a new mode after its
-  date has passed, nothing shows that it was set ahead.
-- Copies that have no original are listed as "in several projects with the same date and size, so
-  whose they are is unknown", unless there's another reason to set one aside, such as that they
-  arrived together. For that rule, a hard-linked file is only in the project that it goes to.
-- A timer is five or more files in one project whose paths differ only in digits, with pauses of at
-  least ten seconds that are within two seconds of each other. Up to ten other dates of that series
-  may fall in each pause. So if she saves into one series every minute or two for hours, a few of
-  those files can look timed by chance.
+  counts, even with `--trust-dates`.
+- A timer's files are in one project, and their paths differ only in digits. Its pauses are at least
+  ten seconds, and up to ten other dates of that series may fall in each.
 - A file is automatic if its name or a folder's below the project begins with a dot, or is among the
-  patterns in src/automatic.stet, in upper or lower case. With hard links, one ordinary name is
-  enough to make it hers, and the first such name decides its project and its series.
-- A file that's hard-linked into two projects goes to the one that's named first, and the diary
-  shows its other names.
+  patterns in src/automatic.stet, in upper or lower case.
+- A file that's hard-linked into two projects goes to the one that's named first, and is in no other
+  for the rule about copies. One ordinary name is enough to make it hers, and the first such name
+  decides its project and its series. The diary shows its other names.
 - If a scan finds a file under a second name after it's been saved, linked or moved, it takes the
-  file as it is at the end of the scan, under the names that it still has. A new file with the
-  inode, date and size of one that was removed during the scan is taken for it, moved.
+  file as it is at the end of the scan, under the names that it still has.
+
+### Minutes and days
 - A save earns the whole minutes before the one that it's in. If two projects are saved in one
   minute, the earlier save gets the time, and the other is listed with none. In an exact tie, the
   file that was found first gets it.
 - A sitting ends at a change of project and at local midnight. A save outside the period can earn
   minutes inside it.
+- A save that earns nothing is shown with the minute before it, so one at 00:00 is in the day before.
 - A day begins at its first midnight, even if the clocks then go back past it. A day that the clocks
   skip isn't shown, and a time that they show twice is marked "(repeated)" the second time.
-- A save that earns nothing is shown with the minute before it, so one at 00:00 is in the day before.
-- Set-aside files are listed if their date is in the period, or in the future.
-- Only regular files are evidence. A symbolic link is followed only if the command line names it.
-  Disks that are mounted inside a folder are read.
-- Listing a folder may update that folder's access time, as `ls` does. No file's times change.
-- A named folder inside another keeps its own files, and one that's named twice counts once. Folders
-  with the same name are separate projects, shown as they were typed.
 - In a zone whose offset has seconds, as some had until 1972, a day is cut at the whole minute of
   UTC before its midnight.
+
+### What's listed
+- Set-aside files are listed if their date is in the period, or in the future.
+- Files that arrived together are listed as a burst, with the advice about `--trust-dates`.
+- Copies that have no original are listed as "in several projects with the same date and size, so
+  whose they are is unknown", unless there's another reason to set one aside, such as that they
+  arrived together.
+- A file is marked "perhaps moved or copied" whenever it has an old date, as after a new hard link or
+  mode. `--trust-dates` turns the mark off.
+- The count of saves that are left out has each once, however many names or patterns match, and even
+  if it would have been set aside. It goes by the save's local date, and has only the named folders'.
+
+### Folders and options
+- A named folder inside another keeps its own files, and one that's named twice counts once. Folders
+  with the same name are separate projects, shown as they were typed.
+- Listing a folder may update that folder's access time, as `ls` does. No file's times change.
 - `--gap` and `--lead` are from 0 to 1,440 minutes, and `--burst` is at least 2.
+- The argument after `--ignore` is the pattern, even if it begins with a dash.
+- `--record` refuses another option even if it's given its default, as in `--gap 30`.
 
 ### With a journal
 - A later time of change plays a part only if the folder that it was seen in is named, whichever
@@ -74,9 +76,8 @@
 - The saves of a path with digits are a series by themselves, as well as part of their numbered
   series. Either way they're listed as a numbered series.
 - A file with several names is at the same path as another sighting if any of their names agree.
-- A new file that has a recorded one's inode, date and size is taken for that save, renamed.
 - A hard-linked save is recorded for the project that it goes to. It plays no part unless that folder
-  is named. Its names in folders that aren't named are neither shown nor matched by `--ignore`.
+  is named. Its names in folders that aren't named aren't shown.
 - "(from the journal)" goes by the name that begins the line, and not by the file's other names.
 - The folders under "In the journal, but not surveyed" are in order of their paths. A save that would
   be set aside or left out is enough to list one.
@@ -88,9 +89,3 @@
 - A folder, a pipe or a device isn't a journal. A journal that's been cut short or added to is damaged.
 - A journal that can't be read ends a recording with 3, and a survey with 2.
 - A recording keeps the permissions of a journal that's there already.
-- `--record` refuses another option even if it's given its default, as in `--gap 30`.
-
-### With `--ignore`
-- The count of saves that are left out has each once, however many names or patterns match, and even
-  if it would have been set aside. It goes by the save's local date, and has only the named folders'.
-- The argument after `--ignore` is the pattern, even if it begins with a dash.

@@ -95,15 +95,6 @@ A recording also keeps each new time of change that it finds on a recorded save.
 unpacked over its earlier edition, its new files are still seen to have come in a burst, even after
 the others are gone. The saves that were recorded before are judged as they were first seen.
 
-A journal has its limits:
-- Saves that are overwritten between recordings are lost.
-- A file that a program rewrites unevenly counts as your work, unless you leave it out with
-  `--ignore`, as below. A download or a copy that a recording catches half written can count too.
-- Each new time of change takes as much room as a save. A backup that hard-links your files, or
-  anything else that touches them all, makes the journal grow each time.
-- A wrong "also named" that an earlier version recorded stays, since no recording alters a save.
-- Renaming a project's folder leaves its history under the old path.
-
 ## Leaving files out
 Name the files that aren't your work with `--ignore`, in quotes so that the shell leaves `*` alone:
 
@@ -134,24 +125,78 @@ These files earn nothing:
   are the same if they agree when rounded down to an even second, since zip and tar keep no more. If
   copies are in several projects and even the first has an old date, none of them counts, whatever
   the options.
-- Autosaves, backups, locks and hidden files, and numbered series that were saved on a timer.
-- Five or more saves of one path that were made on a timer, as a program's log is.
+- Those with the name of an autosave, a backup, a lock or a hidden file.
+- Those that look like a timer's: five or more saves of one path, or of a numbered series, with
+  pauses that are steady to within two seconds. This misses some timers, and can take your own saves.
 - Those that you leave out with `--ignore`.
 
-NOTES.md has the details.
+NOTES.md has the details. These rules are guesses, and the next section says where they go wrong.
 
-## What it still gets wrong
-File times can't always tell your work from someone else's, or an original from its copy.
+## Limits
+File times can't always tell your work from a machine's or someone else's, so check the diary against
+your calendar before you bill it. Each limit here comes with its way round, if it has one.
 
-- One or two files that arrive with old dates count as your work. They're marked "perhaps moved or
-  copied".
-- Three files of your own that you move at once don't count, unless you give `--trust-dates`.
+**Work that leaves no trace**
+- Reading, calls and meetings aren't seen.
+- A later save erases the one before it, unless that was recorded. Keep a journal, and record often.
+- A folder that's renamed during a scan can be missed, and the program still exits with 0. Run it
+  again once the folders are still.
+- A new file that has the inode, date and size of a recorded one, or of one that was removed during
+  the scan, is taken for that file under a new name.
+
+**Work that's set aside by mistake**
+
+`--all` lists every save that's set aside, so you can add these by hand.
+- With a journal, an editor that saves as you type can look like a timer, since each recording finds
+  a save from just before it. If you never pause, a whole sitting can be lost, and no option brings
+  it back. A few of your files can also look timed by chance, if you save into one numbered series
+  every minute or two for hours.
+- A save within ten seconds of a burst is lost with it. A git commit just after your save can write
+  enough files to make one. Wait over ten seconds before you commit, or raise `--burst`.
+- Nine backups that kept a save's date make a burst with it, even with `--trust-dates`. With a
+  journal, so do rotating backups, though the disk never holds more than one. Keep backups outside
+  the project folders, or raise `--burst`.
+- Files that you leave out can still take a real save. Nine logs that are written just after it
+  make a burst, which a higher `--burst` undoes. And if you rename a file after it's been copied, the
+  copy is taken for the original, so don't leave out the folder that has the copy.
+- Three or more of your own files that are moved at once, restored or given new permissions don't
+  count, unless they were recorded first. Give `--trust-dates`.
+
+**Time that's counted by mistake**
+
+`--ignore` leaves out any of these files that has a name or a folder of its own.
+- File times don't say who saved a file, so a colleague's save in your folder counts as yours.
+- A plain `cp` gives the copy a new date, so it counts as work, with no mark. `cp -p` keeps the date,
+  and that copy is set aside.
+- Up to nine files that a machine writes at once with new dates count, unless you lower `--burst`.
+  So can a slow, uneven download, or a large last file that ends over ten seconds after the rest.
+- One or two files that arrive with old dates count, since a rename looks the same. They're marked
+  "perhaps moved or copied".
+- A file that a program rewrites unevenly counts. Even a real timer can look uneven once it's
+  recorded, since the recordings see only some of its saves.
+- A download or a copy that a recording catches half written can count.
+- A date that was set in the future counts if, after it has passed, the file is renamed, linked or
+  given new permissions. A journal that recorded the file before that keeps it set aside.
+- A hard-linked file can count as two saves if, in the middle of one scan, it's saved and also loses
+  the names that it was found under.
+
+**Time that goes to the wrong client**
 - A copy can get the time, even in another client's folder, if its original is gone, was saved
   again, or was renamed within a minute of the save. So can a copy that was itself made within a
-  minute of the save, however much later the original is renamed.
+  minute of the save, however much later the original is renamed. A journal that recorded the
+  original before it changed prevents this.
 - A copy whose date was rounded up or shifted may be missed, and can then get the time.
-- A hard-linked file can count as two saves if, in the middle of one scan, it's saved and also loses
-  the names that it was found under. That looks just like a new file with a removed one's inode.
+
+**The journal**
+- Renaming a project's folder leaves its history under the old path. To survey that history, make an
+  empty folder at the old path, and name it too.
+- A recorded project can't be split later, since each save stays with the folder that it was
+  recorded for. Name the inner folders when you record, or survey without the journal.
+- Whether a recorded hard link is left out can depend on which folders you name, since its names in
+  the others aren't matched. Name them all.
+- Each new time of change takes as much room as a save. A backup that hard-links your files, or
+  anything else that touches them all, makes the journal grow each time.
+- A wrong "also named" that an earlier version recorded stays, since no recording alters a save.
 
 ## What's proved
 These hold for any files that the scan finds, any journal and any options, unless the program is

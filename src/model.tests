@@ -1,5 +1,5 @@
-// A slow model of the survey, written from NOTES.md. It calls none of the code that it checks.
-// Times are in seconds from the start of a scene. They're few, so that they often meet.
+// A slow model of the survey, written from README.md and NOTES.md. It calls none of the code that
+// it checks. Times are in seconds from the start of a scene. They're few, so that they often meet.
 
 type Step = Int where 0 <= it <= 17
 type Nudge = Int where 0 <= it <= 3
