@@ -44,7 +44,8 @@ README.md gives the main rules, and all the limits that follow from them.
   file that was found first gets it.
 - A sitting ends at a change of project and at local midnight. A save outside the period can earn
   minutes inside it.
-- A save that earns nothing is shown with the minute before it, so one at 00:00 is in the day before.
+- A save that earns nothing is shown with the minute before it, so one at 00:00 is in the day
+  before.
 - A day begins at its first midnight, even if the clocks then go back past it. A day that the clocks
   skip isn't shown, and a time that they show twice is marked "(repeated)" the second time.
 - In a zone whose offset has seconds, as some had until 1972, a day is cut at the whole minute of
@@ -56,10 +57,11 @@ README.md gives the main rules, and all the limits that follow from them.
 - Copies that have no original are listed as "in several projects with the same date and size, so
   whose they are is unknown", unless there's another reason to set one aside, such as that they
   arrived together.
-- A file is marked "perhaps moved or copied" whenever it has an old date, as after a new hard link or
-  mode. `--trust-dates` turns the mark off.
+- A file is marked "perhaps moved or copied" whenever it has an old date, as after a new hard link
+  or mode. `--trust-dates` turns the mark off.
 - The count of saves that are left out has each once, however many names or patterns match, and even
-  if it would have been set aside. It goes by the save's local date, and has only the named folders'.
+  if it would have been set aside. It goes by the save's local date, and has only the named
+  folders'.
 
 ### Folders and options
 - A named folder inside another keeps its own files, and one that's named twice counts once. Folders
@@ -76,16 +78,17 @@ README.md gives the main rules, and all the limits that follow from them.
 - The saves of a path with digits are a series by themselves, as well as part of their numbered
   series. Either way they're listed as a numbered series.
 - A file with several names is at the same path as another sighting if any of their names agree.
-- A hard-linked save is recorded for the project that it goes to. It plays no part unless that folder
-  is named. Its names in folders that aren't named aren't shown.
+- A hard-linked save is recorded for the project that it goes to. It plays no part unless that
+  folder is named. Its names in folders that aren't named aren't shown.
 - "(from the journal)" goes by the name that begins the line, and not by the file's other names.
-- The folders under "In the journal, but not surveyed" are in order of their paths. A save that would
-  be set aside or left out is enough to list one.
+- The folders under "In the journal, but not surveyed" are in order of their paths. A save that
+  would be set aside or left out is enough to list one.
 - A journal that has a hard link in a named folder lies inside that folder, and is refused. One
   that only has a symbolic link to it there doesn't.
 - A recording treats a folder that it can't open as one that wasn't named. So a new save that's
   hard-linked into it is recorded for another project that has a name for it.
 - If the journal's path or such a folder's can't be followed, they're compared as they were typed.
-- A folder, a pipe or a device isn't a journal. A journal that's been cut short or added to is damaged.
+- A folder, a pipe or a device isn't a journal. A journal that's been cut short or added to is
+  damaged.
 - A journal that can't be read ends a recording with 3, and a survey with 2.
 - A recording keeps the permissions of a journal that's there already.

@@ -1,37 +1,26 @@
 # sittings
 
-Rebuilds a forgotten timesheet from the file times in your project folders, on Linux. It sets aside
-what machines did, groups your own saves into sittings, and prints a diary by day and client, with
-the files behind each entry. It opens no file in those folders, and changes none.
+`sittings` is a Linux program that helps you fill in a timesheet that you forgot to keep. You give
+it one folder for each client, and it reads when their files were saved. It sets aside what machines
+did, groups your own saves into sittings, and prints a diary by day and client, with the files
+behind each entry. It opens no file in those folders, and changes none.
 
-A file keeps only the time of its last save, so the diary misses work, though much less if you keep
-a journal. It's an aid to memory.
+A file keeps only the time of its last save, so a whole week on one document can show as ten
+minutes. **A journal finds far more of your work,** since it records each save before a later one
+erases it. It can only help from the day that you start it, so see "Keeping a journal" soon. Either
+way, the diary is an aid to memory, and "Limits" says what it gets wrong.
 
-## Running it
-`stet build` writes the program to tmp/main. Put that on your PATH as `sittings`, and name one
-folder for each client:
+## A first diary
+In this project's folder, build the program and put it on your PATH:
 
-    sittings ~/Clients/*/
+    stet build
+    install -D tmp/main ~/bin/sittings
+    export PATH="$HOME/bin:$PATH"
 
-| Option | What it does |
-|-|-|
-| `--month 2026-12` | Surveys that month, and not last month |
-| `--from 2026-12-07 --to 2026-12-13` | Surveys those days. Without `--to`, it goes up to today |
-| `--gap 30` | The longest pause within a sitting, in minutes |
-| `--lead 10` | The minutes to assume before a sitting's first save |
-| `--burst 10` | How many files within ten seconds make a machine burst |
-| `--trust-dates` | Counts old dates on files that arrived together. Use it if the folders were restored, moved to another disk or given new permissions |
-| `--all` | Lists every file that's set aside |
-| `--ignore '*.log'` | Leaves out the files that match, and can be given several times. See "Leaving files out" |
-| `--journal FILE` | Also uses the saves that were recorded in that journal. It can be given only once |
+Then make up three saves and an unpacked archive in an empty folder, and survey them. `touch`
+backdates the files as a restore would, which is why this example needs `--trust-dates`.
 
-Times are local, and `TZ` chooses another zone. It exits with 0 for a whole diary, 1 if something
-inside a folder couldn't be read, 2 for a wrong option or folder, 3 if the output was lost, and 141
-if its reader went away, as with `| head`. A million files take about three seconds and 300 MB, once
-the system has their times cached.
-
-To try it, make up some files. `touch` backdates them as a restore would, hence `--trust-dates`.
-
+    cd "$(mktemp -d)"
     mkdir Acme Birch
     touch -d '2026-12-01 09:10' Acme/outline.odt
     touch -d '2026-12-01 09:35' Acme/budget.ods
@@ -63,9 +52,32 @@ That prints this, and then a warning that later saves erase earlier evidence:
         2026-12-01 14:00  Acme/rfp-003.pdf
         and 297 more, which --all lists
 
+For last month's diary of your real work, just name your clients' folders:
+
+    sittings ~/Clients/*/
+
+## Options
+| Option | What it does |
+|-|-|
+| `--month 2026-12` | It surveys that month in place of last month. |
+| `--from 2026-12-07 --to 2026-12-13` | It surveys those days. Without `--to`, it goes up to today. |
+| `--gap 30` | It sets the longest pause within a sitting, in minutes. The default is 30. |
+| `--lead 10` | It sets the minutes to assume before a sitting's first save. The default is 10. |
+| `--burst 10` | It sets how many files within ten seconds make a machine burst. The default is 10. |
+| `--trust-dates` | It counts old dates on files that arrived together. Use it if the folders were restored, moved to another disk or given new permissions. |
+| `--all` | It lists every file that's set aside. |
+| `--ignore '*.log'` | It leaves out the files that match, and can be given several times. See "Leaving files out". |
+| `--journal FILE` | It adds the saves that were recorded in that journal, and can be given only once. |
+| `--record` | It records the saves in the journal, and prints no diary. |
+
+Times are local, and `TZ` chooses another zone. A survey exits with 0 if it printed the diary, 1 if
+something inside a folder couldn't be read, 2 for a wrong option or folder, 3 if the output was
+lost, and 141 if its reader went away, as with `| head`. A million files take about three seconds
+and 300 MB, once the system has their times cached.
+
 ## Keeping a journal
-`sittings --record --journal FILE FOLDER...` adds the saves that FILE doesn't yet hold, so that later
-saves can't erase them. To record every ten minutes, add this line with `crontab -e`:
+`sittings --record --journal FILE FOLDER...` adds the saves that FILE doesn't yet hold, so that
+later saves can't erase them. To record every ten minutes, add this line with `crontab -e`:
 
     */10 * * * * "$HOME/bin/sittings" --record --journal "$HOME/.sittings-journal" "$HOME"/Clients/*/
 
@@ -73,11 +85,11 @@ Then name the journal when you survey:
 
     sittings --journal ~/.sittings-journal ~/Clients/*/
 
-A recording takes no other option, and prints nothing if all goes well. It creates a missing journal,
-readable only by you. If a folder that you name is missing, isn't a folder or can't be opened, or
-something inside one can't be read, it names that on standard error, records the rest and exits
-with 1. If no folder can be opened, it exits with 2 and changes nothing. It exits with 3 if the
-journal can't be written. It replaces the journal whole, so it needs to write in the journal's
+A recording takes no other option, and prints nothing if all goes well. It creates a missing
+journal, readable only by you. If a folder that you name is missing, isn't a folder or can't be
+opened, or something inside one can't be read, it names that on standard error, records the rest and
+exits with 1. If no folder can be opened, it exits with 2 and changes nothing. It exits with 3 if
+the journal can't be written. It replaces the journal whole, so it needs to write in the journal's
 folder, and room there for a second copy. A kill or a full disk leaves the old one. Recordings take
 turns, and a survey needn't wait for them.
 
@@ -85,11 +97,15 @@ Both commands exit with 2 if there's a second `--journal`, or if the journal is 
 you name, isn't a journal or is damaged. So does a survey if it's missing. With 300,000 saves, each
 takes a second or two and 300 MB, and the journal is 20 MB or more, depending on the paths.
 
-Two sightings are one save if they have the same date and size, and are of the same file or at the
-same path in the same project. The first stands, with its project, names and time of change. A save
-that the disk no longer has under that name is marked "(from the journal)". A project is known by its
-folder's real path. One that you don't name plays no part, but is listed under "In the journal, but
-not surveyed" if it has a save in the period.
+A file has a *date*, which is when it was saved, and which a copy or an archive can carry along. It
+also has a *time of change*, which is when it was last written, put there, renamed or given new
+permissions. The journal keeps both.
+
+Two sightings of files are one save if they have the same date and size, and are of the same file or
+at the same path in the same project. The first stands, with its project, names and time of change.
+A save that the disk no longer has under that name is marked "(from the journal)". A project is
+known by its folder's real path. One that you don't name plays no part, but is listed under "In the
+journal, but not surveyed" if it has a save in the period.
 
 A recording also keeps each new time of change that it finds on a recorded save. So if an archive is
 unpacked over its earlier edition, its new files are still seen to have come in a burst, even after
@@ -103,7 +119,8 @@ Name the files that aren't your work with `--ignore`, in quotes so that the shel
 A pattern has to match the whole of the file's own name, or of a folder's between the project's
 folder and the file. `*` stands for any run of characters, or none. Every other character stands for
 itself, and case matters. An empty pattern, or one with a `/`, is refused. A file with several names
-is left out only if they all match, and a recorded save goes by the names that it was recorded under.
+is left out only if they all match, and a recorded save goes by the names that it was recorded
+under.
 
 A save that's left out earns nothing, doesn't hold a sitting together, and isn't listed even with
 `--all`. After the period's totals, `Saves left out by --ignore: N` counts those that are dated in
@@ -127,14 +144,15 @@ These files earn nothing:
   the options.
 - Those with the name of an autosave, a backup, a lock or a hidden file.
 - Those that look like a timer's: five or more saves of one path, or of a numbered series, with
-  pauses that are steady to within two seconds. This misses some timers, and can take your own saves.
+  pauses that are steady to within two seconds. This misses some timers, and can take your own
+  saves.
 - Those that you leave out with `--ignore`.
 
 NOTES.md has the details. These rules are guesses, and the next section says where they go wrong.
 
 ## Limits
-File times can't always tell your work from a machine's or someone else's, so check the diary against
-your calendar before you bill it. Each limit here comes with its way round, if it has one.
+File times can't always tell your work from a machine's or someone else's, so check the diary
+against your calendar before you bill it. Each limit here comes with its way round, if it has one.
 
 **Work that leaves no trace**
 - Reading, calls and meetings aren't seen.
@@ -156,8 +174,8 @@ your calendar before you bill it. Each limit here comes with its way round, if i
 - Nine backups that kept a save's date make a burst with it, even with `--trust-dates`. With a
   journal, so do rotating backups, though the disk never holds more than one. Keep backups outside
   the project folders, or raise `--burst`.
-- Files that you leave out can still take a real save. Nine logs that are written just after it
-  make a burst, which a higher `--burst` undoes. And if you rename a file after it's been copied, the
+- Files that you leave out can still take a real save. Nine logs that are written just after it make
+  a burst, which a higher `--burst` undoes. And if you rename a file after it's been copied, the
   copy is taken for the original, so don't leave out the folder that has the copy.
 - Three or more of your own files that are moved at once, restored or given new permissions don't
   count, unless they were recorded first. Give `--trust-dates`.
@@ -166,8 +184,8 @@ your calendar before you bill it. Each limit here comes with its way round, if i
 
 `--ignore` leaves out any of these files that has a name or a folder of its own.
 - File times don't say who saved a file, so a colleague's save in your folder counts as yours.
-- A plain `cp` gives the copy a new date, so it counts as work, with no mark. `cp -p` keeps the date,
-  and that copy is set aside.
+- A plain `cp` gives the copy a new date, so it counts as work, with no mark. `cp -p` keeps the
+  date, and that copy is set aside.
 - Up to nine files that a machine writes at once with new dates count, unless you lower `--burst`.
   So can a slow, uneven download, or a large last file that ends over ten seconds after the rest.
 - One or two files that arrive with old dates count, since a rename looks the same. They're marked
@@ -199,8 +217,8 @@ your calendar before you bill it. Each limit here comes with its way round, if i
 - A wrong "also named" that an earlier version recorded stays, since no recording alters a save.
 
 ## What's proved
-These hold for any files that the scan finds, any journal and any options, unless the program is
-stopped first.
+The compiler proves the statements in this section. They hold for any files that the scan finds, any
+journal and any options, unless the program is stopped first.
 
 **What's surveyed**
 - The scan is given every folder that you name. The period is the one that the options choose, or
@@ -274,22 +292,36 @@ time zone, and those that read and replace the journal.
 - An index or a sum that's out of range would stop the program. That none can be isn't proved.
 
 ## What's only tested
-- Walking the folders and reading the times from the disk, which names are hard links to one file,
-  and which of them it goes by. src/races.tests changes the files in the middle of a scan.
-- Reading today's date and the zone, and that a right command gets as far as the scan.
-- That a recording goes on without a folder that can't be opened, and that a survey refuses one.
-- Recognizing automatic names and timers. These, like the rules for bursts and copies, are guesses
-  from names and times, and can be wrong either way.
-- Matching names against `--ignore`'s patterns, and refusing a wrong pattern.
-- The names, dates and clock times that are printed beside the figures, and the printed lists of
-  what was set aside, with the reasons, or couldn't be read.
-- That a journal survives a kill, a power cut, a failing disk and another run at the same time, and
-  that a damaged one is refused. Its checksum is checked whenever it's read.
-- Which recorded saves belong to the folders that you name, the list of the other folders, and the
-  printed "(from the journal)".
-- That the kernel sees no file in a project opened or changed.
+Tests try these jobs on examples and on generated cases, but nothing proves them.
 
-The survey and its printed diary are also compared with a slow model, src/model.tests. Its scenes mix
-bursts, small archives, hard links, copies, timed series and files that are left out, in zones whose
-clocks change around midnight. Another, in src/journal.tests, follows histories of saves, links,
-removals and recordings, and src/history.tests follows bursts through them.
+- The scan walks the folders, reads the times, tells which names are hard links to one file, and
+  chooses the name that it goes by. src/races.tests changes the files in the middle of a scan.
+- Today's date and the zone are read rightly, and a right command gets as far as the scan.
+- A recording goes on without a folder that can't be opened, and a survey refuses one.
+- Automatic names and timers are recognized by the rules under "What counts".
+- Names are matched against `--ignore`'s patterns, and a wrong pattern is refused.
+- The right names, dates and clock times are printed beside the figures. So are the lists of what
+  was set aside, with the reasons, and of what couldn't be read.
+- A journal survives a kill, a power cut, a failing disk and another run at the same time, and a
+  damaged one is refused. Its checksum is checked whenever it's read.
+- A survey picks out the recorded saves of the folders that you name, lists the other folders, and
+  prints "(from the journal)" beside the right saves.
+- The kernel sees no file in a project opened or changed.
+
+The survey and its printed diary are also compared with a slow model, src/model.tests. Its scenes
+mix bursts, small archives, hard links, copies, timed series and files that are left out, in zones
+whose clocks change around midnight. Another, in src/journal.tests, follows histories of saves,
+links, removals and recordings, and src/history.tests follows bursts through them.
+
+## Working on it
+`stet prove --thorough` proves the claims, and `stet test --thorough --scripts` runs the tests.
+NOTES.md has the rules that must always hold.
+
+src/main.stet reads the options with `command_line`, and runs `survey_command` or `record_command`.
+Both begin with `scan`. A recording hands its findings to `journal_file`, which keeps a `journal` in
+the bytes of `journal_format`. A survey turns them into `evidence`, with the journal's saves if
+there is one. Then `sift` sets aside what machines did, `credit` gives out the minutes, `diary` cuts
+them into days, and `report` words the result.
+
+Nothing in a file that ends in _terms or _proofs runs. The tests in src/end_to_end/ run the whole
+program on a simulated machine, and the scripts in test/ run the built program on a real disk.
